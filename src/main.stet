@@ -1,0 +1,37 @@
+// survey ARCHIVE
+//
+// Reads the downloads below a folder, and reports how they overlap.
+import cli
+import io
+import ./archive
+import ./report
+
+// Finds which logger downloads are contained in others or continue them, and picks a small set
+// that holds every reading. It changes nothing.
+data Options {
+  archive: cli.File,  // a folder that holds a folder of downloads for each station
+}
+
+Options is cli.Cli { archive as "ARCHIVE" }
+
+const exit_partly_read: u8 = 1
+const exit_not_started: u8 = 2
+const exit_output_lost: u8 = 3
+
+fn main() -> u8 {
+  options = cli.read<Options>("survey") catch e { return cli.report(e) }
+  found = archive.read(options.archive.path()) catch e {
+    return io.report(exit_not_started, "survey: {e}")
+  }
+
+  output = report.report(found)
+  io.with_stdout(add => add(output)) catch e {
+    return io.report(exit_output_lost, "survey: the output is incomplete: {e}")
+  }
+
+  if not found.is_fully_read() {
+    return io.report(exit_partly_read, "survey: some of the archive couldn't be read")
+  }
+
+  0
+}
