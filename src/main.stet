@@ -3,16 +3,30 @@
 // Reads the downloads below a folder, and reports how they overlap.
 import cli
 import io
+import parallel
 import ./archive
+import ./download { Download, Layout }
 import ./report
 
 // Finds which logger downloads are contained in others or continue them, and picks a small set
 // that holds every reading. It changes nothing.
 data Options {
-  archive: cli.File,  // a folder that holds a folder of downloads for each station
+  archive: cli.File,              // a folder that holds a folder of downloads for each station
+  header_lines: Size = 0,         // ignore this many lines at the top of each file
+  header_prefixes: List<Prefix>,  // then ignore lines that begin with this, until one doesn't
 }
 
-Options is cli.Cli { archive as "ARCHIVE" }
+type Prefix = Text where not it.is_empty(), "can't be empty"
+
+Options is cli.Cli {
+  archive as "ARCHIVE",
+  header_lines as "--header-lines N",
+  header_prefixes as "--header-prefix TEXT"
+}
+
+fn Options.layout(self) -> Layout {
+  Layout { header_lines: @header_lines, header_prefixes: @header_prefixes.map(prefix => prefix) }
+}
 
 const exit_partly_read: u8 = 1
 const exit_not_started: u8 = 2
@@ -24,7 +38,9 @@ fn main() -> u8 {
     return io.report(exit_not_started, "survey: {e}")
   }
 
-  output = report.report(found)
+  layout = options.layout()
+  downloads = parallel.map(found.files, file => Download.parse(file.name, file.contents, layout))
+  output = report.report(downloads, found.skipped)
   io.with_stdout(add => add(output)) catch e {
     return io.report(exit_output_lost, "survey: the output is incomplete: {e}")
   }

@@ -34,6 +34,16 @@ test "what can't be read is named, and the rest is surveyed" with scenarios {
   })
 }
 
+test "the declared header lines aren't counted as readings" with scenarios {
+  with_tool(() => {
+    write_file("in/avon/a", "Avon\n# m\n; 2026\n1\n2\n")
+    expect run_command("in").stdout.starts_with("1 download with 5 readings")
+    expect run_command("in --header-lines 1 --header-prefix '#' --header-prefix ';'").stdout
+      .starts_with("1 download with 2 readings")
+    expect run_command("in --header-prefix ''").exit_code == 2
+  })
+}
+
 test "a reader that goes away ends the tool with 141" with scenarios {
   with_tool(() => {
     write_file("in/avon/a", "1\n")

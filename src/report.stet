@@ -1,13 +1,18 @@
 // Words the survey's findings for a person to read.
 import codec
 import system
-import ./archive { Archive, Skipped }
+import ./archive { Skipped }
+import ./download { Download }
 
-pub fn report(archive: Archive) -> Text {
-  var out = "{archive.files.size.with_noun("download", "downloads")}\n"
-  add_section(edit out, "Not surveyed", archive.skipped.map(skipped_line))
+pub fn report(downloads: [Download], skipped: [Skipped]) -> Text {
+  total = downloads.sum(download => download.readings.size)
+  var out = "{download_count(downloads.size)} with {reading_count(total)}\n"
+  add_section(edit out, "Not surveyed", skipped.map(skipped_line))
   out
 }
+
+fn download_count(count: Int) -> Text { count.with_noun("download", "downloads") }
+fn reading_count(count: Int) -> Text { count.with_noun("reading", "readings") }
 
 // A section with nothing in it is left out.
 fn add_section(edit out: Text, title: Str, lines: [Text]) {

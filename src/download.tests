@@ -1,0 +1,41 @@
+fn readings_of(contents: Str, layout: Layout = Layout {}) -> List<Text> {
+  Download.parse("file", contents, layout).readings.map(reading => reading.utf8_lossy())
+}
+
+test "no line is a header unless it's declared" {
+  expect readings_of("# Avon\nlevel\n1\n") == ["# Avon", "level", "1"]
+}
+
+test "a header is a count of lines, and then any lines with a prefix" {
+  expect readings_of("Avon\nlevel\n1\n", Layout { header_lines: 2 }) == ["1"]
+  expect readings_of("Avon\n", Layout { header_lines: 2 }).is_empty()
+
+  layout = Layout { header_lines: 1, header_prefixes: ["#", "Datum"] }
+  expect readings_of("Avon\n# m\n\nDatum;Pegel\n1\n", layout) == ["1"]
+}
+
+test "a line with a header's prefix is a reading once the readings have begun" {
+  expect readings_of("# Avon\n1\n#N/A\n2\n", Layout { header_prefixes: ["#"] })
+    == ["1", "#N/A", "2"]
+}
+
+test "line endings, blank lines and a byte order mark aren't part of a reading" {
+  expect readings_of("\u{feff}1\r\n\r\n 2 \n \t\n3") == ["1", " 2 ", "3"]
+  expect readings_of("").is_empty()
+}
+
+test "line numbers count the lines that are ignored" (
+  lines_are_blank: List<Bool>,
+  header_lines: u8,
+) {
+  var contents = ""
+  for index, is_blank in lines_are_blank {
+    contents.add(if is_blank { "\n" } else { "{index + 1}\n" })
+  }
+
+  download = Download.parse("file", contents, Layout { header_lines })
+  expect download.readings.size
+    == lines_are_blank.last_items(max(lines_are_blank.size - header_lines, 0))
+      .count(is_blank => not is_blank)
+  for index, reading in download.readings { expect reading.to_int() == download.line_number(index) }
+}
