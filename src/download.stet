@@ -1,13 +1,23 @@
 // One file from a logger, as a list of readings.
+import ./values { Field, value_of }
 
-// The lines at the top of every file that aren't readings: a fixed number of them, and then any
-// that begin with one of the prefixes.
-pub data Layout { header_lines: Size = 0, header_prefixes: List<Text> = [] }
+// How to read every file. Its header is a fixed number of lines, and then any that begin with one
+// of the prefixes.
+pub data Layout {
+  header_lines: Size = 0,
+  header_prefixes: List<Text> = [],
+  value_field: Field? = none,
+}
+
+// The fewest readings that join two downloads, where a stretch of one value counts as one reading.
+pub type MinOverlap = Int where it >= 2
 
 // A reading is a line without its line ending. It borrows the file's bytes.
 pub type Download {
   pub readonly name: Str,
   pub readonly readings: List<[u8]>,
+  // The index of each reading whose value differs from the one before it, in rising order.
+  pub readonly changes: List<Size>,
   // For each header line or blank line, the number of readings that come before it.
   ignored_lines: List<Size>,
 }
@@ -27,7 +37,19 @@ pub fn Download.parse(name: Str, contents: [u8], layout: Layout) -> Download {
     }
   }
 
-  Download { name, readings, ignored_lines }
+  changes = find_changes(readings, layout.value_field)
+  Download { name, readings, changes, ignored_lines }
+}
+
+fn find_changes(readings: [[u8]], field: Field?) -> List<Size> {
+  var changes = List<Size>(), previous: [u8] = []
+  for index, reading in readings {
+    value = value_of(reading, field)
+    if index > 0 and value != previous { changes.push(index) }
+    previous = value
+  }
+
+  changes
 }
 
 fn Layout.is_header(self, index: Int, line: [u8]) -> Bool {
@@ -37,4 +59,15 @@ fn Layout.is_header(self, index: Int, line: [u8]) -> Bool {
 // The line of the file, counting from 1, that holds the reading at this index.
 pub fn Download.line_number(self, index: Int) -> Int {
   index + 1 + @ignored_lines.partition_point(readings_before => readings_before <= index)
+}
+
+// Whether sharing the readings from `start` up to `end` is enough to join two downloads.
+pub fn Download.can_join_by(self, start: Int, end: Int, min_overlap: MinOverlap) -> Bool {
+  first = @changes.partition_point(change => change <= start)
+  @changes[first..].get(min_overlap - 2) is some(change) and change < end
+}
+
+// A download that's too short or too flat can't be joined even to a copy of itself.
+pub fn Download.can_be_joined(self, min_overlap: MinOverlap) -> Bool {
+  @can_join_by(0, @readings.size, min_overlap)
 }

@@ -39,3 +39,27 @@ test "line numbers count the lines that are ignored" (
       .count(is_blank => not is_blank)
   for index, reading in download.readings { expect reading.to_int() == download.line_number(index) }
 }
+
+type Level = low | high
+
+test "a stretch of one value counts as one reading, whatever its times" {
+  contents = "00:00,0\n00:15,0\n00:30,0\n00:45,1\n01:00,1\n01:15,0\n"
+  download = Download.parse("file", contents, Layout {})
+  expect not download.can_join_by(0, 3, 2)
+  expect download.can_join_by(2, 4, 2)
+  expect not download.can_join_by(0, 5, 3)
+  expect download.can_be_joined(3) and not download.can_be_joined(4)
+}
+
+test "every stretch is judged as a count of its runs would judge it" (levels: List<Level>) {
+  contents = levels.map(level => "{level}\n").join("")
+  download = Download.parse("file", contents, Layout {})
+  for end in 0..=levels.size {
+    for start in 0..=end {
+      runs = levels[start..end].chunks_by(level => level).size
+      for min_overlap in 2..5 {
+        expect download.can_join_by(start, end, min_overlap) == (runs >= min_overlap)
+      }
+    }
+  }
+}

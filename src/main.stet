@@ -5,8 +5,9 @@ import cli
 import io
 import parallel
 import ./archive
-import ./download { Download, Layout }
+import ./download { Download, Layout, MinOverlap }
 import ./report
+import ./values
 
 // Finds which logger downloads are contained in others or continue them, and picks a small set
 // that holds every reading. It changes nothing.
@@ -14,6 +15,8 @@ data Options {
   archive: cli.File,              // a folder that holds a folder of downloads for each station
   header_lines: Size = 0,         // ignore this many lines at the top of each file
   header_prefixes: List<Prefix>,  // then ignore lines that begin with this, until one doesn't
+  value_field: values.Field?,     // where the value is, if not in the last field that isn't a time
+  min_overlap: MinOverlap = 32,   // readings that join two files, not counting repeats of a value
 }
 
 type Prefix = Text where not it.is_empty(), "can't be empty"
@@ -21,11 +24,17 @@ type Prefix = Text where not it.is_empty(), "can't be empty"
 Options is cli.Cli {
   archive as "ARCHIVE",
   header_lines as "--header-lines N",
-  header_prefixes as "--header-prefix TEXT"
+  header_prefixes as "--header-prefix TEXT",
+  value_field as "--value-field N",
+  min_overlap as "--min-overlap N"
 }
 
 fn Options.layout(self) -> Layout {
-  Layout { header_lines: @header_lines, header_prefixes: @header_prefixes.map(prefix => prefix) }
+  Layout {
+    header_lines: @header_lines,
+    header_prefixes: @header_prefixes.map(prefix => prefix),
+    value_field: @value_field,
+  }
 }
 
 const exit_partly_read: u8 = 1
@@ -40,7 +49,7 @@ fn main() -> u8 {
 
   layout = options.layout()
   downloads = parallel.map(found.files, file => Download.parse(file.name, file.contents, layout))
-  output = report.report(downloads, found.skipped)
+  output = report.report(downloads, options.min_overlap, found.skipped)
   io.with_stdout(add => add(output)) catch e {
     return io.report(exit_output_lost, "survey: the output is incomplete: {e}")
   }

@@ -44,6 +44,17 @@ test "the declared header lines aren't counted as readings" with scenarios {
   })
 }
 
+test "a download that looks flat is listed, until the right field is chosen" with scenarios {
+  with_tool(() => {
+    write_file("in/avon/a", "08:00,1.1,ok\n08:15,1.2,ok\n08:30,1.3,ok\n")
+    expect run_command("in --min-overlap 3").stdout
+      .contains("avon/a: 3 readings, 0 changes of value")
+    expect not run_command("in --min-overlap 3 --value-field 2").stdout.contains("too flat")
+    expect run_command("in --min-overlap 1").exit_code == 2
+    expect run_command("in --value-field 0").exit_code == 2
+  })
+}
+
 test "a reader that goes away ends the tool with 141" with scenarios {
   with_tool(() => {
     write_file("in/avon/a", "1\n")

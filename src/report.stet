@@ -2,11 +2,16 @@
 import codec
 import system
 import ./archive { Skipped }
-import ./download { Download }
+import ./download { Download, MinOverlap }
 
-pub fn report(downloads: [Download], skipped: [Skipped]) -> Text {
+pub fn report(downloads: [Download], min_overlap: MinOverlap, skipped: [Skipped]) -> Text {
   total = downloads.sum(download => download.readings.size)
   var out = "{download_count(downloads.size)} with {reading_count(total)}\n"
+  unplaced = downloads.filter_map(download => {
+    if download.can_be_joined(min_overlap) { none } else { unplaced_line(download) }
+  })
+
+  add_section(edit out, unplaced_title, unplaced)
   add_section(edit out, "Not surveyed", skipped.map(skipped_line))
   out
 }
@@ -20,6 +25,13 @@ fn add_section(edit out: Text, title: Str, lines: [Text]) {
 
   out.add("\n{title}\n")
   for line in lines { out.add("  {line}\n") }
+}
+
+const unplaced_title = "Kept, but too short or too flat to place (see --min-overlap, --value-field)"
+
+fn unplaced_line(download: Download) -> Text {
+  changes = download.changes.size.with_noun("change", "changes")
+  "{shown_name(download.name)}: {reading_count(download.readings.size)}, {changes} of value"
 }
 
 fn skipped_line(skipped: Skipped) -> Text {

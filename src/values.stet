@@ -1,0 +1,41 @@
+// Finds the measured value in a reading. Two dry gauges write the very same lines if their clocks
+// agree, so it's the value that has to vary before shared lines mean anything.
+
+// The position of a field in a reading, counting from 1.
+pub type Field = Int where it >= 1
+
+// Returns the chosen field, or else the last one that isn't a date or a time. The result is empty
+// if there's no such field, so a wrong guess tends to make readings look flat, and keeps files.
+pub fn value_of(reading: [u8], field: Field?) -> [u8] {
+  fields = fields_of(reading)
+  value = match field {
+    some(number) => fields.get(number - 1)
+    none => fields.last_where(each => not is_date_or_time(each))
+  }
+
+  (value else []).trim()
+}
+
+// A comma separates fields only if nothing else does, since it may be a decimal comma.
+fn fields_of(reading: [u8]) -> List<[u8]> {
+  for separator in "\t;,".bytes {
+    if reading.has(separator) { return reading.split(separator).list() }
+  }
+
+  reading.words().list()
+}
+
+// The shortest stamp that's all digits is a date such as 20260131.
+const min_stamp_digits = 8
+
+fn is_date_or_time(field: [u8]) -> Bool {
+  var digits_in_row = 0, dots = 0
+  for byte in field {
+    if byte == ':' or (byte is '-' | '/' and digits_in_row > 0) { return true }
+    if byte == '.' { dots += 1 }
+    digits_in_row = if byte.is_digit() { digits_in_row + 1 } else { 0 }
+    if dots == 2 or (dots == 0 and digits_in_row == min_stamp_digits) { return true }
+  }
+
+  false
+}
