@@ -1,3 +1,5 @@
+import ./samples { Level, lines_of }
+
 fn readings_of(contents: Str, layout: Layout = Layout {}) -> List<Text> {
   Download.parse("file", contents, layout).readings.map(reading => reading.utf8_lossy())
 }
@@ -40,8 +42,6 @@ test "line numbers count the lines that are ignored" (
   for index, reading in download.readings { expect reading.to_int() == download.line_number(index) }
 }
 
-type Level = low | high
-
 test "a stretch of one value counts as one reading, whatever its times" {
   contents = "00:00,0\n00:15,0\n00:30,0\n00:45,1\n01:00,1\n01:15,0\n"
   download = Download.parse("file", contents, Layout {})
@@ -52,7 +52,7 @@ test "a stretch of one value counts as one reading, whatever its times" {
 }
 
 test "every stretch is judged as a count of its runs would judge it" (levels: List<Level>) {
-  contents = levels.map(level => "{level}\n").join("")
+  contents = lines_of(levels)
   download = Download.parse("file", contents, Layout {})
   for end in 0..=levels.size {
     for start in 0..=end {

@@ -1,0 +1,33 @@
+import ./samples { Level, lines_of, parsed, rising }
+
+fn pairs_of(files: [Text], min_overlap: MinOverlap) -> List<(Size, Size)> {
+  candidate_pairs(parsed(files).map(download => Seeds.of(download, min_overlap)))
+}
+
+test "only downloads that have readings in common are compared" {
+  files = [rising(0, 100), rising(500, 600), rising(50, 150), rising(60, 100), ""]
+  expect pairs_of(files, 32) == [(0, 2), (0, 3), (2, 3)]
+}
+
+test "the shortest overlap has a seed, wherever it starts" {
+  for min_overlap in 2..50 {
+    for start in 0..20 {
+      expect pairs_of([rising(0, start + min_overlap), rising(start, 99)], min_overlap) == [(0, 1)]
+    }
+  }
+}
+
+test "a shared stretch has a seed, whatever surrounds it" (
+  shared: List<Level>,
+  around: [List<Level>; 4],
+) {
+  runs = shared.chunks_by(level => level).size
+  if runs < 2 { return }
+
+  files = [lines_of(around[0] + shared + around[1]), lines_of(around[2] + shared + around[3])]
+  expect pairs_of(files, runs) == [(0, 1)]
+}
+
+test "seeds stay short for the largest minimum" {
+  expect pairs_of([rising(0, 99), rising(0, 99)], Int.max_value()) == [(0, 1)]
+}
