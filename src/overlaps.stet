@@ -1,0 +1,84 @@
+// Finds the long stretches on which two downloads agree, and confirms them byte for byte.
+import parallel
+import ./download { Download, MinOverlap }
+import ./seeds { Seeds, candidate_pairs }
+
+// `size` readings that two downloads have in common, from index `here` in one and `there` in the
+// other.
+pub data Stretch { here: Size, there: Size, size: Size }
+
+pub fn Stretch.end_here(self) -> Int { @here + @size }
+pub fn Stretch.end_there(self) -> Int { @there + @size }
+fn Stretch.flipped(self) -> Stretch { Stretch { here: @there, there: @here, size: @size } }
+
+// Whether the two downloads agree everywhere that both have a reading, when they're lined up by
+// this stretch. Then one contains the other, or continues it.
+pub fn Stretch.is_clean(self, here: Download, there: Download) -> Bool {
+  (@here == 0 or @there == 0)
+    and (@end_here() == here.readings.size or @end_there() == there.readings.size)
+}
+
+// What a download shares with the one whose index is `other`. There's at least one stretch, and
+// each comes after the one before it in both downloads. A clean stretch is the only one.
+pub data Overlap { other: Size, stretches: List<Stretch> }
+
+// Returns each download's overlaps, in order of `other`. Each is listed from both of its sides.
+pub fn find_overlaps(downloads: [Download], min_overlap: MinOverlap) -> List<List<Overlap>> {
+  seeds = parallel.map(downloads, download => Seeds.of(download, min_overlap))
+  pairs = candidate_pairs(seeds)
+  shared = parallel.map(pairs, ((a, b)) => {
+    compare(downloads[a], seeds[a], downloads[b], seeds[b], min_overlap)
+  })
+
+  var overlaps = List.filled(downloads.size, List<Overlap>())
+  for index, stretches in shared {
+    if stretches.is_empty() { continue }
+
+    (a, b) = pairs[index]
+    overlaps[a].push(Overlap { other: b, stretches })
+    overlaps[b].push(Overlap { other: a, stretches: stretches.map(Stretch.flipped) })
+  }
+
+  overlaps
+}
+
+// Goes through both downloads from the start, and takes each long stretch that comes after the
+// last one.
+fn compare(
+  here: Download,
+  here_seeds: Seeds,
+  there: Download,
+  there_seeds: Seeds,
+  min_overlap: MinOverlap,
+) -> List<Stretch> {
+  var stretches = List<Stretch>(), done_here = 0, done_there = 0
+  for seed in here_seeds.in_order {
+    if seed.at < done_here { continue }
+
+    for twin in there_seeds.matching(seed.hash, done_there) {
+      before = here.readings[done_here..seed.at].common_suffix(there.readings[done_there..twin.at])
+      stretch = try_join(here, seed.at - before.size, there, twin.at - before.size, min_overlap)
+        else continue
+      stretches.push(stretch)
+      (done_here, done_there) = (stretch.end_here(), stretch.end_there())
+      break
+    }
+  }
+
+  stretches
+}
+
+// Compares the readings from these two places on, and returns all that agree if that's enough to
+// join the downloads.
+fn try_join(
+  here: Download,
+  start_here: Size,
+  there: Download,
+  start_there: Size,
+  min_overlap: MinOverlap,
+) -> Stretch? {
+  size = here.readings[start_here..].common_prefix(there.readings[start_there..]).size
+  if not here.can_join_by(start_here, start_here + size, min_overlap) { return none }
+
+  Stretch { here: start_here, there: start_there, size }
+}
