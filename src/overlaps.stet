@@ -1,5 +1,6 @@
 // Finds the long stretches on which two downloads agree, and confirms them byte for byte.
 import parallel
+import ./alignment { clean_start }
 import ./download { Download, MinOverlap }
 import ./seeds { Seeds, candidate_pairs }
 
@@ -42,9 +43,33 @@ pub fn find_overlaps(downloads: [Download], min_overlap: MinOverlap) -> List<Lis
   overlaps
 }
 
+// If readings repeat, two downloads can be lined up in several ways. The longest clean one is best,
+// since any other would show a disagreement that needn't be there.
+fn compare(
+  here: Download,
+  here_seeds: Seeds,
+  there: Download,
+  there_seeds: Seeds,
+  min_overlap: MinOverlap,
+) -> List<Stretch> {
+  var clean = List<Stretch>()
+  if there_seeds.may_start_in(here_seeds) {
+    start = clean_start(here.readings, there.readings)
+    if try_join(here, start, there, 0, min_overlap) is some(stretch) { clean.push(stretch) }
+  }
+
+  if here_seeds.may_start_in(there_seeds) {
+    start = clean_start(there.readings, here.readings)
+    if try_join(here, 0, there, start, min_overlap) is some(stretch) { clean.push(stretch) }
+  }
+
+  if clean.max_by(stretch => stretch.size) is some(longest) { return [longest] }
+  stretches_in_order(here, here_seeds, there, there_seeds, min_overlap)
+}
+
 // Goes through both downloads from the start, and takes each long stretch that comes after the
 // last one.
-fn compare(
+fn stretches_in_order(
   here: Download,
   here_seeds: Seeds,
   there: Download,

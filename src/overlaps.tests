@@ -69,3 +69,31 @@ test "two downloads overlap exactly when they share enough" (
     (done_here, done_there) = (i + size, j + size)
   }
 }
+
+test "a repeated stretch doesn't hide that one download continues another" {
+  cycle = rising(0, 40)
+  earlier = cycle + rising(100, 110) + cycle + rising(200, 210)
+  later = cycle + rising(200, 250)
+  expect shared_by(earlier, later) == [(50, 0, 50)]
+  expect shared_by(later, earlier) == [(0, 50, 50)]
+}
+
+test "two downloads of one series overlap cleanly, however it repeats" (
+  parts: [List<Level>; 3],
+  is_contained: Bool,
+  min_overlap: SmallMinimum,
+) {
+  if parts[1].chunks_by(level => level).size < min_overlap { return }
+
+  (here, there) = if is_contained {
+    (parts[1], parts[0] + parts[1] + parts[2])
+  } else {
+    (parts[0] + parts[1], parts[1] + parts[2])
+  }
+
+  shared = shared_by(lines_of(here), lines_of(there), min_overlap)
+  expect shared.size == 1
+  (i, j, size) = shared[0]
+  expect size >= parts[1].size
+  expect (i == 0 or j == 0) and (i + size == here.size or j + size == there.size)
+}

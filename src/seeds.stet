@@ -57,6 +57,11 @@ pub fn Seeds.matching(self, hash: Int, start: Int = 0) -> [Seed] {
   rest[..rest.partition_point(seed => seed.hash == hash)]
 }
 
+// False only if no overlap with the other download can include this one's first reading.
+pub fn Seeds.may_start_in(self, other: Seeds) -> Bool {
+  @in_order.first() is some(seed) and not other.matching(seed.hash).is_empty()
+}
+
 // The indexes of every two downloads that share a seed, sorted, with the lower index first.
 pub fn candidate_pairs(seeds: [Seeds]) -> List<(Size, Size)> {
   var index = List<(Int, Size)>()
