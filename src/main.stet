@@ -7,6 +7,7 @@ import parallel
 import ./archive
 import ./download { Download, Layout, MinOverlap }
 import ./report
+import ./survey { Survey }
 import ./values
 
 // Finds which logger downloads are contained in others or continue them, and picks a small set
@@ -49,7 +50,7 @@ fn main() -> u8 {
 
   layout = options.layout()
   downloads = parallel.map(found.files, file => Download.parse(file.name, file.contents, layout))
-  output = report.report(downloads, options.min_overlap, found.skipped)
+  output = report.report(Survey.of(downloads, options.min_overlap), found.skipped)
   io.with_stdout(add => add(output)) catch e {
     return io.report(exit_output_lost, "survey: the output is incomplete: {e}")
   }

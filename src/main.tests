@@ -1,7 +1,35 @@
 // These tests run the real main on a simulated machine.
 import server/scenarios { CommandResult, main_host, run_command, start_command, write_file }
+import ./samples { rising }
 
 fn with_tool(scene: fn()) { scenarios.run(main, autostart: false, scene) }
+
+test "a whole report" with scenarios {
+  with_tool(() => {
+    write_file("in/avon/spring", "# Avon, spring\n" + rising(0, 100))
+    write_file("in/avon/autumn", "# AVON\n# autumn\n" + rising(60, 160))
+    write_file("in/avon/summer", rising(30, 130).replace("\n", "\r\n"))
+    write_file("in/wye/dry", "0\n".repeat(50))
+    write_file("in/wye/winter", rising(500, 600))
+    expect run_command("in --header-prefix '#'") == CommandResult { stdout: whole_report }
+  })
+}
+
+const whole_report = """
+  5 downloads with 450 readings, in 2 chains
+
+  Chain 1
+    avon/spring: 100 readings
+    avon/summer: 100 readings
+    avon/autumn: 100 readings
+
+  Chain 2
+    wye/winter: 100 readings
+
+  Kept, but too short or too flat to place (see --min-overlap, --value-field)
+    wye/dry: 50 readings, 0 changes of value
+
+  """
 
 test "an archive that can't be opened" with scenarios {
   with_tool(() => {

@@ -2,18 +2,31 @@
 import codec
 import system
 import ./archive { Skipped }
-import ./download { Download, MinOverlap }
+import ./download { Download }
+import ./survey { Survey }
 
-pub fn report(downloads: [Download], min_overlap: MinOverlap, skipped: [Skipped]) -> Text {
-  total = downloads.sum(download => download.readings.size)
-  var out = "{download_count(downloads.size)} with {reading_count(total)}\n"
-  unplaced = downloads.filter_map(download => {
-    if download.can_be_joined(min_overlap) { none } else { unplaced_line(download) }
-  })
+pub fn report(survey: Survey, skipped: [Skipped]) -> Text {
+  var out = summary(survey)
+  for index, chain in survey.chains {
+    lines = chain.members.map(member => member_line(survey, member.id))
+    add_section(edit out, "Chain {index + 1}", lines)
+  }
 
+  unplaced = survey.unplaced.map(id => unplaced_line(survey.downloads[id]))
   add_section(edit out, unplaced_title, unplaced)
   add_section(edit out, "Not surveyed", skipped.map(skipped_line))
   out
+}
+
+fn summary(survey: Survey) -> Text {
+  downloads = download_count(survey.downloads.size)
+  readings = reading_count(survey.downloads.sum(download => download.readings.size))
+  "{downloads} with {readings}, in {survey.chains.size.with_noun("chain", "chains")}\n"
+}
+
+fn member_line(survey: Survey, id: Size) -> Text {
+  download = survey.downloads[id]
+  "{shown_name(download.name)}: {reading_count(download.readings.size)}"
 }
 
 fn download_count(count: Int) -> Text { count.with_noun("download", "downloads") }
