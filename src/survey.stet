@@ -2,10 +2,13 @@
 import ./chains { Chain, find_chains }
 import ./download { Download, MinOverlap }
 import ./overlaps { Overlap, find_overlaps }
+import ./selection { select }
+import ./verdicts { Verdict }
 
 pub data Survey {
   downloads: [Download],
   overlaps: List<List<Overlap>>,  // for each download
+  verdicts: List<Verdict>,        // for each download
   chains: List<Chain>,
   unplaced: List<Size>,  // the downloads that are too short or too flat to be in any chain
 }
@@ -18,5 +21,6 @@ pub fn Survey.of(downloads: [Download], min_overlap: MinOverlap) -> Survey {
 
   overlaps = find_overlaps(downloads, min_overlap)
   chains = find_chains(placed, downloads, overlaps)
-  Survey { downloads, overlaps, chains, unplaced }
+  verdicts = select(downloads, overlaps, chains, min_overlap)
+  Survey { downloads, overlaps, verdicts, chains, unplaced }
 }

@@ -1,4 +1,4 @@
-import ./samples { parsed, rising }
+import ./samples { Level, lines_of, parsed, rising }
 
 fn chains_of(files: [Text]) -> List<List<Int>> {
   Survey.of(parsed(files), 32).chains.map(chain => chain.members.map(member => Int(member.id)))
@@ -21,4 +21,98 @@ test "a short or empty download is in no chain" {
   files = [rising(0, 100), rising(0, 31), ""]
   expect chains_of(files) == [[0]]
   expect Survey.of(parsed(files), 32).unplaced == [1, 2]
+}
+
+fn kept_of(files: [Text], min_overlap: MinOverlap = 32) -> List<Int> {
+  var kept = List<Int>()
+  for id, verdict in Survey.of(parsed(files), min_overlap).verdicts {
+    if verdict is :keep { kept.push(id) }
+  }
+
+  kept
+}
+
+test "a download inside another is redundant, and so are all but the first of its copies" {
+  expect kept_of([rising(10, 50), rising(0, 100), rising(0, 100), rising(0, 100)]) == [1]
+}
+
+test "a download that two others hold between them is redundant, unless it's what joins them" {
+  expect kept_of([rising(0, 100), rising(30, 130), rising(68, 168)]) == [0, 2]
+  expect kept_of([rising(0, 100), rising(30, 130), rising(69, 169)]) == [0, 1, 2]
+}
+
+test "one long download is kept in preference to its parts" {
+  expect kept_of([rising(0, 70), rising(30, 100), rising(0, 100)]) == [2]
+}
+
+test "the same readings in another order aren't redundant" {
+  expect kept_of([rising(0, 100), rising(50, 100) + rising(0, 50)]) == [0, 1]
+}
+
+test "a good copy is kept beside two that are damaged in different places" {
+  good = rising(0, 200)
+  expect kept_of([good, good.replace("\n50\n", "\nx\n"), good.replace("\n150\n", "\nx\n")])
+    == [0, 1, 2]
+}
+
+test "flat, short and empty downloads are kept, even if they have a copy" {
+  contents = each("0\n".repeat(99), rising(0, 31), "")
+  expect kept_of([contents, contents]) == [0, 1]
+}
+
+type Point = Int where 0 <= it <= 20
+
+// A slow model, which tries every set of the spans. Each one has to lie inside a run of chosen
+// spans that overlap by at least `min_overlap`.
+fn fewest_to_keep(spans: [(Int, Int)], min_overlap: Int) -> Int {
+  var fewest = spans.size
+  for choice in 0..1 << spans.size {
+    var chosen = List<(Int, Int)>()
+    for index, span in spans {
+      if ((choice >> index) & 1) == 1 { chosen.push(span) }
+    }
+
+    var runs = List<(Int, Int)>()
+    for (start, end) in chosen.sorted() {
+      if edit runs.last() is some(run) and run.1 - start >= min_overlap {
+        run.1 = max(run.1, end)
+      } else {
+        runs.push((start, end))
+      }
+    }
+
+    if spans.all(span => runs.any(run => run.0 <= span.0 and span.1 <= run.1)) {
+      fewest = min(fewest, chosen.size)
+    }
+  }
+
+  fewest
+}
+
+test "where all copies agree, no smaller set would do" (visits: [(Point, Point); 7]) {
+  spans = visits.map(((start, extra)) => (Int(start), start + 3 + extra / 2))
+  files = spans.map(((start, end)) => rising(start, end))
+  expect kept_of(files, 3).size == fewest_to_keep(spans, 3)
+}
+
+test "dropping the redundant downloads loses no reading and breaks no chain" (
+  series: [Level; 40],
+  visits: [(Point, Point, Point?); 6],
+) {
+  files = visits.map(((start, size, damage)) => {
+    var levels = series[start..start + size].list()
+    if damage is some(at) and at < levels.size { levels[at] = :low }
+    lines_of(levels)
+  })
+
+  kept = kept_of(files, 3).map(id => files[id])
+  expect Survey.of(parsed(kept), 3).chains.size == Survey.of(parsed(files), 3).chains.size
+
+  // Every three readings in a row are still together somewhere.
+  for contents in files {
+    lines = contents.lines()
+    for at in 0..lines.size {
+      expect kept.any(each => each.contains(lines[at..].first_items(3).join("\n")))
+    }
+  }
 }
