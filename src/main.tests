@@ -9,6 +9,7 @@ test "a whole report" with scenarios {
     write_file("in/avon/spring", "# Avon, spring\n" + rising(0, 100))
     write_file("in/avon/autumn", "# AVON\n# autumn\n" + rising(60, 160))
     write_file("in/avon/summer", rising(30, 130).replace("\n", "\r\n"))
+    write_file("in/avon/extract", rising(70, 120))
     write_file("in/wye/dry", "0\n".repeat(50))
     write_file("in/wye/winter", rising(500, 600))
     expect run_command("in --header-prefix '#'") == CommandResult { stdout: whole_report }
@@ -16,15 +17,17 @@ test "a whole report" with scenarios {
 }
 
 const whole_report = """
-  5 downloads with 450 readings, in 2 chains
+  6 downloads with 500 readings, in 2 chains
+  4 to keep, 2 redundant
 
   Chain 1
-    avon/spring: 100 readings
-    avon/summer: 100 readings
-    avon/autumn: 100 readings
+    keep       avon/spring: 100 readings
+    redundant  avon/summer: 100 readings, contained in avon/spring + avon/autumn
+    keep       avon/autumn: 100 readings, continues avon/spring (40 shared)
+    redundant  avon/extract: 50 readings, contained in avon/autumn
 
   Chain 2
-    wye/winter: 100 readings
+    keep       wye/winter: 100 readings
 
   Kept, but too short or too flat to place (see --min-overlap, --value-field)
     wye/dry: 50 readings, 0 changes of value

@@ -21,14 +21,27 @@ pub fn report(survey: Survey, skipped: [Skipped]) -> Text {
 fn summary(survey: Survey) -> Text {
   downloads = download_count(survey.downloads.size)
   readings = reading_count(survey.downloads.sum(download => download.readings.size))
-  "{downloads} with {readings}, in {survey.chains.size.with_noun("chain", "chains")}\n"
+  kept = survey.verdicts.count(verdict => verdict is :keep)
+  """
+    {downloads} with {readings}, in {survey.chains.size.with_noun("chain", "chains")}
+    {kept.with_commas()} to keep, {(survey.verdicts.size - kept).with_commas()} redundant
+
+    """
 }
 
 fn member_line(survey: Survey, id: Size) -> Text {
-  download = survey.downloads[id]
-  "{shown_name(download.name)}: {reading_count(download.readings.size)}"
+  download = "{name_of(survey, id)}: {reading_count(survey.downloads[id].readings.size)}"
+  if survey.verdicts[id] is :redundant(cover) {
+    holders = cover.map(piece => name_of(survey, piece.holder))
+    return "redundant  {download}, contained in {holders.join(" + ")}"
+  }
+
+  earlier = survey.predecessor(id) else return "keep       {download}"
+  shared = earlier.stretches[0].size.with_commas()
+  "keep       {download}, continues {name_of(survey, earlier.other)} ({shared} shared)"
 }
 
+fn name_of(survey: Survey, id: Size) -> Text { shown_name(survey.downloads[id].name) }
 fn download_count(count: Int) -> Text { count.with_noun("download", "downloads") }
 fn reading_count(count: Int) -> Text { count.with_noun("reading", "readings") }
 

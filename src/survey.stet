@@ -24,3 +24,16 @@ pub fn Survey.of(downloads: [Download], min_overlap: MinOverlap) -> Survey {
   verdicts = select(downloads, overlaps, chains, min_overlap)
   Survey { downloads, overlaps, verdicts, chains, unplaced }
 }
+
+// The overlap with the kept download that this one continues. If there are several, it's the
+// longest.
+pub fn Survey.predecessor(self, id: Size) -> Overlap? {
+  @overlaps[id]
+    .filter(overlap => {
+      stretch = overlap.stretches[0]
+      @verdicts[overlap.other] is :keep
+        and stretch.here == 0
+        and stretch.end_there() == @downloads[overlap.other].readings.size
+    })
+    .max_by(overlap => overlap.stretches[0].size)
+}
