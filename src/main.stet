@@ -18,6 +18,7 @@ data Options {
   header_prefixes: List<Prefix>,  // then ignore lines that begin with this, until one doesn't
   value_field: values.Field?,     // where the value is, if not in the last field that isn't a time
   min_overlap: MinOverlap = 32,   // readings that join two files, not counting repeats of a value
+  station_depth: Size = 1,        // how many folders make a station's name: 2 for COUNTRY/STATION
 }
 
 type Prefix = Text where not it.is_empty(), "can't be empty"
@@ -27,7 +28,8 @@ Options is cli.Cli {
   header_lines as "--header-lines N",
   header_prefixes as "--header-prefix TEXT",
   value_field as "--value-field N",
-  min_overlap as "--min-overlap N"
+  min_overlap as "--min-overlap N",
+  station_depth as "--station-depth N"
 }
 
 fn Options.layout(self) -> Layout {
@@ -50,7 +52,8 @@ fn main() -> u8 {
 
   layout = options.layout()
   downloads = parallel.map(found.files, file => Download.parse(file.name, file.contents, layout))
-  output = report.report(Survey.of(downloads, options.min_overlap), found.skipped)
+  survey = Survey.of(downloads, options.min_overlap, options.station_depth)
+  output = report.report(survey, found.skipped)
   io.with_stdout(add => add(output)) catch e {
     return io.report(exit_output_lost, "survey: the output is incomplete: {e}")
   }

@@ -20,19 +20,40 @@ const whole_report = """
   6 downloads with 500 readings, in 2 chains
   4 to keep, 2 redundant
 
-  Chain 1
+  Chain 1: avon
     keep       avon/spring: 100 readings
     redundant  avon/summer: 100 readings, contained in avon/spring + avon/autumn
     keep       avon/autumn: 100 readings, continues avon/spring (40 shared)
     redundant  avon/extract: 50 readings, contained in avon/autumn
 
-  Chain 2
+  Chain 2: wye
     keep       wye/winter: 100 readings
 
   Kept, but too short or too flat to place (see --min-overlap, --value-field)
     wye/dry: 50 readings, 0 changes of value
 
   """
+
+test "a misfiled download is named, and its copy in the right place is the one kept"
+    with scenarios {
+  with_tool(() => {
+    write_file("in/uk/avon/stray", rising(0, 100))
+    write_file("in/uk/wye/a", rising(0, 100))
+    write_file("in/uk/wye/b", rising(60, 160))
+    write_file("in/uk/wye/c", rising(500, 600))
+    write_file("in/fr/loire/c", rising(500, 600))
+
+    output = run_command("in --station-depth 2").stdout
+    expect output.contains("redundant  uk/avon/stray: 100 readings, contained in uk/wye/a\n")
+    expect output.ends_with("""
+      Shelved under the wrong station
+        chain 1 is evenly split, and may belong under fr/loire or uk/wye
+        uk/avon/stray belongs under uk/wye, which has 2 of the 3 downloads in chain 2
+
+      """)
+    expect not run_command("in --station-depth 0").stdout.contains("wrong station")
+  })
+}
 
 test "an archive that can't be opened" with scenarios {
   with_tool(() => {

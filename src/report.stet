@@ -3,14 +3,17 @@ import codec
 import system
 import ./archive { Skipped }
 import ./download { Download }
+import ./stations { Home }
 import ./survey { Survey }
 
 pub fn report(survey: Survey, skipped: [Skipped]) -> Text {
   var out = summary(survey)
   for index, chain in survey.chains {
     lines = chain.members.map(member => member_line(survey, member.id))
-    add_section(edit out, "Chain {index + 1}", lines)
+    add_section(edit out, "Chain {index + 1}: {home_name(survey.homes[index])}", lines)
   }
+
+  add_section(edit out, "Shelved under the wrong station", misfiled_lines(survey))
 
   unplaced = survey.unplaced.map(id => unplaced_line(survey.downloads[id]))
   add_section(edit out, unplaced_title, unplaced)
@@ -39,6 +42,34 @@ fn member_line(survey: Survey, id: Size) -> Text {
   earlier = survey.predecessor(id) else return "keep       {download}"
   shared = earlier.stretches[0].size.with_commas()
   "keep       {download}, continues {name_of(survey, earlier.other)} ({shared} shared)"
+}
+
+fn home_name(home: Home) -> Text {
+  match home {
+    :station(name, _) => shown_name(name)
+    :tied(names) => names.map(name => shown_name(name)).join(" or ")
+    :unshelved => "no station"
+  }
+}
+
+fn misfiled_lines(survey: Survey) -> List<Text> {
+  var lines = List<Text>()
+  for index, chain in survey.chains {
+    home = survey.homes[index]
+    match home {
+      :station(_, count) => for member in chain.members {
+        if not survey.misfiled.has(member.id) { continue }
+
+        evidence = "which has {count} of the {chain.members.size} downloads in chain {index + 1}"
+        lines.push("{name_of(survey, member.id)} belongs under {home_name(home)}, {evidence}")
+      }
+      :tied(_) =>
+        lines.push("chain {index + 1} is evenly split, and may belong under {home_name(home)}")
+      :unshelved => {}
+    }
+  }
+
+  lines
 }
 
 fn name_of(survey: Survey, id: Size) -> Text { shown_name(survey.downloads[id].name) }

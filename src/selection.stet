@@ -10,10 +10,11 @@ pub fn select(
   downloads: [Download],
   overlaps: [List<Overlap>],
   chains: [Chain],
+  misfiled: Set<Size>,
   min_overlap: MinOverlap,
 ) -> List<Verdict> {
   pieces = List.filled_by(downloads.size, id => clean_pieces(downloads, id, overlaps[id]))
-  order = drop_order(downloads, pieces, chains)
+  order = drop_order(downloads, pieces, chains, misfiled)
   var turns = List.filled(downloads.size, 0)
   for turn, id in order { turns[id] = turn }
 
@@ -41,11 +42,19 @@ fn clean_pieces(downloads: [Download], id: Size, overlaps: [Overlap]) -> List<Pi
 }
 
 // Downloads that lie inside a longer one go first, and then the rest from the start of each chain.
-// Where all copies agree, that leaves as few as possible. Of identical copies, the last stays.
-fn drop_order(downloads: [Download], pieces: [List<Piece>], chains: [Chain]) -> List<Size> {
+// Where all copies agree, that leaves as few as possible. Of identical copies, the one that stays
+// is under the right station if any is, and then the first by name.
+fn drop_order(
+  downloads: [Download],
+  pieces: [List<Piece>],
+  chains: [Chain],
+  misfiled: Set<Size>,
+) -> List<Size> {
   var inner = List<Size>(), outer = List<Size>()
   for chain in chains {
-    for member in chain.members.sorted_by(each => (each.start, each.end, -each.id)) {
+    members =
+      chain.members.sorted_by(each => (each.start, each.end, not misfiled.has(each.id), -each.id))
+    for member in members {
       size = downloads[member.id].readings.size
       is_inner = pieces[member.id].any(piece => {
         piece.stretch.size == size and downloads[piece.holder].readings.size > size
