@@ -8,14 +8,7 @@ pub data Member { id: Size, start: Int, end: Int }
 
 // The members are in the order that they start, and of two that start together, the longer is
 // first.
-pub data Chain { members: List<Member> } where not members.is_empty()
-
-pub fn Chain.first(self) -> Size { @members[0].id }
-
-// The download that reaches furthest, which needn't be the last to start.
-pub fn Chain.last(self) -> Size {
-  (@members.max_by(member => member.end) else panic("a chain has members")).id
-}
+pub data Chain { members: List<Member> }
 
 // Returns the chains that hold the downloads in `ids`. Copies that disagree in places are still
 // from one gauge, so any overlap is a link.

@@ -22,6 +22,9 @@ pub type Download {
   ignored_lines: List<Size>,
 }
 
+// One reading of one download, by their indexes.
+pub data Place { id: Size, at: Size }
+
 const byte_order_mark = "\u{feff}"
 
 pub fn Download.parse(name: Str, contents: [u8], layout: Layout) -> Download {

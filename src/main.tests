@@ -55,6 +55,31 @@ test "a misfiled download is named, and its copy in the right place is the one k
   })
 }
 
+// A reading for each day from `start` up to `end` of January.
+fn january(start: Int, end: Int) -> Text {
+  var lines = "date,level\n"
+  for day in start..end { lines.add("2026-01-{day.zero_pad(2)},{day % 7}\n") }
+  lines
+}
+
+test "a break is shown by the readings on each side, and a misfiled download leaves none"
+    with scenarios {
+  with_tool(() => {
+    write_file("in/avon/a", january(25, 31))
+    write_file("in/avon/b", january(1, 10))
+    write_file("in/wye/stray", january(6, 15))
+    write_file("in/avon/c", january(11, 20))
+    expect run_command("in --header-lines 1 --min-overlap 4").stdout.contains("""
+      Breaks
+        avon: nothing joins chain 2 to chain 1
+          ends    avon/c:10: 2026-01-19,5
+          begins  avon/a:2: 2026-01-25,4
+
+      Shelved under the wrong station
+      """)
+  })
+}
+
 test "an archive that can't be opened" with scenarios {
   with_tool(() => {
     write_file("file", "1\n")

@@ -2,7 +2,8 @@
 import codec
 import system
 import ./archive { Skipped }
-import ./download { Download }
+import ./breaks { Break }
+import ./download { Download, Place }
 import ./stations { Home }
 import ./survey { Survey }
 
@@ -13,6 +14,7 @@ pub fn report(survey: Survey, skipped: [Skipped]) -> Text {
     add_section(edit out, "Chain {index + 1}: {home_name(survey.homes[index])}", lines)
   }
 
+  add_section(edit out, "Breaks", survey.breaks().flat_map(each => break_lines(survey, each)))
   add_section(edit out, "Shelved under the wrong station", misfiled_lines(survey))
 
   unplaced = survey.unplaced.map(id => unplaced_line(survey.downloads[id]))
@@ -50,6 +52,27 @@ fn home_name(home: Home) -> Text {
     :tied(names) => names.map(name => shown_name(name)).join(" or ")
     :unshelved => "no station"
   }
+}
+
+fn break_lines(survey: Survey, found: Break) -> List<Text> {
+  remark = match found.kind {
+    :gap => ""
+    :same_dates => ", though they cover some of the same days"
+    :undated => ", and their order isn't known"
+  }
+
+  station = home_name(survey.homes[found.before])
+  [
+    "{station}: nothing joins chain {found.before + 1} to chain {found.after + 1}{remark}",
+    "  ends    {quote(survey, survey.ends_of(found.before).1)}",
+    "  begins  {quote(survey, survey.ends_of(found.after).0)}",
+  ]
+}
+
+// A reading, after the file and the line that it's on.
+fn quote(survey: Survey, place: Place) -> Text {
+  line_number = survey.downloads[place.id].line_number(place.at)
+  "{name_of(survey, place.id)}:{line_number}: {shown(survey.reading_at(place))}"
 }
 
 fn misfiled_lines(survey: Survey) -> List<Text> {

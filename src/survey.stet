@@ -1,6 +1,7 @@
 // Runs each stage of the survey on the downloads, which it refers to by their indexes.
+import ./breaks { Break, Span, find_breaks }
 import ./chains { Chain, find_chains }
-import ./download { Download, MinOverlap }
+import ./download { Download, MinOverlap, Place }
 import ./overlaps { Overlap, find_overlaps }
 import ./selection { select }
 import ./stations { Home, home_of, station_of }
@@ -54,3 +55,30 @@ pub fn Survey.predecessor(self, id: Size) -> Overlap? {
     })
     .max_by(overlap => overlap.stretches[0].size)
 }
+
+// The breaks in each station's record, in order of station.
+pub fn Survey.breaks(self) -> List<Break> {
+  var spans_by_station = Map<Text, List<Span>>()
+  for chain, home in @homes {
+    :station(name, _) = home else continue
+    (first, last) = @ends_of(chain)
+    span = Span { chain, first: @reading_at(first), last: @reading_at(last) }
+    spans_by_station.get_or_insert(name, []).push(span)
+  }
+
+  spans_by_station.entry_list()
+    .sorted_by(entry => entry.key[..])
+    .flat_map(entry => find_breaks(entry.value))
+}
+
+// Where the first and last readings of a chain are, in downloads that are kept.
+pub fn Survey.ends_of(self, chain: Size) -> (Place, Place) {
+  kept = @chains[chain].members.filter(member => @verdicts[member.id] is :keep)
+  last = kept.max_by(member => member.end) else panic("a chain keeps at least one download")
+  (
+    Place { id: kept[0].id, at: 0 },
+    Place { id: last.id, at: @downloads[last.id].readings.size - 1 },
+  )
+}
+
+pub fn Survey.reading_at(self, place: Place) -> [u8] { @downloads[place.id].readings[place.at] }

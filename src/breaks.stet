@@ -1,0 +1,64 @@
+// Finds the breaks in a station's record, which lie between its chains.
+import time { Date }
+
+// The first and last readings of the chain with this index.
+pub data Span { chain: Size, first: [u8], last: [u8] }
+
+pub type Kind =
+  | gap         // `after` begins on or after the day that `before` ends
+  | same_dates  // they cover some of the same days, so one may be from another gauge
+  | undated     // the readings don't say which of the two is earlier
+
+// `before` and `after` are the indexes of two chains.
+pub data Break { before: Size, after: Size, kind: Kind }
+
+// Takes the chains of one station, and returns a break for each but the first.
+pub fn find_breaks(spans: [Span]) -> List<Break> {
+  var dated = List<Dated>(), undated = List<Size>()
+  for span in spans {
+    if date_of(span.first) is some(start) and date_of(span.last) is some(end) {
+      dated.push(Dated { chain: span.chain, start, end, first: span.first })
+    } else {
+      undated.push(span.chain)
+    }
+  }
+
+  // Within a day, the rest of the reading starts with the time.
+  dated.sort_by(each => (each.start, each.first))
+
+  var breaks = List<Break>(), furthest: Dated? = none
+  for next in dated {
+    if furthest is some(before) {
+      kind: Kind = if next.start < before.end { :same_dates } else { :gap }
+      breaks.push(Break { before: before.chain, after: next.chain, kind })
+      if next.end < before.end { continue }
+    }
+
+    furthest = next
+  }
+
+  var previous = furthest?.chain
+  for chain in undated {
+    if previous is some(before) { breaks.push(Break { before, after: chain, kind: :undated }) }
+    previous = chain
+  }
+
+  breaks
+}
+
+data Dated { chain: Size, start: Date, end: Date, first: [u8] }
+
+// Reads a date at the start of a reading, as 2026-01-31, 2026/01/31 or 31.01.2026. One such as
+// 01/02/2026 means different days in different countries, so it isn't read.
+fn date_of(reading: [u8]) -> Date? {
+  stamp = try reading.trim_start().trim_start_chars("\"").slice(0, 10)
+  (year, month, day) = if stamp[4] is '-' | '/' and stamp[7] == stamp[4] {
+    (stamp[..4], stamp[5..7], stamp[8..])
+  } else if stamp[2] == '.' and stamp[5] == '.' {
+    (stamp[6..], stamp[3..5], stamp[..2])
+  } else {
+    return none
+  }
+
+  Date.of(try year.parse_digits(10), try month.parse_digits(10), try day.parse_digits(10))
+}

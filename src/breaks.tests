@@ -1,0 +1,34 @@
+fn breaks_of(ends: [(Str, Str)]) -> List<(Int, Int, Kind)> {
+  spans =
+    List.filled_by(ends.size, chain => Span { chain, first: ends[chain].0, last: ends[chain].1 })
+  find_breaks(spans).map(each => (Int(each.before), Int(each.after), each.kind))
+}
+
+test "only dates that mean the same everywhere are read" {
+  expect date_of(each("2026-01-31T08:15Z,1", "\"2026/01/31\",1", "31.01.2026;1"))
+    == Date.of(2026, 1, 31)
+  expect date_of(each("01/02/2026,1", "2026-02-30,1", "1.25", "")) is none
+}
+
+test "one chain has no break" {
+  expect breaks_of([]).is_empty()
+  expect breaks_of([("2026-01-01", "2026-02-01")]).is_empty() and breaks_of([("1", "2")]).is_empty()
+}
+
+test "chains are put in order of date, and then of time" {
+  expect breaks_of([("01.03.2026", "01.04.2026"), ("20.12.2025", "01.02.2026")]) == [(1, 0, :gap)]
+  expect breaks_of([
+    ("2026-01-01 12:00", "2026-01-01 13:00"),
+    ("2026-01-01 08:00", "2026-01-01 09:00"),
+  ]) == [(1, 0, :gap)]
+}
+
+test "a gap starts where the record ends, and not at a chain that lies inside another" {
+  spans = [("2026-01-01", "2026-12-01"), ("2026-03-01", "2026-04-01"), ("2027-02-01", "2027-03-01")]
+  expect breaks_of(spans) == [(0, 1, :same_dates), (0, 2, :gap)]
+}
+
+test "chains with no dates come last, and their order isn't guessed" {
+  expect breaks_of([("5", "6"), ("2026-01-01", "2026-02-01"), ("1", "2")])
+    == [(1, 0, :undated), (0, 2, :undated)]
+}
