@@ -80,6 +80,27 @@ test "a break is shown by the readings on each side, and a misfiled download lea
   })
 }
 
+test "a divergence is shown by both lines, with anything unprintable escaped" with scenarios {
+  with_tool(() => {
+    write_file("in/avon/a", "# Avon\n" + rising(0, 120))
+    write_file("in/avon/b", "x\n" + rising(5, 40) + "\u{1b}[2J\n" + rising(45, 90) + "9")
+    expect run_command("in --header-prefix '#'").stdout.ends_with("""
+      Copies that diverge
+        avon/a and avon/b differ, and then agree for 35 readings
+          avon/a:6: 4
+          avon/b:1: x
+        avon/a and avon/b agree for 35 readings, and then differ
+          avon/a:42: 40
+          avon/b:37: \\x1b[2J
+          they agree again from avon/a:47 and avon/b:38
+        avon/a and avon/b agree for 45 readings, and then differ
+          avon/a:92: 90
+          avon/b:83: 9
+
+      """)
+  })
+}
+
 test "an archive that can't be opened" with scenarios {
   with_tool(() => {
     write_file("file", "1\n")

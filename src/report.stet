@@ -3,6 +3,7 @@ import codec
 import system
 import ./archive { Skipped }
 import ./breaks { Break }
+import ./divergences { Divergence }
 import ./download { Download, Place }
 import ./stations { Home }
 import ./survey { Survey }
@@ -16,6 +17,9 @@ pub fn report(survey: Survey, skipped: [Skipped]) -> Text {
 
   add_section(edit out, "Breaks", survey.breaks().flat_map(each => break_lines(survey, each)))
   add_section(edit out, "Shelved under the wrong station", misfiled_lines(survey))
+
+  divergences = survey.divergences().flat_map(each => divergence_lines(survey, each))
+  add_section(edit out, "Copies that diverge", divergences)
 
   unplaced = survey.unplaced.map(id => unplaced_line(survey.downloads[id]))
   add_section(edit out, unplaced_title, unplaced)
@@ -69,12 +73,6 @@ fn break_lines(survey: Survey, found: Break) -> List<Text> {
   ]
 }
 
-// A reading, after the file and the line that it's on.
-fn quote(survey: Survey, place: Place) -> Text {
-  line_number = survey.downloads[place.id].line_number(place.at)
-  "{name_of(survey, place.id)}:{line_number}: {shown(survey.reading_at(place))}"
-}
-
 fn misfiled_lines(survey: Survey) -> List<Text> {
   var lines = List<Text>()
   for index, chain in survey.chains {
@@ -93,6 +91,31 @@ fn misfiled_lines(survey: Survey) -> List<Text> {
   }
 
   lines
+}
+
+fn divergence_lines(survey: Survey, divergence: Divergence) -> List<Text> {
+  names = "{name_of(survey, divergence.here.id)} and {name_of(survey, divergence.there.id)}"
+  heading = match divergence.kind {
+    :after(agreed, _) => "{names} agree for {reading_count(agreed)}, and then differ"
+    :before(agreed) => "{names} differ, and then agree for {reading_count(agreed)}"
+  }
+
+  var lines: List<Text> = [heading]
+  for place in [divergence.here, divergence.there] { lines.push("  {quote(survey, place)}") }
+  if divergence.kind is :after(_, some((here, there))) {
+    lines.push("  they agree again from {location(survey, here)} and {location(survey, there)}")
+  }
+
+  lines
+}
+
+fn quote(survey: Survey, place: Place) -> Text {
+  "{location(survey, place)}: {shown(survey.reading_at(place))}"
+}
+
+// A file and a line in it, as an editor would take them.
+fn location(survey: Survey, place: Place) -> Text {
+  "{name_of(survey, place.id)}:{survey.downloads[place.id].line_number(place.at)}"
 }
 
 fn name_of(survey: Survey, id: Size) -> Text { shown_name(survey.downloads[id].name) }

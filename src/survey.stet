@@ -1,6 +1,7 @@
 // Runs each stage of the survey on the downloads, which it refers to by their indexes.
 import ./breaks { Break, Span, find_breaks }
 import ./chains { Chain, find_chains }
+import ./divergences { Divergence, find_divergences }
 import ./download { Download, MinOverlap, Place }
 import ./overlaps { Overlap, find_overlaps }
 import ./selection { select }
@@ -43,13 +44,15 @@ pub fn Survey.of(
   Survey { downloads, overlaps, verdicts, misfiled, chains, homes, unplaced }
 }
 
+pub fn Survey.is_kept(self, id: Size) -> Bool { @verdicts[id] is :keep }
+
 // The overlap with the kept download that this one continues. If there are several, it's the
 // longest.
 pub fn Survey.predecessor(self, id: Size) -> Overlap? {
   @overlaps[id]
     .filter(overlap => {
       stretch = overlap.stretches[0]
-      @verdicts[overlap.other] is :keep
+      @is_kept(overlap.other)
         and stretch.here == 0
         and stretch.end_there() == @downloads[overlap.other].readings.size
     })
@@ -73,7 +76,7 @@ pub fn Survey.breaks(self) -> List<Break> {
 
 // Where the first and last readings of a chain are, in downloads that are kept.
 pub fn Survey.ends_of(self, chain: Size) -> (Place, Place) {
-  kept = @chains[chain].members.filter(member => @verdicts[member.id] is :keep)
+  kept = @chains[chain].members.filter(member => @is_kept(member.id))
   last = kept.max_by(member => member.end) else panic("a chain keeps at least one download")
   (
     Place { id: kept[0].id, at: 0 },
@@ -82,3 +85,17 @@ pub fn Survey.ends_of(self, chain: Size) -> (Place, Place) {
 }
 
 pub fn Survey.reading_at(self, place: Place) -> [u8] { @downloads[place.id].readings[place.at] }
+
+// A redundant download agrees with those that hold it, so its divergences would repeat theirs.
+pub fn Survey.divergences(self) -> List<Divergence> {
+  var found = List<Divergence>()
+  for id, overlaps in @overlaps {
+    for overlap in overlaps {
+      if id < overlap.other and @is_kept(id) and @is_kept(overlap.other) {
+        found.append(find_divergences(@downloads, id, overlap))
+      }
+    }
+  }
+
+  found
+}

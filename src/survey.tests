@@ -116,3 +116,44 @@ test "dropping the redundant downloads loses no reading and breaks no chain" (
     }
   }
 }
+
+// The two readings at each divergence.
+fn divergences_of(files: [Text], min_overlap: MinOverlap = 32) -> List<Text> {
+  downloads = parsed(files)
+  survey = Survey.of(downloads, min_overlap)
+  survey.divergences().map(each => {
+    "{survey.reading_at(each.here).utf8_lossy()}/{survey.reading_at(each.there).utf8_lossy()}"
+  })
+}
+
+test "a download that ends hasn't diverged" {
+  expect divergences_of([rising(0, 100), rising(60, 160), rising(10, 50)]).is_empty()
+}
+
+test "a divergence is found at either end of an overlap, or in its middle" {
+  at = each(0, 5, 50, 95, 99)
+  expect divergences_of([rising(0, 100), rising(0, at) + "x\n" + rising(at + 1, 100)]) == ["{at}/x"]
+}
+
+test "a download that was cut off in a line diverges there" {
+  expect divergences_of([rising(0, 100), rising(0, 75) + "7"]) == ["75/7"]
+}
+
+test "a divergence is reported once, however many redundant copies show it" {
+  files = [rising(0, 100), rising(10, 90), rising(0, 100), rising(0, 50) + rising(700, 800)]
+  expect divergences_of(files) == ["50/700"]
+}
+
+test "dropping the redundant downloads hides no disagreement" (visits: [(Point, Point, Bool); 6]) {
+  files = visits.map(((start, size, is_damaged)) => {
+    contents = rising(100 + start, 103 + start + size)
+    if is_damaged { contents.replace("115", "x") } else { contents }
+  })
+
+  disagree = ["112\n113\n114\n115\n", "112\n113\n114\nx\n"].all(
+    version => files.any(each => each.contains(version))
+  )
+  found = divergences_of(files, 3)
+  expect found.all(each => each == "115/x" or each == "x/115")
+  if disagree { expect not found.is_empty() }
+}
