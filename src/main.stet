@@ -6,6 +6,7 @@ import io
 import parallel
 import ./archive
 import ./download { Download, Layout, MinOverlap }
+import ./listing { Which, listing }
 import ./report
 import ./survey { Survey }
 import ./values
@@ -19,7 +20,9 @@ data Options {
   value_field: values.Field?,     // where the value is, if not in the last field that isn't a time
   min_overlap: MinOverlap = 32,   // readings that join two files, not counting repeats of a value
   station_depth: Size = 1,        // how many folders make a station's name: 2 for COUNTRY/STATION
-}
+  list: Which?,                   // print just the paths of these downloads
+  null: Bool,                     // end each path with a NUL byte, for xargs -0
+} where list is not none or not null, "--null needs --list"
 
 type Prefix = Text where not it.is_empty(), "can't be empty"
 
@@ -29,7 +32,9 @@ Options is cli.Cli {
   header_prefixes as "--header-prefix TEXT",
   value_field as "--value-field N",
   min_overlap as "--min-overlap N",
-  station_depth as "--station-depth N"
+  station_depth as "--station-depth N",
+  list as "--list",
+  null as "-0 --null"
 }
 
 fn Options.layout(self) -> Layout {
@@ -41,19 +46,31 @@ fn Options.layout(self) -> Layout {
 }
 
 const exit_partly_read: u8 = 1
-const exit_not_started: u8 = 2
+const exit_refused: u8 = 2
 const exit_output_lost: u8 = 3
 
 fn main() -> u8 {
   options = cli.read<Options>("survey") catch e { return cli.report(e) }
   found = archive.read(options.archive.path()) catch e {
-    return io.report(exit_not_started, "survey: {e}")
+    return io.report(exit_refused, "survey: {e}")
   }
 
   layout = options.layout()
   downloads = parallel.map(found.files, file => Download.parse(file.name, file.contents, layout))
   survey = Survey.of(downloads, options.min_overlap, options.station_depth)
-  output = report.report(survey, found.skipped)
+  output = if options.list is some(which) {
+    // The list is of surveyed files only, so the user has to hear of the others.
+    for skipped in found.skipped {
+      io.print_error("survey: not surveyed: {report.skipped_line(skipped)}")
+    }
+
+    listing(survey, which, options.archive.text(), options.null) catch _ {
+      return io.report(exit_refused, "survey: a path has a line break in it, so use --null")
+    }
+  } else {
+    report.report(survey, found.skipped).into_bytes()
+  }
+
   io.with_stdout(add => add(output)) catch e {
     return io.report(exit_output_lost, "survey: the output is incomplete: {e}")
   }

@@ -101,6 +101,33 @@ test "a divergence is shown by both lines, with anything unprintable escaped" wi
   })
 }
 
+test "the two lists hold every surveyed download between them" with scenarios {
+  with_tool(() => {
+    write_file("in/avon/a", rising(0, 100))
+    write_file("in/avon/b", rising(10, 60))
+    write_file("in/avon/empty", "")
+    expect run_command("in --list keep") == CommandResult { stdout: "in/avon/a\nin/avon/empty\n" }
+    expect run_command("in/ --list redundant -0") == CommandResult { stdout: "in/avon/b\u{0}" }
+    expect run_command("in -0").exit_code == 2
+  })
+}
+
+test "a download that can't be read makes no other redundant" with scenarios {
+  with_tool(() => {
+    write_file("in/avon/a", rising(0, 100))
+    write_file("in/avon/b", rising(10, 60))
+    main_host().edit_disk(disk => disk.denied = ["in/avon/a"])
+    expect run_command("in --list redundant") == CommandResult {
+      exit_code: 1,
+      stderr: """
+        survey: not surveyed: avon/a: can't be read: access is denied
+        survey: some of the archive couldn't be read
+
+        """,
+    }
+  })
+}
+
 test "an archive that can't be opened" with scenarios {
   with_tool(() => {
     write_file("file", "1\n")

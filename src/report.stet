@@ -137,7 +137,7 @@ fn unplaced_line(download: Download) -> Text {
   "{shown_name(download.name)}: {reading_count(download.readings.size)}, {changes} of value"
 }
 
-fn skipped_line(skipped: Skipped) -> Text {
+pub fn skipped_line(skipped: Skipped) -> Text {
   reason: Text = match skipped.reason {
     :hidden => "hidden"
     :link => "a symbolic link"

@@ -32,3 +32,16 @@ ln -s in shortcut
 code=0
 "$PROGRAM" in > /dev/full 2> err || code=$?
 test "$code" = 3
+
+# Listed paths are exact, even if they aren't UTF-8, so they can be passed to another program.
+seq 10 60 > "in/avon/$(printf 'caf\351')"
+seq 20 70 > "in/avon/$(printf 'b\na')"
+code=0
+"$PROGRAM" in --list redundant > out 2> err || code=$?
+test "$code" = 2
+test ! -s out
+"$PROGRAM" in --list redundant -0 > out 2> err
+printf 'in/avon/b\na\0in/avon/caf\351\0' | cmp - out
+xargs -0 rm < out
+"$PROGRAM" in > out
+expect_line '1 to keep, 0 redundant'
