@@ -20,6 +20,20 @@ pub type Download {
   pub readonly changes: List<Size>,
   // For each header line or blank line, the number of readings that come before it.
   ignored_lines: List<Size>,
+  pub readonly value_field: Field?,
+}
+  claim every change in @changes { changes_at(@readings, change, @value_field) }
+  claim @changes.is_sorted()
+
+spec fn changes_at(readings: [[u8]], at: Int, field: Field?) -> Bool {
+  0 < at < readings.size and value_of(readings[at - 1], field) != value_of(readings[at], field)
+}
+
+// Whether the readings from `start` up to `end` are more than one repeated value.
+pub spec fn Download.varies(self, start: Int, end: Int) -> Bool {
+  opaque
+
+  any at in start + 1..end { changes_at(@readings, at, @value_field) }
 }
 
 // One reading of one download, by their indexes.
@@ -41,12 +55,19 @@ pub fn Download.parse(name: Str, contents: [u8], layout: Layout) -> Download {
   }
 
   changes = find_changes(readings, layout.value_field)
-  Download { name, readings, changes, ignored_lines }
+  Download { name, readings, changes, ignored_lines, value_field: layout.value_field }
 }
 
 fn find_changes(readings: [[u8]], field: Field?) -> List<Size> {
+  claim every change in result { changes_at(readings, change, field) }
+  claim result.is_sorted()
+
   var changes = List<Size>(), previous: [u8] = []
   for index, reading in readings {
+    invariant index == 0 or previous == value_of(readings[index - 1], field)
+    invariant every change in changes { change < index and changes_at(readings, change, field) }
+    invariant changes.is_sorted()
+
     value = value_of(reading, field)
     if index > 0 and value != previous { changes.push(index) }
     previous = value
@@ -66,6 +87,8 @@ pub fn Download.line_number(self, index: Int) -> Int {
 
 // Whether sharing the readings from `start` up to `end` is enough to join two downloads.
 pub fn Download.can_join_by(self, start: Int, end: Int, min_overlap: MinOverlap) -> Bool {
+  claim if result { @varies(start, end) }
+
   first = @changes.partition_point(change => change <= start)
   @changes[first..].get(min_overlap - 2) is some(change) and change < end
 }

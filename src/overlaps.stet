@@ -19,12 +19,37 @@ pub fn Stretch.is_clean(self, here: Download, there: Download) -> Bool {
     and (@end_here() == here.readings.size or @end_there() == there.readings.size)
 }
 
+// The readings are the same in both downloads, byte for byte, and aren't one repeated value.
+pub spec fn Stretch.is_confirmed(self, here: Download, there: Download) -> Bool {
+  opaque
+
+  @here + @size <= here.readings.size
+    and @there + @size <= there.readings.size
+    and here.readings[@here..@here + @size] == there.readings[@there..@there + @size]
+    and (here.varies(@here, @here + @size) or there.varies(@there, @there + @size))
+}
+
 // What a download shares with the one whose index is `other`. There's at least one stretch, and
 // each comes after the one before it in both downloads. A clean stretch is the only one.
 pub data Overlap { other: Size, stretches: List<Stretch> }
 
+pub spec fn Overlap.is_confirmed(self, here: Download, downloads: [Download]) -> Bool {
+  @other < downloads.size
+    and @stretches.size > 0
+    and every stretch in @stretches { stretch.is_confirmed(here, downloads[@other]) }
+}
+
+// Whether `overlaps` has a list for each download, and all that's in them is confirmed.
+pub spec fn are_confirmed(overlaps: [List<Overlap>], downloads: [Download]) -> Bool {
+  overlaps.size == downloads.size and every id, own in overlaps {
+    every overlap in own { overlap.is_confirmed(downloads[id], downloads) }
+  }
+}
+
 // Returns each download's overlaps, in order of `other`. Each is listed from both of its sides.
 pub fn find_overlaps(downloads: [Download], min_overlap: MinOverlap) -> List<List<Overlap>> {
+  claim are_confirmed(result, downloads)
+
   seeds = parallel.map(downloads, download => Seeds.of(download, min_overlap))
   pairs = candidate_pairs(seeds)
   shared = parallel.map(pairs, ((a, b)) => {
@@ -33,14 +58,35 @@ pub fn find_overlaps(downloads: [Download], min_overlap: MinOverlap) -> List<Lis
 
   var overlaps = List.filled(downloads.size, List<Overlap>())
   for index, stretches in shared {
-    if stretches.is_empty() { continue }
+    invariant are_confirmed(overlaps, downloads)
 
     (a, b) = pairs[index]
-    overlaps[a].push(Overlap { other: b, stretches })
-    overlaps[b].push(Overlap { other: a, stretches: stretches.map(Stretch.flipped) })
+    prove stretches == compare(downloads[a], seeds[a], downloads[b], seeds[b], min_overlap)
+    prove every stretch in stretches { stretch.is_confirmed(downloads[a], downloads[b]) }
+    if not stretches.is_empty() {
+      record(edit overlaps, downloads, a, Overlap { other: b, stretches })
+    }
   }
 
   overlaps
+}
+
+// Adds an overlap of the download with index `id` to the lists of both its downloads.
+fn record(
+  edit overlaps: List<List<Overlap>>,
+  downloads: [Download],
+  id: Size,
+  take overlap: Overlap,
+) {
+  proved require are_confirmed(overlaps, downloads)
+  proved require id < downloads.size and overlap.is_confirmed(downloads[id], downloads)
+  claim are_confirmed(overlaps, downloads)
+
+  mirrored = Overlap { other: id, stretches: overlap.stretches.map(Stretch.flipped) }
+  prove mirrored.is_confirmed(downloads[overlap.other], downloads)
+  overlaps[overlap.other].push(mirrored)
+  prove are_confirmed(overlaps, downloads)
+  overlaps[id].push(overlap)
 }
 
 // If readings repeat, two downloads can be lined up in several ways. The longest clean one is best,
@@ -52,6 +98,8 @@ fn compare(
   there_seeds: Seeds,
   min_overlap: MinOverlap,
 ) -> List<Stretch> {
+  claim every stretch in result { stretch.is_confirmed(here, there) }
+
   var clean = List<Stretch>()
   if there_seeds.may_start_in(here_seeds) {
     start = clean_start(here.readings, there.readings)
@@ -76,6 +124,8 @@ fn stretches_in_order(
   there_seeds: Seeds,
   min_overlap: MinOverlap,
 ) -> List<Stretch> {
+  claim every stretch in result { stretch.is_confirmed(here, there) }
+
   var stretches = List<Stretch>(), done_here = 0, done_there = 0
   for seed in here_seeds.in_order {
     if seed.at < done_here { continue }
@@ -102,6 +152,8 @@ fn try_join(
   start_there: Size,
   min_overlap: MinOverlap,
 ) -> Stretch? {
+  claim if result is some(stretch) { stretch.is_confirmed(here, there) }
+
   size = here.readings[start_here..].common_prefix(there.readings[start_there..]).size
   if not here.can_join_by(start_here, start_here + size, min_overlap) { return none }
 

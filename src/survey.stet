@@ -3,7 +3,7 @@ import ./breaks { Break, Span, find_breaks }
 import ./chains { Chain, find_chains }
 import ./divergences { Divergence, find_divergences }
 import ./download { Download, MinOverlap, Place }
-import ./overlaps { Overlap, find_overlaps }
+import ./overlaps { Overlap, are_confirmed, find_overlaps }
 import ./selection { select }
 import ./stations { Home, home_of, station_of }
 import ./verdicts { Verdict }
@@ -23,6 +23,8 @@ pub fn Survey.of(
   min_overlap: MinOverlap,
   station_depth: Size = 1,
 ) -> Survey {
+  claim are_confirmed(result.overlaps, downloads)
+
   var placed = List<Size>(), unplaced = List<Size>()
   for id, download in downloads {
     if download.can_be_joined(min_overlap) { placed.push(id) } else { unplaced.push(id) }
