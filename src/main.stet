@@ -50,6 +50,9 @@ const exit_refused: u8 = 2
 const exit_output_lost: u8 = 3
 
 fn main() -> u8 {
+  // The survey never changes the archive, or any other file.
+  claim never uses files except [files.read]
+
   options = cli.read<Options>("survey") catch e { return cli.report(e) }
   found = archive.read(options.archive.path()) catch e {
     return io.report(exit_refused, "survey: {e}")

@@ -2,7 +2,7 @@
 import ./chains { Chain }
 import ./download { Download, MinOverlap }
 import ./overlaps { Overlap }
-import ./verdicts { Piece, Verdict, is_sound }
+import ./verdicts { Piece, Verdict, are_justified, is_sound, loses_no_reading }
 
 // Returns a verdict for each download. It starts by keeping them all, and tries to drop each in
 // turn.
@@ -13,6 +13,8 @@ pub fn select(
   misfiled: Set<Size>,
   min_overlap: MinOverlap,
 ) -> List<Verdict> {
+  claim are_justified(downloads, result) and loses_no_reading(downloads, result)
+
   pieces = List.filled_by(downloads.size, id => clean_pieces(downloads, id, overlaps[id]))
   order = drop_order(downloads, pieces, chains, misfiled)
   var turns = List.filled(downloads.size, 0)

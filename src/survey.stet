@@ -6,7 +6,7 @@ import ./download { Download, MinOverlap, Place }
 import ./overlaps { Overlap, are_confirmed, find_overlaps }
 import ./selection { select }
 import ./stations { Home, home_of, station_of }
-import ./verdicts { Verdict }
+import ./verdicts { Verdict, are_justified, loses_no_reading }
 
 pub data Survey {
   downloads: [Download],
@@ -24,6 +24,7 @@ pub fn Survey.of(
   station_depth: Size = 1,
 ) -> Survey {
   claim are_confirmed(result.overlaps, downloads)
+  claim are_justified(downloads, result.verdicts) and loses_no_reading(downloads, result.verdicts)
 
   var placed = List<Size>(), unplaced = List<Size>()
   for id, download in downloads {
