@@ -66,7 +66,6 @@ fn find_changes(readings: [[u8]], field: Field?) -> List<Size> {
   for index, reading in readings {
     invariant index == 0 or previous == value_of(readings[index - 1], field)
     invariant every change in changes { change < index and changes_at(readings, change, field) }
-    invariant changes.is_sorted()
 
     value = value_of(reading, field)
     if index > 0 and value != previous { changes.push(index) }

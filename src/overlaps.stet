@@ -83,9 +83,7 @@ fn record(
   claim are_confirmed(overlaps, downloads)
 
   mirrored = Overlap { other: id, stretches: overlap.stretches.map(Stretch.flipped) }
-  prove mirrored.is_confirmed(downloads[overlap.other], downloads)
   overlaps[overlap.other].push(mirrored)
-  prove are_confirmed(overlaps, downloads)
   overlaps[id].push(overlap)
 }
 

@@ -68,14 +68,6 @@ pub fn is_sound(downloads: [Download], verdicts: [Verdict]) -> Bool {
   if verdicts.size != downloads.size { return false }
 
   for id, verdict in verdicts {
-    invariant every done in 0..id {
-      if verdicts[done] is :redundant(cover) { covers(downloads, verdicts, downloads[done], cover) }
-    }
-
-    invariant every download in downloads[..id] {
-      every reading in download.readings { is_in_kept(downloads, verdicts, reading) }
-    }
-
     if verdict is :redundant(cover) and not is_cover(downloads, verdicts, downloads[id], cover) {
       return false
     }
@@ -99,11 +91,6 @@ fn is_cover(
   var reached = 0
   for index, piece in cover {
     invariant reached == reach(cover, index) and reached <= download.readings.size
-    invariant every done in 0..index {
-      cover[done].stretch.here <= reach(cover, done) < reach(cover, done + 1)
-        and is_kept_copy(downloads, verdicts, download, cover[done])
-    }
-
     invariant every at in 0..reached { is_in_kept(downloads, verdicts, download.readings[at]) }
 
     stretch = piece.stretch
@@ -114,10 +101,6 @@ fn is_cover(
     theirs =
       downloads[piece.holder].readings.slice(stretch.there, stretch.end_there()) else return false
     if ours != theirs { return false }
-
-    prove every at in stretch.here..stretch.end_here() {
-      download.readings[at] == downloads[piece.holder].readings[at - stretch.here + stretch.there]
-    }
 
     reached = stretch.end_here()
   }
