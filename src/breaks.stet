@@ -6,7 +6,7 @@ pub data Span { chain: Size, first: [u8], last: [u8] }
 
 pub type Kind =
   | gap         // `after` begins on or after the day that `before` ends
-  | same_dates  // they cover some of the same days, so one may be from another gauge
+  | same_dates  // they cover some of the same days, but share too little to be joined
   | undated     // the readings don't say which of the two is earlier
 
 // `before` and `after` are the indexes of two chains.

@@ -128,6 +128,31 @@ test "a download that can't be read makes no other redundant" with scenarios {
   })
 }
 
+test "downloads that share only a dry spell leave a break" with scenarios {
+  with_tool(() => {
+    dry = "2026-01-10,0\n2026-01-11,0\n2026-01-12,0\n2026-01-13,0\n2026-01-14,0\n"
+    write_file("in/avon/a", january(1, 10) + dry)
+    write_file("in/avon/b", january(15, 25).replace("level\n", "level\n{dry}"))
+    expect run_command("in --header-lines 1 --min-overlap 4").stdout.ends_with("""
+      Breaks
+        avon: nothing joins chain 1 to chain 2, though they cover some of the same days
+          ends    avon/a:15: 2026-01-14,0
+          begins  avon/b:2: 2026-01-10,0
+
+      """)
+  })
+}
+
+test "chains that are under no station have no breaks between them" with scenarios {
+  with_tool(() => {
+    write_file("in/a", rising(0, 100))
+    write_file("in/b", rising(200, 300))
+    expect run_command("in").stdout.ends_with("Chain 2: no station\n  keep       b: 100 readings\n")
+    expect run_command("in --station-depth 0").stdout
+      .contains(".: nothing joins chain 1 to chain 2, and their order isn't known\n")
+  })
+}
+
 test "an archive that can't be opened" with scenarios {
   with_tool(() => {
     write_file("file", "1\n")

@@ -35,7 +35,8 @@ test "$(grep -c '^  redundant' out)" = $((gauges * 19))
 test "$(grep -cE '^(Breaks|Shelved|Copies|Kept)' out)" = 0
 
 # What's kept holds every line, as other tools see it.
-"$PROGRAM" big --header-prefix '#' --list keep | grep '^big/0/' | xargs cat | grep -v '^#' | sort -u > kept
+"$PROGRAM" big --header-prefix '#' --list keep > paths
+grep '^big/0/' paths | xargs cat | grep -v '^#' | sort -u > kept
 cat big/0/* | grep -v '^#' | sort -u | cmp - kept
 
 # A sensor that flickers between two values can be lined up with itself in a great many ways.
