@@ -1,3 +1,73 @@
 # survey
 
-Finds which river gauge downloads are contained in others or continue them, and picks a small set that holds every reading.
+Finds which river gauge downloads are contained in others or continue them, and picks a small set that holds every reading. It goes by the files' contents, and not by their names or headers. It also reports breaks in a station's record, files shelved under the wrong station, and places where two copies agree and then diverge. It only reads.
+
+## Running it
+
+Build it with `stet build`, which writes tmp/main, and copy that to a folder on your PATH as `survey`. An archive has a folder for each station. Each download is a text file with a reading on each line, oldest first.
+
+    mkdir -p archive/avon archive/wye
+    { echo '# Avon, spring'; seq 1 100; } > archive/avon/spring.csv
+    { echo '# AVON'; seq 30 130; } > archive/wye/summer.csv
+    seq 60 160 > archive/avon/autumn.csv
+    seq 300 400 > archive/avon/winter.csv
+    seq 320 420 | sed 's/^390$/999/' > archive/avon/winter-copy.csv
+    survey archive --header-prefix '#'
+
+That prints:
+
+    5 downloads with 504 readings, in 2 chains
+    4 to keep, 1 redundant
+
+    Chain 1: avon
+      keep       avon/spring.csv: 100 readings
+      redundant  wye/summer.csv: 101 readings, contained in avon/spring.csv + avon/autumn.csv
+      keep       avon/autumn.csv: 101 readings, continues avon/spring.csv (41 shared)
+
+    Chain 2: avon
+      keep       avon/winter.csv: 101 readings
+      keep       avon/winter-copy.csv: 101 readings
+
+    Breaks
+      avon: nothing joins chain 1 to chain 2, and their order isn't known
+        ends    avon/autumn.csv:101: 160
+        begins  avon/winter.csv:1: 300
+
+    Shelved under the wrong station
+      wye/summer.csv belongs under avon, which has 2 of the 3 downloads in chain 1
+
+    Copies that diverge
+      avon/winter-copy.csv and avon/winter.csv agree for 70 readings, and then differ
+        avon/winter-copy.csv:71: 999
+        avon/winter.csv:91: 390
+
+| Option | What it does |
+|-|-|
+| `--header-lines N` | Ignores the first N lines of every file. |
+| `--header-prefix TEXT` | Then ignores lines that begin with TEXT, up to the first reading. It can be repeated. |
+| `--min-overlap N` | Joins two downloads only if they share N readings in a row, 32 by default. A stretch of one value counts as one reading. |
+| `--value-field N` | Says which field is the value, counting from 1. By default it's the last that isn't a date or a time. Set it if lines end with a flag, a record number or a battery voltage. |
+| `--station-depth N` | Says how many folders make a station's name: 1 by default, 2 for COUNTRY/STATION, or 0 if the archive is one station. |
+| `--list keep`, `--list redundant` | Prints just those paths. With `-0`, each ends with a NUL byte. |
+
+    survey archive --header-prefix '#' --list redundant -0 | xargs -0 -r ls -l
+
+The exit code is 0 for a finished survey, whatever it found, and 1 if part of the archive couldn't be read. It's 2 if nothing was printed because of the options, the archive's folder or a path that needs `-0`, and 3 if the output couldn't be written.
+
+The archive is held in memory, and needs about three times its size, or more if its lines are very short. On four cores, 8,000 files with 40 million readings (660 MB, already cached) took 2 seconds and 2 GB. The findings describe the files as they were read, so don't act on them if the archive has changed since. NOTES.md has the finer rules.
+
+## What's proved, and what isn't
+
+Proved:
+- Every overlap that's found is the same readings in both downloads, byte for byte.
+- No such overlap is one repeated value. Picking the value out of a line is only tested.
+- The program writes no file, apart from its standard output and error.
+
+Checked on every run, by a check that's proved, before anything is printed:
+- All the readings of a redundant download appear, in order, in downloads that are kept, so no reading is lost. The program would crash if they didn't.
+
+Only tested:
+- Reading the archive, splitting files into headers and readings, and printing the report and the lists.
+- That an overlap is as long as `--min-overlap` says, and that no two downloads that share one are missed. Both are compared with a slow model.
+- That no smaller set would do, where all copies agree and readings don't repeat. That's compared with trying every set.
+- Chains, breaks, stations and divergences, and that removing the redundant files breaks no chain. That it hides no disagreement is tested only on readings that don't repeat.
