@@ -1,4 +1,4 @@
-import ./samples { Level, lines_of }
+import ./samples { Level, Stamps, file_of, stamped }
 
 fn readings_of(contents: Str, layout: Layout = Layout {}) -> List<Text> {
   Download.parse("file", contents, layout).readings.map(reading => reading.utf8_lossy())
@@ -52,7 +52,7 @@ test "a stretch of one value counts as one reading, whatever its times" {
 }
 
 test "every stretch is judged as a count of its runs would judge it" (levels: List<Level>) {
-  contents = lines_of(levels)
+  contents = file_of(stamped(levels, each(Stamps.all)))
   download = Download.parse("file", contents, Layout {})
   for end in 0..=levels.size {
     for start in 0..=end {

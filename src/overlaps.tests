@@ -1,4 +1,7 @@
-import ./samples { Level, lines_of, parsed, rising }
+import random
+import ./samples {
+  Level, Reading, Stamps, around, draw_levels, file_of, parsed, rising, run_count, share_enough,
+}
 
 // Each stretch that the two files share, as where it starts in each and its size.
 fn shared_by(here: Str, there: Str, min_overlap: MinOverlap = 32) -> List<(Int, Int, Int)> {
@@ -37,17 +40,18 @@ test "two dry gauges aren't joined, even if their clocks agree" {
   expect shared_by(dry, dry, 2).is_empty()
 }
 
-// A slow model, which tries every two places to start.
-fn share_enough(here: [Level], there: [Level], min_overlap: Int) -> Bool {
-  for i in 0..here.size {
-    for j in 0..there.size {
-      if here[i..].common_prefix(there[j..]).chunks_by(level => level).size >= min_overlap {
-        return true
-      }
-    }
-  }
+// Checks what's found for two downloads against the slow model.
+fn expect_shared_as_in_model(here: [Reading], there: [Reading], min_overlap: MinOverlap) {
+  shared = shared_by(file_of(here), file_of(there), min_overlap)
+  expect shared.is_empty() == not share_enough(here, there, min_overlap)
 
-  false
+  var done_here = 0, done_there = 0
+  for (i, j, size) in shared {
+    expect i >= done_here and j >= done_there
+    expect here[i..i + size] == there[j..j + size]
+    expect run_count(here[i..i + size]) >= min_overlap
+    (done_here, done_there) = (i + size, j + size)
+  }
 }
 
 type SmallMinimum = Int where 2 <= it <= 7
@@ -56,18 +60,21 @@ test "two downloads overlap exactly when they share enough" (
   parts: [List<Level>; 5],
   min_overlap: SmallMinimum,
 ) {
-  here = parts[0] + parts[1] + parts[2]
-  there = parts[3] + parts[1] + parts[4]
-  shared = shared_by(lines_of(here), lines_of(there), min_overlap)
-  expect shared.is_empty() == not share_enough(here, there, min_overlap)
+  stamps = each(Stamps.all)
+  here = around(parts[0], parts[1], parts[2], stamps)
+  there = around(parts[3], parts[1], parts[4], stamps)
+  expect_shared_as_in_model(here, there, min_overlap)
+}
 
-  var done_here = 0, done_there = 0
-  for (i, j, size) in shared {
-    expect i >= done_here and j >= done_there
-    expect here[i..i + size] == there[j..j + size]
-    expect here[i..i + size].chunks_by(level => level).size >= min_overlap
-    (done_here, done_there) = (i + size, j + size)
-  }
+// Above 32, seeds no longer grow with the minimum.
+test "they do at the default minimum and above it, with a little more or less shared" (seed: u64) {
+  var rng = random.new(seed)
+  (stamps, min_overlap) = (each(Stamps.all), each(32, 40))
+  shared = draw_levels(edit rng, min_overlap + rng.between(-3, 1))
+  sides = List.filled_by(4, _ => draw_levels(edit rng, max(rng.between(-5, 15), 0)))
+  here = around(sides[0], shared, sides[1], stamps)
+  there = around(sides[2], shared, sides[3], stamps)
+  expect_shared_as_in_model(here, there, min_overlap)
 }
 
 test "a repeated stretch doesn't hide that one download continues another" {
@@ -78,6 +85,21 @@ test "a repeated stretch doesn't hide that one download continues another" {
   expect shared_by(later, earlier) == [(0, 50, 50)]
 }
 
+// The two downloads share the middle one of three parts of a series.
+fn expect_clean(parts: [List<Level>], is_contained: Bool, stamps: Stamps, min_overlap: MinOverlap) {
+  (here, there) = if is_contained {
+    (around([], parts[1], [], stamps), around(parts[0], parts[1], parts[2], stamps))
+  } else {
+    (around(parts[0], parts[1], [], stamps), around([], parts[1], parts[2], stamps))
+  }
+
+  shared = shared_by(file_of(here), file_of(there), min_overlap)
+  expect shared.size == 1
+  (i, j, size) = shared[0]
+  expect size >= parts[1].size
+  expect (i == 0 or j == 0) and (i + size == here.size or j + size == there.size)
+}
+
 test "two downloads of one series overlap cleanly, however it repeats" (
   parts: [List<Level>; 3],
   is_contained: Bool,
@@ -85,15 +107,11 @@ test "two downloads of one series overlap cleanly, however it repeats" (
 ) {
   if parts[1].chunks_by(level => level).size < min_overlap { return }
 
-  (here, there) = if is_contained {
-    (parts[1], parts[0] + parts[1] + parts[2])
-  } else {
-    (parts[0] + parts[1], parts[1] + parts[2])
-  }
+  expect_clean(parts, is_contained, each(Stamps.all), min_overlap)
+}
 
-  shared = shared_by(lines_of(here), lines_of(there), min_overlap)
-  expect shared.size == 1
-  (i, j, size) = shared[0]
-  expect size >= parts[1].size
-  expect (i == 0 or j == 0) and (i + size == here.size or j + size == there.size)
+test "they do at the default minimum too" (seed: u64, is_contained: Bool) {
+  var rng = random.new(seed)
+  parts = [rng.below(40), 32 + rng.below(3), rng.below(40)].map(runs => draw_levels(edit rng, runs))
+  expect_clean(parts, is_contained, each(Stamps.all), 32)
 }

@@ -1,10 +1,69 @@
 // Downloads for the tests to share.
+import random
 import ./download { Download, Layout }
 
 // With so few values, generated downloads are full of flat stretches and repeats.
 pub type Level = low | mid | high
 
 pub fn lines_of(levels: [Level]) -> Text { levels.map(level => "{level}\n").join("") }
+
+// What a logger writes beside each value. With dates, no two lines of a gauge are alike, even where
+// it's flat. With only a time of day, lines can repeat from one day to the next.
+pub type Stamps = absent | dated | time_of_day
+
+// A reading as the slow models see it, so that they needn't pick the value out of a line.
+pub data Reading { line: Text, level: Level }
+
+// A reading every six hours. `first` is the number of readings since the clock was set.
+pub fn stamped(levels: [Level], stamps: Stamps, first: Int = 0) -> List<Reading> {
+  List.filled_by(levels.size, index => {
+    level = levels[index]
+    hours = 6 * (first + index)
+    line = match stamps {
+      :absent => "{level}"
+      :dated => "{Moment.from_seconds(1_767_225_600 + 3600 * hours)},{level}"
+      :time_of_day => "{level};{hours.floor_mod(24)}:00"
+    }
+
+    Reading { line, level }
+  })
+}
+
+// A download with `shared` in it. Every such download has the same times for that part.
+pub fn around(before: [Level], shared: [Level], after: [Level], stamps: Stamps) -> List<Reading> {
+  stamped(before + shared + after, stamps, first: -before.size)
+}
+
+pub fn file_of(readings: [Reading]) -> Text { readings.map(each => "{each.line}\n").join("") }
+
+// The number of readings, where a stretch of one value counts as one.
+pub fn run_count(readings: [Reading]) -> Int { readings.chunks_by(each => each.level).size }
+
+// A slow model of an overlap, which tries every two places to start.
+pub fn share_enough(here: [Reading], there: [Reading], min_overlap: Int) -> Bool {
+  for i in 0..here.size {
+    for j in 0..there.size {
+      common = here[i..].common_prefix(there[j..])
+      if common.size >= min_overlap and run_count(common) >= min_overlap { return true }
+    }
+  }
+
+  false
+}
+
+// Levels that make exactly `runs` runs. Generated lists are too short for the default minimum. Some
+// runs are dry spells that are longer than that minimum, and some series only flicker.
+pub fn draw_levels(edit rng: random.Rng, runs: Int) -> List<Level> {
+  choices = if rng.chance(0.2) { 2 } else { 3 }
+  var levels = List<Level>(), level = rng.below(choices)
+  for _ in 0..runs {
+    level = (level + rng.between(1, choices - 1)) % choices
+    size = if rng.chance(0.02) { 40 } else if rng.chance(0.2) { 2 } else { 1 }
+    levels.grow_by(size, Level.all[level])
+  }
+
+  levels
+}
 
 // The readings from `start` up to `end` of a gauge that never repeats a value.
 pub fn rising(start: Int, end: Int) -> Text {

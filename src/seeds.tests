@@ -1,4 +1,4 @@
-import ./samples { Level, lines_of, parsed, rising }
+import ./samples { Level, Stamps, around, file_of, parsed, rising }
 
 fn pairs_of(files: [Text], min_overlap: MinOverlap) -> List<(Size, Size)> {
   candidate_pairs(parsed(files).map(download => Seeds.of(download, min_overlap)))
@@ -19,13 +19,15 @@ test "the shortest overlap has a seed, wherever it starts" {
 
 test "a shared stretch has a seed, whatever surrounds it" (
   shared: List<Level>,
-  around: [List<Level>; 4],
+  sides: [List<Level>; 4],
 ) {
   runs = shared.chunks_by(level => level).size
   if runs < 2 { return }
 
-  files = [lines_of(around[0] + shared + around[1]), lines_of(around[2] + shared + around[3])]
-  expect pairs_of(files, runs) == [(0, 1)]
+  stamps = each(Stamps.all)
+  here = around(sides[0], shared, sides[1], stamps)
+  there = around(sides[2], shared, sides[3], stamps)
+  expect pairs_of([file_of(here), file_of(there)], runs) == [(0, 1)]
 }
 
 test "seeds stay short for the largest minimum" {
