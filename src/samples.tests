@@ -5,8 +5,6 @@ import ./download { Download, Layout }
 // With so few values, generated downloads are full of flat stretches and repeats.
 pub type Level = low | mid | high
 
-pub fn lines_of(levels: [Level]) -> Text { levels.map(level => "{level}\n").join("") }
-
 // What a logger writes beside each value. With dates, no two lines of a gauge are alike, even where
 // it's flat. With only a time of day, lines can repeat from one day to the next.
 pub type Stamps = absent | dated | time_of_day
@@ -63,6 +61,46 @@ pub fn draw_levels(edit rng: random.Rng, runs: Int) -> List<Level> {
   }
 
   levels
+}
+
+// The start and end of one visit's download. Both are near a multiple of half the minimum, in runs,
+// so that many overlaps are just long enough or just too short.
+pub fn draw_span(edit rng: random.Rng, series: [Reading], min_overlap: Int) -> (Int, Int) {
+  runs = series.chunks_by(each => each.level)
+  step = min_overlap / 2
+  first = step * rng.below(runs.size / step)
+  ends = [first, first + step * rng.between(2, 5)].map(count => {
+    (runs.first_items(count).sum(run => run.size) + rng.between(-2, 2)).clamp(0, series.size)
+  })
+
+  (ends[0], ends[1])
+}
+
+// Nine downloads from two gauges, in no order. The gauges' clocks agree, and they share a dry
+// spell. Some downloads are damaged.
+pub fn draw_archive(seed: u64, stamps: Stamps, min_overlap: Int) -> List<List<Reading>> {
+  var rng = random.new(seed)
+  gauges = List.filled_by(2, _ => {
+    var levels = draw_levels(edit rng, 4 * min_overlap)
+    for edit level in levels[min_overlap..2 * min_overlap + 2] { level = :low }
+    stamped(levels, stamps)
+  })
+
+  List.filled_by(9, _ => {
+    series = gauges[Int(rng.chance(0.3))]
+    (start, end) = draw_span(edit rng, series, min_overlap)
+    if start >= end { return [] }
+
+    at = rng.between(start, end - 1)
+    middle = match rng.below(12) {
+      0 => List<Reading>()
+      1 => series[at..at + 1] + series[at..at + 1]
+      2 | 3 => stamped([Level.all[(Int(series[at].level) + 1) % 3]], stamps, first: at)
+      else => series[at..at + 1].list()
+    }
+
+    series[start..at] + middle + series[at + 1..end]
+  })
 }
 
 // The readings from `start` up to `end` of a gauge that never repeats a value.

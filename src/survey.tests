@@ -1,4 +1,8 @@
-import ./samples { Level, lines_of, parsed, rising }
+import random
+import ./samples {
+  Level, Reading, Stamps, draw_archive, draw_levels, draw_span, file_of, parsed, rising, run_count,
+  share_enough, stamped,
+}
 
 fn chains_of(files: [Text]) -> List<List<Int>> {
   Survey.of(parsed(files), 32).chains.map(chain => chain.members.map(member => Int(member.id)))
@@ -21,6 +25,37 @@ test "a short or empty download is in no chain" {
   files = [rising(0, 100), rising(0, 31), ""]
   expect chains_of(files) == [[0]]
   expect Survey.of(parsed(files), 32).unplaced == [1, 2]
+}
+
+// A slow model of the chains that the files in `ids` make. Each is a sorted list, and so is the
+// result.
+fn model_chains(files: [List<Reading>], ids: [Int], min_overlap: Int) -> List<List<Int>> {
+  var chains = List<List<Int>>()
+  for id in ids {
+    if run_count(files[id]) < min_overlap { continue }
+
+    var merged: List<Int> = [id], others = List<List<Int>>()
+    for chain in chains {
+      is_joined = chain.any(other => share_enough(files[id], files[other], min_overlap))
+      if is_joined { merged.extend(chain) } else { others.push(chain) }
+    }
+
+    chains = others + [merged.sorted()]
+  }
+
+  chains.sorted()
+}
+
+test "an archive's chains are the groups of downloads that long stretches join" (seed: u64) {
+  min_overlap = each(4, 32)
+  files = draw_archive(seed, each(Stamps.all), min_overlap)
+  downloads = parsed(files.map(file_of))
+  survey = Survey.of(downloads, min_overlap)
+
+  ids = List.filled_by(files.size, id => id)
+  found = survey.chains.map(chain => chain.members.map(member => Int(member.id)).sorted())
+  expect found.sorted() == model_chains(files, ids, min_overlap)
+  expect survey.unplaced.map(id => Int(id)) == ids.filter(id => run_count(files[id]) < min_overlap)
 }
 
 fn kept_of(files: [Text], min_overlap: MinOverlap = 32) -> List<Int> {
@@ -63,8 +98,8 @@ test "flat, short and empty downloads are kept, even if they have a copy" {
 type Point = Int where 0 <= it <= 20
 
 // A slow model, which tries every set of the spans. Each one has to lie inside a run of chosen
-// spans that overlap by at least `min_overlap`.
-fn fewest_to_keep(spans: [(Int, Int)], min_overlap: Int) -> Int {
+// spans whose overlaps are long.
+fn fewest_to_keep(spans: [(Int, Int)], is_long: fn(Int, Int) -> Bool) -> Int {
   var fewest = spans.size
   for choice in 0..1 << spans.size {
     var chosen = List<(Int, Int)>()
@@ -74,7 +109,7 @@ fn fewest_to_keep(spans: [(Int, Int)], min_overlap: Int) -> Int {
 
     var runs = List<(Int, Int)>()
     for (start, end) in chosen.sorted() {
-      if edit runs.last() is some(run) and run.1 - start >= min_overlap {
+      if edit runs.last() is some(run) and start < run.1 and is_long(start, run.1) {
         run.1 = max(run.1, end)
       } else {
         runs.push((start, end))
@@ -92,17 +127,30 @@ fn fewest_to_keep(spans: [(Int, Int)], min_overlap: Int) -> Int {
 test "where all copies agree, no smaller set would do" (visits: [(Point, Point); 7]) {
   spans = visits.map(((start, extra)) => (Int(start), start + 3 + extra / 2))
   files = spans.map(((start, end)) => rising(start, end))
-  expect kept_of(files, 3).size == fewest_to_keep(spans, 3)
+  expect kept_of(files, 3).size == fewest_to_keep(spans, (start, end) => end - start >= 3)
+}
+
+test "nor would one at the default minimum, with times and flat stretches" (seed: u64) {
+  var rng = random.new(seed)
+  series = stamped(draw_levels(edit rng, 4 * 32), :dated)
+  spans = List.filled_by(8, _ => draw_span(edit rng, series, 32))
+  files = spans.map(((start, end)) => file_of(series[start..end]))
+
+  // The others are always kept.
+  placed = spans.filter(((start, end)) => run_count(series[start..end]) >= 32)
+  fewest = fewest_to_keep(placed, (start, end) => run_count(series[start..end]) >= 32)
+  expect kept_of(files).size == fewest + spans.size - placed.size
 }
 
 test "dropping the redundant downloads loses no reading and breaks no chain" (
   series: [Level; 40],
   visits: [(Point, Point, Point?); 6],
 ) {
+  stamps = each(Stamps.all)
   files = visits.map(((start, size, damage)) => {
     var levels = series[start..start + size].list()
     if damage is some(at) and at < levels.size { levels[at] = :low }
-    lines_of(levels)
+    file_of(stamped(levels, stamps, first: start))
   })
 
   kept = kept_of(files, 3).map(id => files[id])
@@ -114,6 +162,42 @@ test "dropping the redundant downloads loses no reading and breaks no chain" (
     for at in 0..lines.size {
       expect kept.any(each => each.contains(lines[at..].first_items(3).join("\n")))
     }
+  }
+}
+
+test "what's kept of an archive has the same chains, and every run of readings" (seed: u64) {
+  min_overlap = each(4, 32)
+  files = draw_archive(seed, each(Stamps.all), min_overlap)
+  kept = kept_of(files.map(file_of), min_overlap)
+
+  before = model_chains(files, List.filled_by(files.size, id => id), min_overlap)
+  expect model_chains(files, kept, min_overlap)
+    == before.map(chain => chain.filter(id => kept.has(id))).sorted()
+
+  contents = kept.map(id => "\n" + file_of(files[id]))
+  for readings in files {
+    for at in 0..readings.size {
+      lines = "\n" + file_of(readings[at..].first_items(min_overlap))
+      expect contents.any(each => each.contains(lines))
+    }
+  }
+}
+
+// Whether two downloads with dates have different values for the same moment.
+fn contradicts(here: [Reading], there: [Reading]) -> Bool {
+  levels = Map.of(there, reading => (copy reading.line.cut(',').0, reading.level))
+  here.any(reading => levels.get(reading.line.cut(',').0) is some(level) and level != reading.level)
+}
+
+test "each reading that goes is kept in a copy that never contradicts its download" (seed: u64) {
+  min_overlap = each(4, 32)
+  files = draw_archive(seed, :dated, min_overlap)
+  kept = kept_of(files.map(file_of), min_overlap)
+  for id, readings in files {
+    if kept.has(id) { continue }
+
+    agreeing = kept.filter(holder => not contradicts(readings, files[holder]))
+    expect readings.all(reading => agreeing.any(holder => files[holder].has(reading)))
   }
 }
 
