@@ -41,11 +41,58 @@ pub data Place { id: Size, at: Size }
 
 const byte_order_mark = "\u{feff}"
 
+pub spec fn lines_in(contents: [u8]) -> List<List<u8>> {
+  (contents.strip_prefix(byte_order_mark.bytes) else contents).line_list()
+}
+
+spec fn is_blank(line: [u8]) -> Bool { line.trim().size == 0 }
+
+// Whether the user has declared a line like this one, at this index, to be part of a header.
+spec fn Layout.declares(self, index: Int, line: [u8]) -> Bool {
+  index < @header_lines or any prefix in @header_prefixes { line.starts_with(prefix.bytes) }
+}
+
+// The header ends at the first line that's neither declared nor blank.
+spec fn header_size(lines: [List<u8>], layout: Layout) -> Int {
+  opaque
+
+  claim 0 <= result <= lines.size
+  claim every index in 0..result {
+    layout.declares(index, lines[index]) or is_blank(lines[index])
+  }
+
+  claim if lines.get(result) is some(line) {
+    not layout.declares(result, line) and not is_blank(line)
+  }
+
+  range_list(0, lines.size)
+      .find_where(index => not layout.declares(index, lines[index]) and not is_blank(lines[index]))
+    else lines.size
+}
+
+// The rule. The readings are the lines after the header that aren't blank, in order.
+pub spec fn readings_in(contents: [u8], layout: Layout) -> List<List<u8>> {
+  lines = lines_in(contents)
+  lines[header_size(lines, layout)..].filter(line => not is_blank(line))
+}
+
 pub fn Download.parse(name: Str, contents: [u8], layout: Layout) -> Download {
   from name, contents
+  claim result.name == name and result.value_field == layout.value_field
+  claim result.readings == readings_in(contents, layout)
 
+  // The harm to rule out is that a line is ignored, though nobody asked for that.
+  claim every index, line in lines_in(contents) {
+    is_blank(line) or layout.declares(index, line) or result.readings.has(line)
+  }
+
+  spec lines = lines_in(contents)
+  spec header = header_size(lines, layout)
   var readings = List<[u8]>(), ignored_lines = List<Size>()
   for index, line in (contents.strip_prefix(byte_order_mark) else contents).lines() {
+    invariant readings.is_empty() == (index <= header)
+    invariant index <= header or readings == lines[header..index].filter(each => not is_blank(each))
+
     is_header = readings.is_empty() and layout.is_header(index, line)
     if is_header or line.trim().is_empty() {
       ignored_lines.push(readings.size)
@@ -76,6 +123,8 @@ fn find_changes(readings: [[u8]], field: Field?) -> List<Size> {
 }
 
 fn Layout.is_header(self, index: Int, line: [u8]) -> Bool {
+  claim result == @declares(index, line)
+
   index < @header_lines or @header_prefixes.any(prefix => line.starts_with(prefix))
 }
 
