@@ -1,5 +1,6 @@
 // One file from a logger, as a list of readings.
-import ./values { Field, value_of }
+import ./runs { changes_at, changes_before, find_changes, lists_changes, run_count }
+import ./values { Field }
 
 // How to read every file. Its header is a fixed number of lines, and then any that begin with one
 // of the prefixes.
@@ -22,11 +23,15 @@ pub type Download {
   ignored_lines: List<Size>,
   pub readonly value_field: Field?,
 }
-  claim every change in @changes { changes_at(@readings, change, @value_field) }
-  claim @changes.is_sorted()
+  claim lists_changes(@changes, @readings, @value_field)
 
-spec fn changes_at(readings: [[u8]], at: Int, field: Field?) -> Bool {
-  0 < at < readings.size and value_of(readings[at - 1], field) != value_of(readings[at], field)
+// Whether the readings from `start` up to `end` are at least `min_overlap`, where a stretch of one
+// value counts as one reading.
+pub spec fn Download.is_long(self, start: Int, end: Int, min_overlap: Int) -> Bool {
+  opaque
+
+  0 <= start <= end <= @readings.size
+    and run_count(@readings[start..end], @value_field) >= min_overlap
 }
 
 // Whether the readings from `start` up to `end` are more than one repeated value.
@@ -105,23 +110,6 @@ pub fn Download.parse(name: Str, contents: [u8], layout: Layout) -> Download {
   Download { name, readings, changes, ignored_lines, value_field: layout.value_field }
 }
 
-fn find_changes(readings: [[u8]], field: Field?) -> List<Size> {
-  claim every change in result { changes_at(readings, change, field) }
-  claim result.is_sorted()
-
-  var changes = List<Size>(), previous: [u8] = []
-  for index, reading in readings {
-    invariant index == 0 or previous == value_of(readings[index - 1], field)
-    invariant every change in changes { change < index and changes_at(readings, change, field) }
-
-    value = value_of(reading, field)
-    if index > 0 and value != previous { changes.push(index) }
-    previous = value
-  }
-
-  changes
-}
-
 fn Layout.is_header(self, index: Int, line: [u8]) -> Bool {
   claim result == @declares(index, line)
 
@@ -135,13 +123,19 @@ pub fn Download.line_number(self, index: Int) -> Int {
 
 // Whether sharing the readings from `start` up to `end` is enough to join two downloads.
 pub fn Download.can_join_by(self, start: Int, end: Int, min_overlap: MinOverlap) -> Bool {
+  claim if 0 <= start and end <= @readings.size { result == @is_long(start, end, min_overlap) }
   claim if result { @varies(start, end) }
 
   first = @changes.partition_point(change => change <= start)
+  proof runs.changes_up_to(@changes, @readings, @value_field, start + 1, first)
+  proof runs.change_is_before(@changes, @readings, @value_field, first + min_overlap - 2, end)
+  proof runs.runs_in_part(@readings, @value_field, start, end)
   @changes[first..].get(min_overlap - 2) is some(change) and change < end
 }
 
 // A download that's too short or too flat can't be joined even to a copy of itself.
 pub fn Download.can_be_joined(self, min_overlap: MinOverlap) -> Bool {
+  claim result == @is_long(0, @readings.size, min_overlap)
+
   @can_join_by(0, @readings.size, min_overlap)
 }

@@ -19,13 +19,17 @@ pub fn Stretch.is_clean(self, here: Download, there: Download) -> Bool {
     and (@end_here() == here.readings.size or @end_there() == there.readings.size)
 }
 
-// The readings are the same in both downloads, byte for byte, and aren't one repeated value.
-pub spec fn Stretch.is_confirmed(self, here: Download, there: Download) -> Bool {
+// The readings are the same in both downloads, byte for byte, are as many as the minimum asks for,
+// and aren't one repeated value. Each download has its own `value_field`, though a survey gives
+// them all the same one.
+pub spec fn Stretch.is_confirmed(self, here: Download, there: Download, min_overlap: Int) -> Bool {
   opaque
 
   @here + @size <= here.readings.size
     and @there + @size <= there.readings.size
     and here.readings[@here..@here + @size] == there.readings[@there..@there + @size]
+    and (here.is_long(@here, @here + @size, min_overlap)
+      or there.is_long(@there, @there + @size, min_overlap))
     and (here.varies(@here, @here + @size) or there.varies(@there, @there + @size))
 }
 
@@ -33,22 +37,31 @@ pub spec fn Stretch.is_confirmed(self, here: Download, there: Download) -> Bool 
 // each comes after the one before it in both downloads. A clean stretch is the only one.
 pub data Overlap { other: Size, stretches: List<Stretch> }
 
-pub spec fn Overlap.is_confirmed(self, here: Download, downloads: [Download]) -> Bool {
+pub spec fn Overlap.is_confirmed(
+  self,
+  here: Download,
+  downloads: [Download],
+  min_overlap: Int,
+) -> Bool {
   @other < downloads.size
     and @stretches.size > 0
-    and every stretch in @stretches { stretch.is_confirmed(here, downloads[@other]) }
+    and every stretch in @stretches { stretch.is_confirmed(here, downloads[@other], min_overlap) }
 }
 
 // Whether `overlaps` has a list for each download, and all that's in them is confirmed.
-pub spec fn are_confirmed(overlaps: [List<Overlap>], downloads: [Download]) -> Bool {
+pub spec fn are_confirmed(
+  overlaps: [List<Overlap>],
+  downloads: [Download],
+  min_overlap: Int,
+) -> Bool {
   overlaps.size == downloads.size and every id, own in overlaps {
-    every overlap in own { overlap.is_confirmed(downloads[id], downloads) }
+    every overlap in own { overlap.is_confirmed(downloads[id], downloads, min_overlap) }
   }
 }
 
 // Returns each download's overlaps, in order of `other`. Each is listed from both of its sides.
 pub fn find_overlaps(downloads: [Download], min_overlap: MinOverlap) -> List<List<Overlap>> {
-  claim are_confirmed(result, downloads)
+  claim are_confirmed(result, downloads, min_overlap)
 
   seeds = parallel.map(downloads, download => Seeds.of(download, min_overlap))
   pairs = candidate_pairs(seeds)
@@ -58,13 +71,16 @@ pub fn find_overlaps(downloads: [Download], min_overlap: MinOverlap) -> List<Lis
 
   var overlaps = List.filled(downloads.size, List<Overlap>())
   for index, stretches in shared {
-    invariant are_confirmed(overlaps, downloads)
+    invariant are_confirmed(overlaps, downloads, min_overlap)
 
     (a, b) = pairs[index]
     prove stretches == compare(downloads[a], seeds[a], downloads[b], seeds[b], min_overlap)
-    prove every stretch in stretches { stretch.is_confirmed(downloads[a], downloads[b]) }
+    prove every stretch in stretches {
+      stretch.is_confirmed(downloads[a], downloads[b], min_overlap)
+    }
+
     if not stretches.is_empty() {
-      record(edit overlaps, downloads, a, Overlap { other: b, stretches })
+      record(edit overlaps, downloads, min_overlap, a, Overlap { other: b, stretches })
     }
   }
 
@@ -75,12 +91,13 @@ pub fn find_overlaps(downloads: [Download], min_overlap: MinOverlap) -> List<Lis
 fn record(
   edit overlaps: List<List<Overlap>>,
   downloads: [Download],
+  min_overlap: MinOverlap,
   id: Size,
   take overlap: Overlap,
 ) {
-  proved require are_confirmed(overlaps, downloads)
-  proved require id < downloads.size and overlap.is_confirmed(downloads[id], downloads)
-  claim are_confirmed(overlaps, downloads)
+  proved require are_confirmed(overlaps, downloads, min_overlap)
+  proved require id < downloads.size and overlap.is_confirmed(downloads[id], downloads, min_overlap)
+  claim are_confirmed(overlaps, downloads, min_overlap)
 
   mirrored = Overlap { other: id, stretches: overlap.stretches.map(Stretch.flipped) }
   overlaps[overlap.other].push(mirrored)
@@ -96,7 +113,7 @@ fn compare(
   there_seeds: Seeds,
   min_overlap: MinOverlap,
 ) -> List<Stretch> {
-  claim every stretch in result { stretch.is_confirmed(here, there) }
+  claim every stretch in result { stretch.is_confirmed(here, there, min_overlap) }
 
   var clean = List<Stretch>()
   if there_seeds.may_start_in(here_seeds) {
@@ -122,7 +139,7 @@ fn stretches_in_order(
   there_seeds: Seeds,
   min_overlap: MinOverlap,
 ) -> List<Stretch> {
-  claim every stretch in result { stretch.is_confirmed(here, there) }
+  claim every stretch in result { stretch.is_confirmed(here, there, min_overlap) }
 
   var stretches = List<Stretch>(), done_here = 0, done_there = 0
   for seed in here_seeds.in_order {
@@ -150,7 +167,7 @@ fn try_join(
   start_there: Size,
   min_overlap: MinOverlap,
 ) -> Stretch? {
-  claim if result is some(stretch) { stretch.is_confirmed(here, there) }
+  claim if result is some(stretch) { stretch.is_confirmed(here, there, min_overlap) }
 
   size = here.readings[start_here..].common_prefix(there.readings[start_there..]).size
   if not here.can_join_by(start_here, start_here + size, min_overlap) { return none }

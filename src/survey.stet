@@ -23,7 +23,7 @@ pub fn Survey.of(
   min_overlap: MinOverlap,
   station_depth: Size = 1,
 ) -> Survey {
-  claim are_confirmed(result.overlaps, downloads)
+  claim are_confirmed(result.overlaps, downloads, min_overlap)
   claim are_justified(downloads, result.verdicts) and loses_no_reading(downloads, result.verdicts)
 
   var placed = List<Size>(), unplaced = List<Size>()
