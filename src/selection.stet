@@ -13,7 +13,7 @@ pub fn select(
   misfiled: Set<Size>,
   min_overlap: MinOverlap,
 ) -> List<Verdict> {
-  claim are_justified(downloads, result) and loses_no_reading(downloads, result)
+  claim are_justified(downloads, result, min_overlap) and loses_no_reading(downloads, result)
 
   pieces = List.filled_by(downloads.size, id => clean_pieces(downloads, id, overlaps[id]))
   order = drop_order(downloads, pieces, chains, misfiled)
@@ -31,7 +31,10 @@ pub fn select(
   for id in order { selection.try_to_drop(id) }
 
   verdicts = take selection.verdicts
-  if not is_sound(downloads, verdicts) { panic("a redundant download isn't held by those kept") }
+  if not is_sound(downloads, verdicts, min_overlap) {
+    panic("a redundant download isn't held by those kept")
+  }
+
   verdicts
 }
 

@@ -24,7 +24,8 @@ pub fn Survey.of(
   station_depth: Size = 1,
 ) -> Survey {
   claim are_confirmed(result.overlaps, downloads, min_overlap)
-  claim are_justified(downloads, result.verdicts) and loses_no_reading(downloads, result.verdicts)
+  claim are_justified(downloads, result.verdicts, min_overlap)
+  claim loses_no_reading(downloads, result.verdicts)
 
   var placed = List<Size>(), unplaced = List<Size>()
   for id, download in downloads {
