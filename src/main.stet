@@ -45,6 +45,10 @@ fn Options.layout(self) -> Layout {
   }
 }
 
+fn Options.terminator(self) -> u8 {
+  if @null { 0 } else { '\n' }
+}
+
 const exit_partly_read: u8 = 1
 const exit_refused: u8 = 2
 const exit_output_lost: u8 = 3
@@ -67,7 +71,7 @@ fn main() -> u8 {
       io.print_error("survey: not surveyed: {report.skipped_line(skipped)}")
     }
 
-    listing(survey, which, options.archive.text(), options.null) catch _ {
+    listing(survey, which, options.archive.text(), options.terminator()) catch _ {
       return io.report(exit_refused, "survey: a path has a line break in it, so use --null")
     }
   } else {
