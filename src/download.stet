@@ -77,6 +77,8 @@ spec fn header_size(lines: [List<u8>], layout: Layout) -> Int {
 
 // The rule. The readings are the lines after the header that aren't blank, in order.
 pub spec fn readings_in(contents: [u8], layout: Layout) -> List<List<u8>> {
+  opaque
+
   lines = lines_in(contents)
   lines[header_size(lines, layout)..].filter(line => not is_blank(line))
 }

@@ -4,9 +4,10 @@
 import cli
 import io
 import parallel
-import ./archive
+import ./archive { Archive }
 import ./download { Download, Layout, MinOverlap }
-import ./listing { Which, listing }
+import ./listing { Which, listing, paths_in }
+import ./removal
 import ./report
 import ./survey { Survey }
 import ./values
@@ -49,6 +50,32 @@ fn Options.terminator(self) -> u8 {
   if @null { 0 } else { '\n' }
 }
 
+// What the tool prints for this archive. It fails if a list has a path that needs --null.
+fn Options.output(self, found: Archive) -> List<u8> {
+  claim if succeeds and @list is some(:redundant) { @is_safe_list(found, result) }
+
+  layout = @layout()
+  downloads = parallel.map(found.files, file => Download.parse(file.name, file.contents, layout))
+  survey = Survey.of(downloads, @min_overlap, @station_depth)
+  which = @list else return report.report(survey, found.skipped).into_bytes()
+  list = listing(survey, which, @archive.text(), @terminator())
+  if which is :redundant {
+    proof removal.redundant_paths_are_safe(
+      found.files,
+      layout,
+      @archive.text(),
+      survey,
+      paths_in(list, @terminator()),
+    )
+  }
+
+  list
+}
+
+spec fn Options.is_safe_list(self, found: Archive, list: [u8]) -> Bool {
+  removal.is_safe(paths_in(list, @terminator()), found.files, @layout(), @archive.text())
+}
+
 const exit_partly_read: u8 = 1
 const exit_refused: u8 = 2
 const exit_output_lost: u8 = 3
@@ -57,25 +84,35 @@ fn main() -> u8 {
   // The survey never changes the archive, or any other file.
   claim never uses files except [files.read]
 
+  // Removing the files that `--list redundant` prints loses no reading of the files that were read.
+  claim every cli.read<Options>(_, _, _, _, _) returned options {
+    every archive.read(path) returned found {
+      path == options.archive.path()
+        and if options.list is some(:redundant) {
+          io.printed() is some(out) and options.is_safe_list(found, out)
+        }
+    }
+  }
+
+  // A survey that finishes has printed all of its output, and nothing else.
+  claim every Options.output(_, _) returned output {
+    result == exit_output_lost or io.printed() == output
+  }
+
   options = cli.read<Options>("survey") catch e { return cli.report(e) }
   found = archive.read(options.archive.path()) catch e {
     return io.report(exit_refused, "survey: {e}")
   }
 
-  layout = options.layout()
-  downloads = parallel.map(found.files, file => Download.parse(file.name, file.contents, layout))
-  survey = Survey.of(downloads, options.min_overlap, options.station_depth)
-  output = if options.list is some(which) {
-    // The list is of surveyed files only, so the user has to hear of the others.
+  // A list is of surveyed files only, so the user has to hear of the others.
+  if options.list is not none {
     for skipped in found.skipped {
       io.print_error("survey: not surveyed: {report.skipped_line(skipped)}")
     }
+  }
 
-    listing(survey, which, options.archive.text(), options.terminator()) catch _ {
-      return io.report(exit_refused, "survey: a path has a line break in it, so use --null")
-    }
-  } else {
-    report.report(survey, found.skipped).into_bytes()
+  output = options.output(found) catch _ {
+    return io.report(exit_refused, "survey: a path has a line break in it, so use --null")
   }
 
   io.with_stdout(add => add(output)) catch e {
