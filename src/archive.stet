@@ -1,6 +1,7 @@
 // Reads the files below a folder. Other people fill that folder, so nothing in it is trusted: no
 // link is followed, and only regular files are opened.
 import io
+import system
 
 // `name` is the file's path below the archive.
 pub data File { name: Text, contents: List<u8> }
@@ -22,10 +23,16 @@ pub fn read(path: Path) -> Archive {
   var walk = Walk { top: io.Folder.open_to_read(path) }
   walk.enter("")
   while walk.waiting.pop() is some(name) {
-    walk.visit(name) catch e { walk.skip(name, :unreadable("{e.reason.error()}")) }
+    walk.visit(name) catch e { walk.skip(name, :unreadable(why_unreadable(e.reason))) }
   }
 
   take walk.found
+}
+
+// The library's words for a failing disk are "it may or may not have been done", which suit a
+// write.
+fn why_unreadable(reason: system.FsError) -> Text {
+  if reason is :other { "the system reported an error" } else { "{reason.error()}" }
 }
 
 // `io.Folder.walk` gives up on a whole folder if one entry can't be looked up, as with a stale

@@ -1,6 +1,9 @@
 // These tests run the real main on a simulated machine.
-import server/scenarios { CommandResult, main_host, run_command, start_command, write_file }
-import ./samples { rising }
+import sim
+import server/scenarios {
+  CommandResult, main_host, read_file, remove_file, run_command, start_command, write_file,
+}
+import ./samples { Stamps, draw_archive, file_of, rising }
 
 fn with_tool(scene: fn()) { scenarios.run(main, autostart: false, scene) }
 
@@ -109,6 +112,127 @@ test "the two lists hold every surveyed download between them" with scenarios {
     expect run_command("in --list keep") == CommandResult { stdout: "in/avon/a\nin/avon/empty\n" }
     expect run_command("in/ --list redundant -0") == CommandResult { stdout: "in/avon/b\u{0}" }
     expect run_command("in -0").exit_code == 2
+  })
+}
+
+// Names that are easily confused, in the order that they're listed.
+const awkward_paths: List<Text> = [
+  "in/a/a",
+  "in/a/a\nb",
+  "in/a/a ",
+  "in/a/a\\nb",
+  "in/a/aé",
+  "in/a/b/a",
+  "in/a b",
+  "in/b/-a",
+  "in/b/a",
+]
+
+test "the lists divide an archive between them, and what's kept has every line" (
+  seed: u64,
+  stamps: Stamps,
+) with scenarios {
+  files = draw_archive(seed, stamps, 32).map(file_of)
+  with_tool(() => {
+    for id, path in awkward_paths {
+      ending = if id % 2 == 0 { "\n" } else { "\r\n\r\n" }
+      write_file(path, "visit {id}\n# m\n{files[id]}".replace("\n", ending))
+    }
+
+    command = "in --header-lines 1 --header-prefix '#' -0 --list"
+    keep = run_command("{command} keep").stdout
+      .split(0)
+      .filter(path => path != "")
+      .map(path => copy path)
+    kept = awkward_paths.filter(path => keep.has(path))
+    redundant = awkward_paths.filter(path => not keep.has(path))
+    expect keep == kept
+    expect run_command("{command} redundant")
+      == CommandResult { stdout: redundant.map(path => "{path}\u{0}").join("") }
+
+    left = kept.map(path => read_file(path) else "").join("")
+    lines = Set.of(left.lines())
+    expect files.all(contents => contents.lines().all(line => lines.has(line)))
+  })
+}
+
+test "a list is refused whole if a path in it would be taken for two" with scenarios {
+  with_tool(() => {
+    write_file("in/avon/a", rising(0, 100))
+    write_file("in/avon/b", rising(10, 60))
+    write_file("in/avon/c\nin/avon/a", rising(10, 60))
+    expect run_command("in --list redundant") == CommandResult {
+      exit_code: 2,
+      stderr: "survey: a path has a line break in it, so use --null\n",
+    }
+
+    expect run_command("in --list keep") == CommandResult { stdout: "in/avon/a\n" }
+  })
+}
+
+test "a hidden copy makes no other redundant, and is on neither list" with scenarios {
+  hidden = each(".old", "avon/.old", "avon/2026/.old")
+  with_tool(() => {
+    write_file("in/{hidden}" + each("", "/a"), rising(0, 100))
+    write_file("in/avon/b", rising(10, 60))
+    stderr = "survey: not surveyed: {hidden}: hidden\n"
+    expect run_command("in --list redundant") == CommandResult { stderr }
+    expect run_command("in --list keep") == CommandResult { stdout: "in/avon/b\n", stderr }
+  })
+}
+
+// What `--list redundant` gives if this is the one name that can't be read, and no file is listed.
+fn missed(name: Str, why: Str = "the system reported an error") -> CommandResult {
+  stderr = """
+    survey: not surveyed: {name}: can't be read: {why}
+    survey: some of the archive couldn't be read
+
+    """
+  CommandResult { exit_code: 1, stderr }
+}
+
+test "whichever call to the disk fails, what's missed is named and isn't relied on" with scenarios {
+  with_tool(() => {
+    write_file("in/avon/a", rising(0, 100))
+    write_file("in/wye/b", rising(10, 60))
+    var results = List<CommandResult>()
+    for call in 0..40 {
+      main_host().edit_disk(disk => disk.failing_calls = [call])
+      results.push_unique(run_command("in --list redundant"))
+    }
+
+    expect results == [
+      CommandResult { exit_code: 2, stderr: "survey: \"in\": the system reported an error\n" },
+      missed("avon"),
+      missed("avon/a"),
+      missed("wye"),
+      missed("wye/b"),
+      CommandResult { stdout: "in/wye/b\n" },
+    ]
+  })
+}
+
+test "a file that goes after it's listed and before it's read is named" with scenarios {
+  with_tool(() => {
+    write_file("in/wye/b", rising(10, 60))
+    var results = List<CommandResult>()
+    for operation in 1..40 {
+      write_file("in/avon/a", rising(0, 100))
+      (result, _) = sim.pause_at_file_operation(
+        operation,
+        1m,
+        () => run_command("in --list redundant"),
+        _ => remove_file("in/avon/a"),
+      )
+      results.push_unique(result)
+    }
+
+    // The last is for a file that went once it was open. The findings are of what was read.
+    expect results == [
+      CommandResult {},
+      missed("avon/a", "no such file or folder"),
+      CommandResult { stdout: "in/wye/b\n" },
+    ]
   })
 }
 
