@@ -59,9 +59,22 @@ pub spec fn are_confirmed(
   }
 }
 
+// Whether the download with index `id` has an overlap with the one with index `other`.
+pub spec fn is_linked(overlaps: [List<Overlap>], id: Int, other: Int) -> Bool {
+  0 <= id < overlaps.size and any overlap in overlaps[id] { overlap.other == other }
+}
+
+// Whether each overlap is listed from both of its sides.
+pub spec fn are_mutual(overlaps: [List<Overlap>]) -> Bool {
+  every id, own in overlaps {
+    every overlap in own { is_linked(overlaps, overlap.other, id) }
+  }
+}
+
 // Returns each download's overlaps, in order of `other`. Each is listed from both of its sides.
 pub fn find_overlaps(downloads: [Download], min_overlap: MinOverlap) -> List<List<Overlap>> {
   claim are_confirmed(result, downloads, min_overlap)
+  claim are_mutual(result)
 
   seeds = parallel.map(downloads, download => Seeds.of(download, min_overlap))
   pairs = candidate_pairs(seeds)
@@ -71,7 +84,7 @@ pub fn find_overlaps(downloads: [Download], min_overlap: MinOverlap) -> List<Lis
 
   var overlaps = List.filled(downloads.size, List<Overlap>())
   for index, stretches in shared {
-    invariant are_confirmed(overlaps, downloads, min_overlap)
+    invariant are_confirmed(overlaps, downloads, min_overlap) and are_mutual(overlaps)
 
     (a, b) = pairs[index]
     prove stretches == compare(downloads[a], seeds[a], downloads[b], seeds[b], min_overlap)
@@ -98,6 +111,13 @@ fn record(
   proved require are_confirmed(overlaps, downloads, min_overlap)
   proved require id < downloads.size and overlap.is_confirmed(downloads[id], downloads, min_overlap)
   claim are_confirmed(overlaps, downloads, min_overlap)
+  claim if are_mutual(old overlaps) { are_mutual(overlaps) }
+  claim is_linked(overlaps, id, overlap.other) and is_linked(overlaps, overlap.other, id)
+  claim every a: Int {
+    every b: Int {
+      if is_linked(old overlaps, a, b) { is_linked(overlaps, a, b) }
+    }
+  }
 
   mirrored = Overlap { other: id, stretches: overlap.stretches.map(Stretch.flipped) }
   overlaps[overlap.other].push(mirrored)

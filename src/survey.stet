@@ -1,6 +1,6 @@
 // Runs each stage of the survey on the downloads, which it refers to by their indexes.
 import ./breaks { Break, Span, find_breaks }
-import ./chains { Chain, find_chains }
+import ./chains { Chain, are_apart, find_chains }
 import ./divergences { Divergence, find_divergences }
 import ./download { Download, MinOverlap, Place }
 import ./overlaps { Overlap, are_confirmed, find_overlaps }
@@ -27,8 +27,23 @@ pub fn Survey.of(
   claim are_justified(downloads, result.verdicts, min_overlap)
   claim loses_no_reading(downloads, result.verdicts)
 
+  // The chains are just the groups of downloads that overlaps join.
+  claim are_apart(result.chains) and every chain in result.chains {
+    chain.is_whole(result.overlaps) and chain.is_connected(result.overlaps)
+  }
+
+  claim every id, download in downloads {
+    if download.is_long(0, download.readings.size, min_overlap) {
+      any chain in result.chains { chain.has(id) }
+    }
+  }
+
   var placed = List<Size>(), unplaced = List<Size>()
   for id, download in downloads {
+    invariant every earlier, each in downloads[..id] {
+      if each.is_long(0, each.readings.size, min_overlap) { placed.has(earlier) }
+    }
+
     if download.can_be_joined(min_overlap) { placed.push(id) } else { unplaced.push(id) }
   }
 
