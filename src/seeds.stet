@@ -4,6 +4,8 @@
 // Only some are kept, chosen by winnowing: of each few in a row, the one with the lowest rank. The
 // choice depends on the readings alone, so two downloads that share enough to be joined always
 // share a seed. A shared seed is only a hint, and nothing is concluded from it.
+part proofs/seeds
+
 import parallel
 import splitmix
 import xxh
@@ -16,6 +18,10 @@ pub type Seeds {
   pub readonly in_order: List<Seed>,
   by_hash: List<Seed>,  // the same seeds, sorted by hash and then by position
 }
+  claim every seed in @in_order { @by_hash.has(seed) }
+  claim every later, seed in @by_hash {
+    every earlier in 0..later { @by_hash[earlier].hash <= seed.hash }
+  }
 
 // These only affect speed. A wider window keeps fewer seeds, and a longer seed is seldom shared by
 // chance.
@@ -53,6 +59,10 @@ fn hash_of(reading_hashes: [u64]) -> Int {
 
 // The seeds with this hash, at reading `start` or later, in order of position.
 pub fn Seeds.matching(self, hash: Int, start: Int = 0) -> [Seed] {
+  claim if start == 0 {
+    every seed in @in_order { seed.hash != hash or result.has(seed) }
+  }
+
   rest = @by_hash[@by_hash.partition_point(seed => (seed.hash, seed.at) < (hash, start))..]
   rest[..rest.partition_point(seed => seed.hash == hash)]
 }
@@ -62,29 +72,121 @@ pub fn Seeds.may_start_in(self, other: Seeds) -> Bool {
   @in_order.first() is some(seed) and not other.matching(seed.hash).is_empty()
 }
 
+pub spec fn Seeds.has_hash(self, hash: Int) -> Bool {
+  any seed in @in_order { seed.hash == hash }
+}
+
+pub spec fn has_pair(pairs: [(Size, Size)], a: Int, b: Int) -> Bool {
+  any pair in pairs {
+    (pair.0 == a and pair.1 == b) or (pair.0 == b and pair.1 == a)
+  }
+}
+
 // The indexes of every two downloads that share a seed, sorted, with the lower index first.
 pub fn candidate_pairs(seeds: [Seeds]) -> List<(Size, Size)> {
+  claim every a, one in seeds {
+    every b, other in seeds {
+      every seed in one.in_order {
+        if a != b and other.has_hash(seed.hash) { has_pair(result, a, b) }
+      }
+    }
+  }
+
+  pairs_within(groups_of(index_of(seeds)))
+}
+
+// Each seed's hash, with the index of its download, in order of hash.
+fn index_of(seeds: [Seeds]) -> List<(Int, Size)> {
+  claim is_by_hash(result)
+  claim every id, each in seeds {
+    every seed in each.in_order { result.has((seed.hash, id)) }
+  }
+
   var index = List<(Int, Size)>()
   for id, each in seeds {
-    for seed in each.in_order { index.push((seed.hash, id)) }
+    invariant every done, own in seeds[..id] {
+      every seed in own.in_order { index.has((seed.hash, done)) }
+    }
+
+    spec earlier = index
+    for count, seed in each.in_order {
+      invariant every entry in earlier { index.has(entry) }
+      invariant every added in each.in_order[..count] { index.has((added.hash, id)) }
+
+      index.push((seed.hash, id))
+    }
   }
 
   parallel.sort_by_int(edit index, ((hash, _)) => hash)
+  index
+}
 
-  // Neighboring seeds are mostly held by the same downloads, so each group is paired off once.
+// Neighboring seeds are mostly held by the same downloads, so each group is paired off once.
+fn groups_of(index: [(Int, Size)]) -> Set<List<Size>> {
+  proved require is_by_hash(index)
+  claim every one in index {
+    every other in index {
+      if one.0 == other.0 {
+        any group in result { group.has(one.1) and group.has(other.1) }
+      }
+    }
+  }
+
   var groups = Set<List<Size>>()
-  for holders in index.chunks_by(((hash, _)) => hash) {
+  chunks = index.chunks_by(((hash, _)) => hash)
+  for count, holders in chunks {
+    invariant every chunk in chunks[..count] {
+      any group in groups {
+        every entry in chunk { group.has(entry.1) }
+      }
+    }
+
     var group = holders.map(((_, id)) => id)
     group.dedup()
+    prove every entry in holders { group.has(entry.1) }
     groups.add(group)
+  }
+
+  prove every one in index {
+    every other in index {
+      if one.0 == other.0 {
+        any chunk in chunks { chunk.has(one) and chunk.has(other) }
+      }
+    }
+  } by {
+    are_in_one_chunk(index, one, other)
+  }
+
+  groups
+}
+
+fn pairs_within(groups: Set<List<Size>>) -> List<(Size, Size)> {
+  claim every group in groups {
+    every a in group {
+      every b in group { a == b or has_pair(result, a, b) }
+    }
   }
 
   var pairs = Set<(Size, Size)>()
   for group in groups {
+    invariant every done in groups { _rest.has(done) or is_paired(done, done.size, pairs) }
+
+    spec before_group = pairs
     for position, later in group {
-      for earlier in group[..position] { pairs.add((earlier, later)) }
+      invariant every pair in before_group { pairs.has(pair) }
+      invariant is_paired(group, position, pairs)
+
+      spec before_later = pairs
+      for count, earlier in group[..position] {
+        invariant every pair in before_later { pairs.has(pair) }
+        invariant every at in 0..count { pairs.has((group[at], later)) }
+
+        pairs.add((earlier, later))
+      }
     }
   }
 
-  pairs.keys().sorted()
+  sorted = pairs.keys().sorted()
+  prove every pair in pairs { sorted.has(pair) }
+  sorted
 }
