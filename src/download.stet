@@ -34,6 +34,21 @@ pub spec fn Download.is_long(self, start: Int, end: Int, min_overlap: Int) -> Bo
     and run_count(@readings[start..end], @value_field) >= min_overlap
 }
 
+// Whether the `size` readings from `start` are those of the other download from `other_start`, and
+// their values are picked out in the same way.
+pub spec fn Download.matches(
+  self,
+  start: Int,
+  other: Download,
+  other_start: Int,
+  size: Int,
+) -> Bool {
+  0 <= start <= start + size <= @readings.size
+    and 0 <= other_start <= other_start + size <= other.readings.size
+    and @readings[start..start + size] == other.readings[other_start..other_start + size]
+    and @value_field == other.value_field
+}
+
 // Whether the readings from `start` up to `end` are more than one repeated value.
 pub spec fn Download.varies(self, start: Int, end: Int) -> Bool {
   opaque

@@ -90,7 +90,7 @@ pub proof fn runs_in_part(readings: [[u8]], field: Field?, start: Int, end: Int)
   if 0 <= start < end <= readings.size { changes_in_part(readings, field, start, end, end - start) }
 }
 
-proof fn changes_in_part(readings: [[u8]], field: Field?, start: Int, end: Int, count: Int) {
+pub proof fn changes_in_part(readings: [[u8]], field: Field?, start: Int, end: Int, count: Int) {
   require 0 <= start < start + count <= end <= readings.size
   decreases count
   claim changes_before(readings[start..end], count, field)

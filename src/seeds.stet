@@ -10,6 +10,7 @@ import parallel
 import splitmix
 import xxh
 import ./download { Download, MinOverlap }
+import ./runs { changes_before }
 
 // `at` is the index of the reading that makes the seed's first change of value.
 pub data Seed { hash: Int, at: Size }
@@ -28,18 +29,54 @@ pub type Seeds {
 const widest_window = 8
 const most_changes_in_seed = 24
 
-pub fn Seeds.of(download: Download, min_overlap: MinOverlap) -> Seeds {
+// Returns how many seeds are in a window, and how many changes are in a seed.
+fn window_and_span(min_overlap: MinOverlap) -> (Int, Int) {
   // A whole window of seeds has to fit in the fewest changes that an overlap can have.
+  claim result.0 >= 1 and result.1 >= 1 and result.0 + result.1 <= min_overlap
+
   fewest_changes = min_overlap - 1
   window = min(fewest_changes.ceil_div(4), widest_window)
-  span = min(fewest_changes - window + 1, most_changes_in_seed)
+  (window, min(fewest_changes - window + 1, most_changes_in_seed))
+}
 
+// Whether these seeds include the chosen one of each window of the download.
+pub spec fn Seeds.are_of(self, download: Download, min_overlap: MinOverlap) -> Bool {
+  opaque
+
+  (window, span) = window_and_span(min_overlap)
+  every start in 0..download.changes.size - (window + span - 2) {
+    any seed in @in_order {
+      is_seed_at(seed, download, lowest_of(download, start, window), span)
+    }
+  }
+}
+
+pub fn Seeds.of(download: Download, min_overlap: MinOverlap) -> Seeds {
+  claim result.are_of(download, min_overlap)
+
+  (window, span) = window_and_span(min_overlap)
   changes = download.changes
   hashes = download.readings.map(reading => xxh.xxh64(reading))
   ranks = changes.map(at => hash_of(hashes[at - 1..at + 1]))
   var in_order = List<Seed>()
   for start in 0..changes.size - (window + span - 2) {
+    invariant every done in 0..start {
+      any seed in in_order {
+        is_seed_at(seed, download, lowest_of(download, done, window), span)
+      }
+    }
+
+    invariant in_order.is_empty()
+      or is_seed_at(
+        in_order[in_order.size - 1],
+        download,
+        lowest_of(download, start - 1, window),
+        span,
+      )
+
     lowest = ranks[start..start + window].find_min_by(rank => rank) else panic("a window is empty")
+    prove every at in start..start + window { ranks[at] == rank_of(download, at) }
+    prove start + lowest == lowest_of(download, start, window)
     at = changes[start + lowest]
     if in_order.last()?.at == at { continue }
 
@@ -49,6 +86,72 @@ pub fn Seeds.of(download: Download, min_overlap: MinOverlap) -> Seeds {
 
   by_hash = in_order.sorted_by(seed => seed.hash)
   Seeds { in_order, by_hash }
+}
+
+// Two downloads that share a long stretch have the same seed at the same place in it.
+pub proof fn shared_stretch_has_a_seed(
+  here: Download,
+  here_seeds: Seeds,
+  start_here: Int,
+  there: Download,
+  there_seeds: Seeds,
+  start_there: Int,
+  size: Int,
+  min_overlap: MinOverlap,
+) {
+  require here_seeds.are_of(here, min_overlap), there_seeds.are_of(there, min_overlap)
+  require here.matches(start_here, there, start_there, size),
+    here.is_long(start_here, start_here + size, min_overlap)
+  claim any seed in here_seeds.in_order {
+    start_here <= seed.at < start_here + size and any twin in there_seeds.in_order {
+      twin.hash == seed.hash and twin.at - start_there == seed.at - start_here
+    }
+  }
+
+  (window, span) = window_and_span(min_overlap)
+  first = changes_before(here.readings, start_here + 1, here.value_field)
+  other_first = changes_before(there.readings, start_there + 1, there.value_field)
+  prove every offset in 0..min_overlap - 1 {
+    line_up(here, start_here, first + offset, there, start_there, other_first + offset, size)
+  } by {
+    changes_line_up(here, start_here, there, start_there, size, offset, min_overlap)
+  }
+
+  prove every offset in 0..window {
+    rank_of(here, first + offset) == rank_of(there, other_first + offset)
+  } by {
+    same_hash(here, start_here, first + offset, there, start_there, other_first + offset, size, 1)
+  }
+
+  same_lowest(here, first, there, other_first, window)
+  chosen = lowest_of(here, first, window) - first
+  prove line_up(here, start_here, first + chosen, there, start_there, other_first + chosen, size)
+  prove line_up(
+    here,
+    start_here,
+    first + (chosen + span - 1),
+    there,
+    start_there,
+    other_first + (chosen + span - 1),
+    size,
+  )
+  same_hash(here, start_here, first + chosen, there, start_there, other_first + chosen, size, span)
+  prove line_up(
+    here,
+    start_here,
+    first + (window + span - 2),
+    there,
+    start_there,
+    other_first + (window + span - 2),
+    size,
+  )
+  prove any seed in here_seeds.in_order {
+    is_seed_at(seed, here, lowest_of(here, first, window), span)
+  }
+
+  prove any twin in there_seeds.in_order {
+    is_seed_at(twin, there, lowest_of(there, other_first, window), span)
+  }
 }
 
 fn hash_of(reading_hashes: [u64]) -> Int {

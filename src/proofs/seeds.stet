@@ -31,3 +31,137 @@ proof fn are_in_one_chunk(index: [(Int, Size)], one: (Int, Size), other: (Int, S
     prove chunks[0].has(one) and chunks[0].has(other)
   }
 }
+
+// The hash of `span` changes from the one with this index, with all the readings between them.
+spec fn hash_from(download: Download, index: Int, span: Int) -> Int {
+  opaque
+
+  first = download.changes.get(index) else return 0
+  last = download.changes.get(index + span - 1) else return 0
+  if not (0 < first <= last < download.readings.size) { return 0 }
+  hash_of(download.readings.map(reading => xxh.xxh64(reading))[first - 1..last + 1])
+}
+
+spec fn rank_of(download: Download, index: Int) -> Int { hash_from(download, index, 1) }
+
+spec fn is_seed_at(seed: Seed, download: Download, index: Int, span: Int) -> Bool {
+  download.changes.get(index) == seed.at and seed.hash == hash_from(download, index, span)
+}
+
+// Of `window` changes from `start`, the first that has the lowest rank.
+spec fn lowest_of(download: Download, start: Int, window: Int) -> Int {
+  decreases window
+  claim start <= result < start + max(window, 1)
+  claim every index in start..start + window {
+    rank_of(download, result) <= rank_of(download, index)
+  }
+
+  claim every index in start..result { rank_of(download, result) < rank_of(download, index) }
+
+  if window <= 1 { return start }
+  (best, last) = (lowest_of(download, start, window - 1), start + window - 1)
+  if rank_of(download, last) < rank_of(download, best) { last } else { best }
+}
+
+proof fn same_lowest(here: Download, first: Int, there: Download, other_first: Int, window: Int) {
+  require every offset in 0..window {
+    rank_of(here, first + offset) == rank_of(there, other_first + offset)
+  }
+
+  decreases window
+  claim lowest_of(here, first, window) - first
+    == lowest_of(there, other_first, window) - other_first
+
+  if window > 1 {
+    same_lowest(here, first, there, other_first, window - 1)
+    best = lowest_of(here, first, window - 1) - first
+    prove rank_of(here, first + best) == rank_of(there, other_first + best)
+    prove rank_of(here, first + (window - 1)) == rank_of(there, other_first + (window - 1))
+  }
+}
+
+// Whether the changes with these indexes are at the same place inside a shared stretch.
+spec fn line_up(
+  here: Download,
+  start_here: Int,
+  index: Int,
+  there: Download,
+  start_there: Int,
+  other_index: Int,
+  size: Int,
+) -> Bool {
+  0 <= index < here.changes.size
+    and 0 <= other_index < there.changes.size
+    and start_here < here.changes[index] < start_here + size
+    and here.changes[index] - start_here == there.changes[other_index] - start_there
+}
+
+proof fn changes_line_up(
+  here: Download,
+  start_here: Int,
+  there: Download,
+  start_there: Int,
+  size: Int,
+  offset: Int,
+  min_overlap: MinOverlap,
+) {
+  require here.matches(start_here, there, start_there, size),
+    here.is_long(start_here, start_here + size, min_overlap)
+  require 0 <= offset < min_overlap - 1
+  claim line_up(
+    here,
+    start_here,
+    changes_before(here.readings, start_here + 1, here.value_field) + offset,
+    there,
+    start_there,
+    changes_before(there.readings, start_there + 1, there.value_field) + offset,
+    size,
+  )
+
+  field = here.value_field
+  index = changes_before(here.readings, start_here + 1, field) + offset
+  other_index = changes_before(there.readings, start_there + 1, field) + offset
+  runs.runs_in_part(here.readings, field, start_here, start_here + size)
+  runs.change_is_before(here.changes, here.readings, field, index, start_here + size)
+  runs.change_is_before(here.changes, here.readings, field, index, start_here + 1)
+
+  // Both downloads have as many changes before this one, and up to it.
+  place = here.changes[index] - start_here
+  runs.changes_in_part(here.readings, field, start_here, start_here + size, place)
+  runs.changes_in_part(here.readings, field, start_here, start_here + size, place + 1)
+  runs.changes_in_part(there.readings, field, start_there, start_there + size, place)
+  runs.changes_in_part(there.readings, field, start_there, start_there + size, place + 1)
+  runs.change_is_before(there.changes, there.readings, field, other_index, start_there + place)
+  runs.change_is_before(there.changes, there.readings, field, other_index, start_there + place + 1)
+}
+
+proof fn same_hash(
+  here: Download,
+  start_here: Int,
+  index: Int,
+  there: Download,
+  start_there: Int,
+  other_index: Int,
+  size: Int,
+  span: Int,
+) {
+  require here.matches(start_here, there, start_there, size), span >= 1
+  require line_up(here, start_here, index, there, start_there, other_index, size)
+  require line_up(
+    here,
+    start_here,
+    index + span - 1,
+    there,
+    start_there,
+    other_index + span - 1,
+    size,
+  )
+  claim hash_from(here, index, span) == hash_from(there, other_index, span)
+
+  (first, last) = (here.changes[index], here.changes[index + span - 1])
+  (other_first, other_last) = (there.changes[other_index], there.changes[other_index + span - 1])
+  prove first <= last
+  prove here.readings[first - 1..last + 1] == there.readings[other_first - 1..other_last + 1]
+  prove here.readings.map(reading => xxh.xxh64(reading))[first - 1..last + 1]
+    == there.readings.map(reading => xxh.xxh64(reading))[other_first - 1..other_last + 1]
+}
