@@ -150,6 +150,24 @@ pub fn Download.can_join_by(self, start: Int, end: Int, min_overlap: MinOverlap)
   @changes[first..].get(min_overlap - 2) is some(change) and change < end
 }
 
+pub proof fn more_is_still_long(
+  download: Download,
+  start: Int,
+  end: Int,
+  wide_start: Int,
+  wide_end: Int,
+  min_overlap: MinOverlap,
+) {
+  require download.is_long(start, end, min_overlap)
+  require 0 <= wide_start <= start and end <= wide_end <= download.readings.size
+  claim download.is_long(wide_start, wide_end, min_overlap)
+
+  runs.runs_in_part(download.readings, download.value_field, start, end)
+  runs.runs_in_part(download.readings, download.value_field, wide_start, wide_end)
+  runs.changes_only_grow(download.readings, download.value_field, wide_start + 1, start + 1)
+  runs.changes_only_grow(download.readings, download.value_field, end, wide_end)
+}
+
 // A download that's too short or too flat can't be joined even to a copy of itself.
 pub fn Download.can_be_joined(self, min_overlap: MinOverlap) -> Bool {
   claim result == @is_long(0, @readings.size, min_overlap)

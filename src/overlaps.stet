@@ -1,8 +1,10 @@
 // Finds the long stretches on which two downloads agree, and confirms them byte for byte.
+part proofs/overlaps
+
 import parallel
 import ./alignment { clean_start }
-import ./download { Download, MinOverlap }
-import ./seeds { Seeds, candidate_pairs }
+import ./download { Download, MinOverlap, more_is_still_long }
+import ./seeds { Seeds, candidate_pairs, has_pair, shared_stretch_has_a_seed }
 
 // `size` readings that two downloads have in common, from index `here` in one and `there` in the
 // other.
@@ -31,6 +33,17 @@ pub spec fn Stretch.is_confirmed(self, here: Download, there: Download, min_over
     and (here.is_long(@here, @here + @size, min_overlap)
       or there.is_long(@there, @there + @size, min_overlap))
     and (here.varies(@here, @here + @size) or there.varies(@there, @there + @size))
+}
+
+pub spec fn Stretch.is_long_match(self, here: Download, there: Download, min_overlap: Int) -> Bool {
+  here.matches(@here, there, @there, @size) and here.is_long(@here, @here + @size, min_overlap)
+}
+
+// Whether two downloads have a long stretch in common, anywhere in either.
+pub spec fn share_long_stretch(here: Download, there: Download, min_overlap: Int) -> Bool {
+  opaque
+
+  any stretch: Stretch { stretch.is_long_match(here, there, min_overlap) }
 }
 
 // What a download shares with the one whose index is `other`. There's at least one stretch, and
@@ -71,10 +84,24 @@ pub spec fn are_mutual(overlaps: [List<Overlap>]) -> Bool {
   }
 }
 
+// Whether every two downloads that share a long stretch have an overlap.
+pub spec fn are_complete(
+  overlaps: [List<Overlap>],
+  downloads: [Download],
+  min_overlap: Int,
+) -> Bool {
+  every a, here in downloads {
+    every b, there in downloads {
+      if a != b and share_long_stretch(here, there, min_overlap) { is_linked(overlaps, a, b) }
+    }
+  }
+}
+
 // Returns each download's overlaps, in order of `other`. Each is listed from both of its sides.
 pub fn find_overlaps(downloads: [Download], min_overlap: MinOverlap) -> List<List<Overlap>> {
   claim are_confirmed(result, downloads, min_overlap)
   claim are_mutual(result)
+  claim are_complete(result, downloads, min_overlap)
 
   seeds = parallel.map(downloads, download => Seeds.of(download, min_overlap))
   pairs = candidate_pairs(seeds)
@@ -85,6 +112,10 @@ pub fn find_overlaps(downloads: [Download], min_overlap: MinOverlap) -> List<Lis
   var overlaps = List.filled(downloads.size, List<Overlap>())
   for index, stretches in shared {
     invariant are_confirmed(overlaps, downloads, min_overlap) and are_mutual(overlaps)
+    invariant every done, pair in pairs[..index] {
+      shared[done].is_empty()
+        or (is_linked(overlaps, pair.0, pair.1) and is_linked(overlaps, pair.1, pair.0))
+    }
 
     (a, b) = pairs[index]
     prove stretches == compare(downloads[a], seeds[a], downloads[b], seeds[b], min_overlap)
@@ -95,6 +126,28 @@ pub fn find_overlaps(downloads: [Download], min_overlap: MinOverlap) -> List<Lis
     if not stretches.is_empty() {
       record(edit overlaps, downloads, min_overlap, a, Overlap { other: b, stretches })
     }
+  }
+
+  prove every id, own in seeds { own.are_of(downloads[id], min_overlap) }
+  prove every index, pair in pairs {
+    if pair.0 < downloads.size
+        and pair.1 < downloads.size
+        and share_long_stretch(downloads[pair.0], downloads[pair.1], min_overlap) {
+      not shared[index].is_empty()
+    }
+  } by {
+    prove shared[index]
+      == compare(downloads[pair.0], seeds[pair.0], downloads[pair.1], seeds[pair.1], min_overlap)
+  }
+
+  prove every a, here in downloads {
+    every b, there in downloads {
+      if a != b and share_long_stretch(here, there, min_overlap) { is_linked(overlaps, a, b) }
+    }
+  } by {
+    sharing_is_mutual(here, there, min_overlap)
+    sharing_shows_in_seeds(here, seeds[a], there, seeds[b], min_overlap)
+    prove has_pair(pairs, a, b)
   }
 
   overlaps
@@ -134,6 +187,11 @@ fn compare(
   min_overlap: MinOverlap,
 ) -> List<Stretch> {
   claim every stretch in result { stretch.is_confirmed(here, there, min_overlap) }
+  claim if here_seeds.are_of(here, min_overlap)
+      and there_seeds.are_of(there, min_overlap)
+      and share_long_stretch(here, there, min_overlap) {
+    not result.is_empty()
+  }
 
   var clean = List<Stretch>()
   if there_seeds.may_start_in(here_seeds) {
@@ -160,13 +218,35 @@ fn stretches_in_order(
   min_overlap: MinOverlap,
 ) -> List<Stretch> {
   claim every stretch in result { stretch.is_confirmed(here, there, min_overlap) }
+  claim if here_seeds.are_of(here, min_overlap)
+      and there_seeds.are_of(there, min_overlap)
+      and share_long_stretch(here, there, min_overlap) {
+    not result.is_empty()
+  }
 
   var stretches = List<Stretch>(), done_here = 0, done_there = 0
-  for seed in here_seeds.in_order {
+  for index, seed in here_seeds.in_order {
+    invariant not stretches.is_empty() or (done_here == 0 and done_there == 0)
+    invariant not stretches.is_empty() or every tried in here_seeds.in_order[..index] {
+      every twin in there_seeds.in_order {
+        twin.hash != tried.hash or not is_in_long_match(here, tried.at, there, twin.at, min_overlap)
+      }
+    }
+
     if seed.at < done_here { continue }
 
-    for twin in there_seeds.matching(seed.hash, done_there) {
+    twins = there_seeds.matching(seed.hash, done_there)
+    for count, twin in twins {
+      invariant not stretches.is_empty() or (done_here == 0 and done_there == 0)
+      invariant not stretches.is_empty() or every tried in twins[..count] {
+        not is_in_long_match(here, seed.at, there, tried.at, min_overlap)
+      }
+
       before = here.readings[done_here..seed.at].common_suffix(there.readings[done_there..twin.at])
+      if stretches.is_empty() {
+        proof match_reaches_back(here, seed.at, there, twin.at, before.size, min_overlap)
+      }
+
       stretch = try_join(here, seed.at - before.size, there, twin.at - before.size, min_overlap)
         else continue
       stretches.push(stretch)
@@ -175,6 +255,7 @@ fn stretches_in_order(
     }
   }
 
+  proof sharing_shows_in_seeds(here, here_seeds, there, there_seeds, min_overlap)
   stretches
 }
 
@@ -188,8 +269,12 @@ fn try_join(
   min_overlap: MinOverlap,
 ) -> Stretch? {
   claim if result is some(stretch) { stretch.is_confirmed(here, there, min_overlap) }
+  claim if starts_long_match(here, start_here, there, start_there, min_overlap) {
+    result is not none
+  }
 
   size = here.readings[start_here..].common_prefix(there.readings[start_there..]).size
+  proof longest_match_is_long(here, start_here, there, start_there, size, min_overlap)
   if not here.can_join_by(start_here, start_here + size, min_overlap) { return none }
 
   Stretch { here: start_here, there: start_there, size }

@@ -3,7 +3,9 @@ import ./breaks { Break, Span, find_breaks }
 import ./chains { Chain, are_apart, find_chains }
 import ./divergences { Divergence, find_divergences }
 import ./download { Download, MinOverlap, Place }
-import ./overlaps { Overlap, are_confirmed, find_overlaps }
+import ./overlaps {
+  Overlap, are_confirmed, find_overlaps, share_long_stretch, sharing_takes_a_long_download,
+}
 import ./selection { select }
 import ./stations { Home, home_of, station_of }
 import ./verdicts { Verdict, are_justified, loses_no_reading }
@@ -38,6 +40,15 @@ pub fn Survey.of(
     }
   }
 
+  // The harm to rule out is that two downloads of one gauge are parted.
+  claim every a, here in downloads {
+    every b, there in downloads {
+      if share_long_stretch(here, there, min_overlap) {
+        any chain in result.chains { chain.has(a) and chain.has(b) }
+      }
+    }
+  }
+
   var placed = List<Size>(), unplaced = List<Size>()
   for id, download in downloads {
     invariant every earlier, each in downloads[..id] {
@@ -49,6 +60,16 @@ pub fn Survey.of(
 
   overlaps = find_overlaps(downloads, min_overlap)
   chains = find_chains(placed, downloads, overlaps)
+  prove every a, here in downloads {
+    every b, there in downloads {
+      if share_long_stretch(here, there, min_overlap) {
+        any chain in chains { chain.has(a) and chain.has(b) }
+      }
+    }
+  } by {
+    sharing_takes_a_long_download(here, there, min_overlap)
+  }
+
   stations = downloads.map(download => station_of(download.name, station_depth))
   homes = chains.map(chain => home_of(chain, stations))
 

@@ -1,0 +1,183 @@
+// Why a shared seed leads to the long stretch that it's in.
+part of overlaps
+
+// Whether a long stretch that the two downloads share starts at these readings.
+spec fn starts_long_match(
+  here: Download,
+  start_here: Int,
+  there: Download,
+  start_there: Int,
+  min_overlap: Int,
+) -> Bool {
+  opaque
+
+  any stretch: Stretch {
+    stretch.here == start_here
+      and stretch.there == start_there
+      and stretch.is_long_match(here, there, min_overlap)
+  }
+}
+
+// Whether these readings are at the same place in such a stretch.
+spec fn is_in_long_match(
+  here: Download,
+  at_here: Int,
+  there: Download,
+  at_there: Int,
+  min_overlap: Int,
+) -> Bool {
+  opaque
+
+  any stretch: Stretch {
+    stretch.is_long_match(here, there, min_overlap)
+      and stretch.here <= at_here < stretch.here + stretch.size
+      and at_here - stretch.here == at_there - stretch.there
+  }
+}
+
+pub proof fn sharing_is_mutual(here: Download, there: Download, min_overlap: Int) {
+  claim if share_long_stretch(here, there, min_overlap) {
+    share_long_stretch(there, here, min_overlap)
+  }
+
+  prove every stretch: Stretch {
+    if stretch.is_long_match(here, there, min_overlap) {
+      share_long_stretch(there, here, min_overlap)
+    }
+  } by {
+    prove stretch.flipped().is_long_match(there, here, min_overlap)
+  }
+}
+
+spec fn have_useful_seed(
+  here: Download,
+  here_seeds: Seeds,
+  there: Download,
+  there_seeds: Seeds,
+  min_overlap: Int,
+) -> Bool {
+  any seed in here_seeds.in_order {
+    any twin in there_seeds.in_order {
+      twin.hash == seed.hash and is_in_long_match(here, seed.at, there, twin.at, min_overlap)
+    }
+  }
+}
+
+proof fn sharing_shows_in_seeds(
+  here: Download,
+  here_seeds: Seeds,
+  there: Download,
+  there_seeds: Seeds,
+  min_overlap: MinOverlap,
+) {
+  claim if here_seeds.are_of(here, min_overlap)
+      and there_seeds.are_of(there, min_overlap)
+      and share_long_stretch(here, there, min_overlap) {
+    have_useful_seed(here, here_seeds, there, there_seeds, min_overlap)
+  }
+
+  if here_seeds.are_of(here, min_overlap) and there_seeds.are_of(there, min_overlap) {
+    prove every stretch: Stretch {
+      if stretch.is_long_match(here, there, min_overlap) {
+        have_useful_seed(here, here_seeds, there, there_seeds, min_overlap)
+      }
+    } by {
+      shared_stretch_has_a_seed(
+        here, here_seeds, stretch.here, there, there_seeds, stretch.there, stretch.size,
+        min_overlap,
+      )
+    }
+  }
+}
+
+// `back` is the number of readings just before the two places on which the downloads agree.
+proof fn match_reaches_back(
+  here: Download,
+  at_here: Size,
+  there: Download,
+  at_there: Size,
+  back: Size,
+  min_overlap: MinOverlap,
+) {
+  require back <= at_here <= here.readings.size, back <= at_there <= there.readings.size
+  require here.readings[at_here - back..at_here] == there.readings[at_there - back..at_there]
+  require back == min(at_here, at_there)
+    or here.readings[at_here - back - 1] != there.readings[at_there - back - 1]
+  claim if is_in_long_match(here, at_here, there, at_there, min_overlap) {
+    starts_long_match(here, at_here - back, there, at_there - back, min_overlap)
+  }
+
+  prove every stretch: Stretch {
+    if stretch.is_long_match(here, there, min_overlap)
+        and stretch.here <= at_here < stretch.here + stretch.size
+        and at_here - stretch.here == at_there - stretch.there {
+      starts_long_match(here, at_here - back, there, at_there - back, min_overlap)
+    }
+  } by {
+    end = stretch.here + stretch.size
+    prove at_here - back <= stretch.here
+    more_is_still_long(here, stretch.here, end, at_here - back, end, min_overlap)
+    wider = Stretch { here: at_here - back, there: at_there - back, size: end - (at_here - back) }
+    prove wider.is_long_match(here, there, min_overlap)
+  }
+}
+
+// `size` is the number of readings from the two places on which the downloads agree.
+proof fn longest_match_is_long(
+  here: Download,
+  start_here: Size,
+  there: Download,
+  start_there: Size,
+  size: Size,
+  min_overlap: MinOverlap,
+) {
+  require start_here + size <= here.readings.size, start_there + size <= there.readings.size
+  require here.readings.get(start_here + size) is none
+    or here.readings.get(start_here + size) != there.readings.get(start_there + size)
+  claim if starts_long_match(here, start_here, there, start_there, min_overlap) {
+    here.is_long(start_here, start_here + size, min_overlap)
+  }
+
+  prove every stretch: Stretch {
+    if stretch.here == start_here
+        and stretch.there == start_there
+        and stretch.is_long_match(here, there, min_overlap) {
+      here.is_long(start_here, start_here + size, min_overlap)
+    }
+  } by {
+    prove stretch.size <= size
+    more_is_still_long(
+      here,
+      start_here,
+      start_here + stretch.size,
+      start_here,
+      start_here + size,
+      min_overlap,
+    )
+  }
+}
+
+pub proof fn sharing_takes_a_long_download(
+  here: Download,
+  there: Download,
+  min_overlap: MinOverlap,
+) {
+  claim if share_long_stretch(here, there, min_overlap) {
+    here.is_long(0, here.readings.size, min_overlap)
+  }
+
+  prove every stretch: Stretch {
+    if stretch.is_long_match(here, there, min_overlap) {
+      here.is_long(0, here.readings.size, min_overlap)
+    }
+  } by {
+    more_is_still_long(
+      here,
+      stretch.here,
+      stretch.here + stretch.size,
+      0,
+      here.readings.size,
+      min_overlap,
+    )
+  }
+}
