@@ -56,6 +56,12 @@ pub spec fn Download.varies(self, start: Int, end: Int) -> Bool {
   any at in start + 1..end { changes_at(@readings, at, @value_field) }
 }
 
+pub spec fn have_one_value_field(downloads: [Download]) -> Bool {
+  every one in downloads {
+    every other in downloads { one.value_field == other.value_field }
+  }
+}
+
 // One reading of one download, by their indexes.
 pub data Place { id: Size, at: Size }
 

@@ -2,7 +2,8 @@
 import ./breaks { Break, Span, find_breaks }
 import ./chains { Chain, are_apart, find_chains }
 import ./divergences { Divergence, find_divergences }
-import ./download { Download, MinOverlap, Place }
+import ./download { Download, MinOverlap, Place, have_one_value_field }
+import ./kept_chains { chain_survives, survives }
 import ./overlaps {
   Overlap, are_confirmed, find_overlaps, share_long_stretch, sharing_takes_a_long_download,
 }
@@ -25,6 +26,7 @@ pub fn Survey.of(
   min_overlap: MinOverlap,
   station_depth: Size = 1,
 ) -> Survey {
+  proved require have_one_value_field(downloads)
   claim are_confirmed(result.overlaps, downloads, min_overlap)
   claim are_justified(downloads, result.verdicts, min_overlap)
   claim loses_no_reading(downloads, result.verdicts)
@@ -48,6 +50,9 @@ pub fn Survey.of(
       }
     }
   }
+
+  // Removing the redundant downloads breaks no chain.
+  claim every chain in result.chains { survives(chain, downloads, result.verdicts, min_overlap) }
 
   var placed = List<Size>(), unplaced = List<Size>()
   for id, download in downloads {
@@ -81,6 +86,10 @@ pub fn Survey.of(
   }
 
   verdicts = select(downloads, overlaps, chains, misfiled, min_overlap)
+  prove every chain in chains { survives(chain, downloads, verdicts, min_overlap) } by {
+    chain_survives(chain, downloads, overlaps, verdicts, min_overlap)
+  }
+
   Survey { downloads, overlaps, verdicts, misfiled, chains, homes, unplaced }
 }
 

@@ -18,7 +18,7 @@ pub spec fn are_justified(downloads: [Download], verdicts: [Verdict], min_overla
   }
 }
 
-spec fn covers(
+pub spec fn covers(
   downloads: [Download],
   verdicts: [Verdict],
   download: Download,
@@ -37,7 +37,7 @@ spec fn covers(
 
 // Whether this piece starts within the one before it, and shares a long stretch with it. The first
 // piece has to be long itself.
-spec fn is_joined(download: Download, cover: [Piece], index: Int, min_overlap: Int) -> Bool {
+pub spec fn is_joined(download: Download, cover: [Piece], index: Int, min_overlap: Int) -> Bool {
   piece = cover.get(index) else return false
   before = cover.get(index - 1) else piece
   before.stretch.here <= piece.stretch.here
@@ -45,11 +45,11 @@ spec fn is_joined(download: Download, cover: [Piece], index: Int, min_overlap: I
 }
 
 // Where the first `count` pieces end.
-spec fn reach(cover: [Piece], count: Int) -> Int {
+pub spec fn reach(cover: [Piece], count: Int) -> Int {
   if cover.get(count - 1) is some(piece) { piece.stretch.here + piece.stretch.size } else { 0 }
 }
 
-spec fn is_kept_copy(
+pub spec fn is_kept_copy(
   downloads: [Download],
   verdicts: [Verdict],
   download: Download,
