@@ -2,7 +2,7 @@
 
 ## Open questions about the spec
 - **Who declares the header lines?** Taken to be whoever runs the survey, by a count or a prefix. With no declaration, no line is ignored, since ignoring a reading could lose it.
-- **Which part of a line is the value?** Two dry gauges write the same lines if their clocks agree, so "one repeated value" can't mean one repeated line. Taken to be the last field that isn't a date or a time, unless the user names another.
+- **Which part of a line is the value?** Two dry gauges write the same lines if their clocks agree, so "one repeated value" can't mean one repeated line. Taken to be the last field that isn't a date or a time, unless the user names another. That's a guess. A last field that changes and doesn't look like a date, such as a record number or a day count, makes a flat stretch look varied, so such files need `--value-field`.
 - **How long is a long overlap?** Taken to be 32 readings, where a stretch of one value counts as one reading. The user can choose another number.
 - **How is a file's station known?** Taken to be the folder that it's shelved in, since names are inconsistent and headers are ignored.
 
@@ -18,6 +18,7 @@
 ## Other rules
 - Line endings (LF or CR LF), blank lines and a leading byte order mark aren't part of any reading. All other bytes are, so `1.20` and `1.2` differ.
 - Fields are separated by tabs if the line has any, or else by semicolons, or else by commas, or else by spaces.
+- A field is a date or a time if it has a colon, a digit and then `-` or `/`, two dots, or eight digits before any dot. So is AM or PM by itself, and a day and a month's name that end with the year, such as 31 Jan 2026.
 - A download that's empty, or too short or too flat to make an overlap, is kept and is in no chain, even if it has an exact copy.
 - Several kept files may hold a redundant one between them, but each has to agree with it wherever they overlap, and to overlap the next by enough to be joined.
 - Of identical copies, the one that's kept is under the right station if any is, and then the first by name. Otherwise a misfiled download may be one to keep.

@@ -37,5 +37,22 @@ fn is_date_or_time(field: [u8]) -> Bool {
     if dots == 2 or (dots == 0 and digits_in_row == min_stamp_digits) { return true }
   }
 
-  false
+  is_time_in_words(field.trim_chars(padding))
+}
+
+const padding = ascii_set(" \"")
+
+// AM or PM by itself, or a date that ends with its year, such as 31 Jan 2026, in any language.
+fn is_time_in_words(field: [u8]) -> Bool {
+  if field.size == 2 {
+    return field.equals_no_case_ascii("am") or field.equals_no_case_ascii("pm")
+  }
+
+  if field.size <= 4 { return false }
+
+  (day_and_month, year) = (field[..field.size - 4], field[field.size - 4..])
+  day_and_month.last() is some(last)
+    and (last == ' ' or last.is_letter())
+    and year.all(byte => byte.is_digit())
+    and day_and_month.any(byte => byte.is_digit())
 }

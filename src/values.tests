@@ -21,3 +21,30 @@ test "the user can choose the field" {
   expect value("2026-01-31 08:15,1.25,good", 2) == "1.25"
   expect value("2026-01-31 08:15,1.25,good", 4) == ""
 }
+
+// The ways in which loggers write the same reading.
+fn lines_at(day: Int, hour: Int, level: Str) -> List<Text> {
+  (dd, hh) = (day.zero_pad(2), hour.zero_pad(2))
+  clock = "{(hour + 11) % 12 + 1}:00 {if hour < 12 { "AM" } else { "PM" }}"
+  [
+    "2026-01-{dd}T{hh}:00Z,{level}",
+    "{dd}.01.2026;{hh}:00;{level}",
+    "202601{dd}{hh}00 {level}",
+    "1/{day}/2026 {clock}\t{level}",
+    "1/{day}/2026 {clock} {level}",
+    "{level},2026/01/{dd},{hh}:00",
+    "{level};{day} janv. 2026",
+    "{level}\t\"Jan {day}, 2026\"",
+    "{level},{dd}JAN2026",
+    "{level} 1/{day}/2026 {clock.lower_ascii()}",
+  ]
+}
+
+test "the value is the same at any time, even if it's missing" {
+  level = each("0.00", "-1.5", "NaN", "", "1234.5678", "2026", "E9999")
+  for day in 1..=31 {
+    for hour in 0..24 {
+      for line in lines_at(day, hour, level) { expect value(line) == level }
+    }
+  }
+}
