@@ -60,15 +60,10 @@ pub fn find_chains(ids: [Size], downloads: [Download], overlaps: [List<Overlap>]
   claim are_apart(result)
 
   var chains = List<Chain>(), is_placed = List.filled(downloads.size, false)
-  for index, id in ids {
-    invariant is_placed.size == downloads.size and is_closed(is_placed, overlaps)
-    invariant every each in ids[..index] { is_marked(is_placed, each) }
+  for id in ids {
     invariant every each: Size {
       is_marked(is_placed, each) == any chain in chains { chain.has(each) }
     }
-
-    invariant every chain in chains { chain.is_whole(overlaps) and chain.is_connected(overlaps) }
-    invariant are_apart(chains)
 
     if not is_placed[id] {
       chains.push(place_chain(id, downloads, overlaps, edit is_placed))
@@ -118,7 +113,6 @@ fn place_chain(
       is_marked(is_placed, each) == (is_marked(before, each) or found.has(each))
     }
 
-    invariant every each in found { not is_marked(before, each) }
     invariant every each in found {
       any member in members { member.id == each } or any item in waiting { item.0 == each }
     }

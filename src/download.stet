@@ -169,7 +169,6 @@ pub proof fn more_is_still_long(
   claim download.is_long(wide_start, wide_end, min_overlap)
 
   runs.runs_in_part(download.readings, download.value_field, start, end)
-  runs.runs_in_part(download.readings, download.value_field, wide_start, wide_end)
   runs.changes_only_grow(download.readings, download.value_field, wide_start + 1, start + 1)
   runs.changes_only_grow(download.readings, download.value_field, end, wide_end)
 }

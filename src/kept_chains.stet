@@ -165,8 +165,6 @@ proof fn holders_are_in_one_group(
   if index > 0 {
     holders_are_in_one_group(groups, downloads, verdicts, id, cover, index - 1, min_overlap)
     piece = cover[index]
-    prove is_joined(downloads[id], cover, index, min_overlap)
-    prove is_kept_copy(downloads, verdicts, downloads[id], cover[index - 1])
     holder_shares(
       downloads,
       verdicts,
@@ -218,7 +216,6 @@ proof fn some_holder_shares(
   } else if cover[index + 1].stretch.here <= stretch.here {
     some_holder_shares(downloads, verdicts, id, cover, index + 1, other, stretch, min_overlap)
   } else {
-    prove is_joined(downloads[id], cover, index + 1, min_overlap)
     holder_shares(
       downloads,
       verdicts,

@@ -78,12 +78,8 @@ proof fn one_more_path(list: [u8], path: [u8], terminator: u8) {
   require list.is_empty() or list.last() == terminator, not path.has(terminator)
   claim (list + path + [terminator]).parts(terminator) == paths_in(list, terminator) + [path, []]
 
-  parts_join(path, terminator, [])
   if list.size > 0 {
     earlier = list[..list.size - 1]
     prove list == earlier + [terminator] + []
-    prove list + path + [terminator] == earlier + [terminator] + (path + [terminator] + [])
-    parts_join(earlier, terminator, [])
-    parts_join(earlier, terminator, path + [terminator] + [])
   }
 }

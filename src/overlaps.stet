@@ -237,7 +237,6 @@ fn stretches_in_order(
 
     twins = there_seeds.matching(seed.hash, done_there)
     for count, twin in twins {
-      invariant not stretches.is_empty() or (done_here == 0 and done_there == 0)
       invariant not stretches.is_empty() or every tried in twins[..count] {
         not is_in_long_match(here, seed.at, there, tried.at, min_overlap)
       }

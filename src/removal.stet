@@ -66,24 +66,10 @@ pub proof fn redundant_paths_are_safe(
 
   if have_own_paths(files, archive) {
     prove every id, file in files {
-      if survey.verdicts.get(id) is some(:keep) { not paths.has(path_of(archive, file.name)) }
-    }
-
-    prove every id, holder in survey.downloads {
-      every reading in holder.readings {
-        if survey.verdicts.get(id) is some(:keep) {
-          remains(reading, paths, files, layout, archive)
-        }
-      }
-    }
-
-    prove every id, file in files {
       every reading in readings_in(file.contents, layout) {
         remains(reading, paths, files, layout, archive)
       }
     } by {
-      prove survey.downloads[id].readings == readings_in(file.contents, layout)
-      prove survey.downloads[id].readings.has(reading)
       prove remains(reading, paths, files, layout, archive)
     }
   }

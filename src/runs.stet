@@ -34,9 +34,6 @@ pub fn find_changes(readings: [[u8]], field: Field?) -> List<Size> {
   for index, reading in readings {
     invariant index == 0 or previous == value_of(readings[index - 1], field)
     invariant changes.size == changes_before(readings, index, field)
-    invariant every rank, at in changes {
-      at < index and changes_at(readings, at, field) and changes_before(readings, at, field) == rank
-    }
 
     value = value_of(reading, field)
     if index > 0 and value != previous { changes.push(index) }
@@ -64,6 +61,7 @@ pub proof fn change_is_before(
   claim (rank < changes.size and changes[rank] < end)
     == (rank < changes_before(readings, end, field))
 
+  // Just `rank` changes come before this one, and the count only grows along the readings.
   changes_only_grow(readings, field, end, readings.size)
   if rank < changes.size {
     changes_only_grow(readings, field, end, changes[rank])
@@ -76,9 +74,6 @@ pub proof fn changes_up_to(changes: [Size], readings: [[u8]], field: Field?, end
   require lists_changes(changes, readings, field), 0 <= count <= changes.size
   require count == 0 or changes[count - 1] < end, count == changes.size or changes[count] >= end
   claim count == changes_before(readings, end, field)
-
-  change_is_before(changes, readings, field, count, end)
-  if count > 0 { change_is_before(changes, readings, field, count - 1, end) }
 }
 
 pub proof fn runs_in_part(readings: [[u8]], field: Field?, start: Int, end: Int) {
@@ -86,8 +81,6 @@ pub proof fn runs_in_part(readings: [[u8]], field: Field?, start: Int, end: Int)
     run_count(readings[start..end], field)
       == 1 + changes_before(readings, end, field) - changes_before(readings, start + 1, field)
   }
-
-  if 0 <= start < end <= readings.size { changes_in_part(readings, field, start, end, end - start) }
 }
 
 pub proof fn changes_in_part(readings: [[u8]], field: Field?, start: Int, end: Int, count: Int) {

@@ -125,16 +125,6 @@ pub proof fn shared_stretch_has_a_seed(
 
   same_lowest(here, first, there, other_first, window)
   chosen = lowest_of(here, first, window) - first
-  prove line_up(here, start_here, first + chosen, there, start_there, other_first + chosen, size)
-  prove line_up(
-    here,
-    start_here,
-    first + (chosen + span - 1),
-    there,
-    start_there,
-    other_first + (chosen + span - 1),
-    size,
-  )
   same_hash(here, start_here, first + chosen, there, start_there, other_first + chosen, size, span)
   prove line_up(
     here,
@@ -145,9 +135,6 @@ pub proof fn shared_stretch_has_a_seed(
     other_first + (window + span - 2),
     size,
   )
-  prove any seed in here_seeds.in_order {
-    is_seed_at(seed, here, lowest_of(here, first, window), span)
-  }
 
   prove any twin in there_seeds.in_order {
     is_seed_at(twin, there, lowest_of(there, other_first, window), span)
@@ -211,13 +198,7 @@ fn index_of(seeds: [Seeds]) -> List<(Int, Size)> {
       every seed in own.in_order { index.has((seed.hash, done)) }
     }
 
-    spec earlier = index
-    for count, seed in each.in_order {
-      invariant every entry in earlier { index.has(entry) }
-      invariant every added in each.in_order[..count] { index.has((added.hash, id)) }
-
-      index.push((seed.hash, id))
-    }
+    for seed in each.in_order { index.push((seed.hash, id)) }
   }
 
   parallel.sort_by_int(edit index, ((hash, _)) => hash)
@@ -246,7 +227,6 @@ fn groups_of(index: [(Int, Size)]) -> Set<List<Size>> {
 
     var group = holders.map(((_, id)) => id)
     group.dedup()
-    prove every entry in holders { group.has(entry.1) }
     groups.add(group)
   }
 

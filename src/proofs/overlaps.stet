@@ -138,6 +138,7 @@ proof fn longest_match_is_long(
     here.is_long(start_here, start_here + size, min_overlap)
   }
 
+  // No match from there is longer than `size`, and adding readings never takes runs away.
   prove every stretch: Stretch {
     if stretch.here == start_here
         and stretch.there == start_there
@@ -166,6 +167,7 @@ pub proof fn sharing_takes_a_long_download(
     here.is_long(0, here.readings.size, min_overlap)
   }
 
+  // The whole download has at least the runs of the stretch.
   prove every stretch: Stretch {
     if stretch.is_long_match(here, there, min_overlap) {
       here.is_long(0, here.readings.size, min_overlap)

@@ -21,15 +21,7 @@ proof fn are_in_one_chunk(index: [(Int, Size)], one: (Int, Size), other: (Int, S
 
   chunks = index.chunks_by(((hash, _)) => hash)
   size = chunks[0].size
-  prove chunks[0] == index[..size]
-  prove chunks[1..] == index[size..].chunks_by(((hash, _)) => hash)
-  prove every at in 0..size { index[at].0 == index[0].0 }
-  prove size == index.size or index[size].0 != index[0].0
-  if one.0 != index[0].0 {
-    are_in_one_chunk(index[size..], one, other)
-  } else {
-    prove chunks[0].has(one) and chunks[0].has(other)
-  }
+  if one.0 != index[0].0 { are_in_one_chunk(index[size..], one, other) }
 }
 
 // The hash of `span` changes from the one with this index, with all the readings between them.
@@ -72,12 +64,7 @@ proof fn same_lowest(here: Download, first: Int, there: Download, other_first: I
   claim lowest_of(here, first, window) - first
     == lowest_of(there, other_first, window) - other_first
 
-  if window > 1 {
-    same_lowest(here, first, there, other_first, window - 1)
-    best = lowest_of(here, first, window - 1) - first
-    prove rank_of(here, first + best) == rank_of(there, other_first + best)
-    prove rank_of(here, first + (window - 1)) == rank_of(there, other_first + (window - 1))
-  }
+  if window > 1 { same_lowest(here, first, there, other_first, window - 1) }
 }
 
 // Whether the changes with these indexes are at the same place inside a shared stretch.
@@ -128,9 +115,7 @@ proof fn changes_line_up(
   // Both downloads have as many changes before this one, and up to it.
   place = here.changes[index] - start_here
   runs.changes_in_part(here.readings, field, start_here, start_here + size, place)
-  runs.changes_in_part(here.readings, field, start_here, start_here + size, place + 1)
   runs.changes_in_part(there.readings, field, start_there, start_there + size, place)
-  runs.changes_in_part(there.readings, field, start_there, start_there + size, place + 1)
   runs.change_is_before(there.changes, there.readings, field, other_index, start_there + place)
   runs.change_is_before(there.changes, there.readings, field, other_index, start_there + place + 1)
 }
@@ -162,6 +147,4 @@ proof fn same_hash(
   (other_first, other_last) = (there.changes[other_index], there.changes[other_index + span - 1])
   prove first <= last
   prove here.readings[first - 1..last + 1] == there.readings[other_first - 1..other_last + 1]
-  prove here.readings.map(reading => xxh.xxh64(reading))[first - 1..last + 1]
-    == there.readings.map(reading => xxh.xxh64(reading))[other_first - 1..other_last + 1]
 }
