@@ -1,4 +1,6 @@
 // Links overlapping downloads into chains, and puts each chain in order.
+part proofs/chains
+
 import ./download { Download }
 import ./overlaps { Overlap, are_mutual }
 
@@ -73,17 +75,6 @@ pub fn find_chains(ids: [Size], downloads: [Download], overlaps: [List<Overlap>]
   chains
 }
 
-spec fn is_marked(is_placed: [Bool], id: Int) -> Bool { is_placed.get(id) is some(true) }
-
-// Every download that overlaps a placed one is placed too.
-spec fn is_closed(is_placed: [Bool], overlaps: [List<Overlap>]) -> Bool {
-  every id, own in overlaps {
-    every overlap in own {
-      is_marked(is_placed, id) == is_marked(is_placed, overlap.other)
-    }
-  }
-}
-
 // Follows the overlaps from a download that isn't in a chain yet, and returns its chain.
 fn place_chain(
   id: Size,
@@ -108,53 +99,16 @@ fn place_chain(
   spec before = old is_placed
   spec var found: List<Int> = [id]
   while waiting.pop() is some((next, start)) {
-    invariant is_placed.size == before.size and found.has(id)
-    invariant every each: Size {
-      is_marked(is_placed, each) == (is_marked(before, each) or found.has(each))
-    }
-
-    invariant every each in found {
-      any member in members { member.id == each } or any item in waiting { item.0 == each }
-    }
-
-    invariant every item in waiting { found.has(item.0) }
-    invariant every member in members {
-      found.has(member.id)
-        and member.id < overlaps.size
-        and every overlap in overlaps[member.id] { found.has(overlap.other) }
-    }
-
-    invariant every groups: List<Int> {
-      if cuts_no_overlap(groups, overlaps) {
-        every each in found { groups.get(each) == groups.get(id) }
-      }
-    }
+    invariant are_newly_placed(found, before, is_placed) and are_tied_to(id, found, overlaps)
+    invariant are_visited_or_waiting(found, members, waiting)
+    invariant lead_only_to(found, members, overlaps)
 
     members.push(Member { id: next, start, end: start + downloads[next].readings.size })
     for done, overlap in overlaps[next] {
-      invariant is_placed.size == before.size and found.has(id) and found.has(next)
-      invariant every each: Size {
-        is_marked(is_placed, each) == (is_marked(before, each) or found.has(each))
-      }
-
-      invariant every each in found { not is_marked(before, each) }
-      invariant every each in found {
-        any member in members { member.id == each } or any item in waiting { item.0 == each }
-      }
-
-      invariant every item in waiting { found.has(item.0) }
-      invariant every member in members[..members.size - 1] {
-        found.has(member.id)
-          and member.id < overlaps.size
-          and every link in overlaps[member.id] { found.has(link.other) }
-      }
-
+      invariant are_newly_placed(found, before, is_placed) and are_tied_to(id, found, overlaps)
+      invariant are_visited_or_waiting(found, members, waiting) and found.has(next)
+      invariant lead_only_to(found, members[..members.size - 1], overlaps)
       invariant every link in overlaps[next][..done] { found.has(link.other) }
-      invariant every groups: List<Int> {
-        if cuts_no_overlap(groups, overlaps) {
-          every each in found { groups.get(each) == groups.get(id) }
-        }
-      }
 
       if is_placed[overlap.other] { continue }
 

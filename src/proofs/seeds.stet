@@ -1,6 +1,59 @@
 // Why no two downloads that share a long stretch are passed over.
 part of seeds
 
+// Two downloads that share a long stretch have the same seed at the same place in it.
+pub proof fn shared_stretch_has_a_seed(
+  here: Download,
+  here_seeds: Seeds,
+  start_here: Int,
+  there: Download,
+  there_seeds: Seeds,
+  start_there: Int,
+  size: Int,
+  min_overlap: MinOverlap,
+) {
+  require here_seeds.are_of(here, min_overlap), there_seeds.are_of(there, min_overlap)
+  require here.matches(start_here, there, start_there, size),
+    here.is_long(start_here, start_here + size, min_overlap)
+  claim any seed in here_seeds.in_order {
+    start_here <= seed.at < start_here + size and any twin in there_seeds.in_order {
+      twin.hash == seed.hash and twin.at - start_there == seed.at - start_here
+    }
+  }
+
+  (window, span) = window_and_span(min_overlap)
+  first = changes_before(here.readings, start_here + 1, here.value_field)
+  other_first = changes_before(there.readings, start_there + 1, there.value_field)
+  prove every offset in 0..min_overlap - 1 {
+    line_up(here, start_here, first + offset, there, start_there, other_first + offset, size)
+  } by {
+    changes_line_up(here, start_here, there, start_there, size, offset, min_overlap)
+  }
+
+  prove every offset in 0..window {
+    rank_of(here, first + offset) == rank_of(there, other_first + offset)
+  } by {
+    same_hash(here, start_here, first + offset, there, start_there, other_first + offset, size, 1)
+  }
+
+  same_lowest(here, first, there, other_first, window)
+  chosen = lowest_of(here, first, window) - first
+  same_hash(here, start_here, first + chosen, there, start_there, other_first + chosen, size, span)
+  prove line_up(
+    here,
+    start_here,
+    first + (window + span - 2),
+    there,
+    start_there,
+    other_first + (window + span - 2),
+    size,
+  )
+
+  prove any twin in there_seeds.in_order {
+    is_seed_at(twin, there, lowest_of(there, other_first, window), span)
+  }
+}
+
 spec fn is_by_hash(index: [(Int, Size)]) -> Bool {
   every later, entry in index {
     every earlier in 0..later { index[earlier].0 <= entry.0 }
