@@ -29,15 +29,17 @@ fn fields_of(reading: [u8]) -> List<[u8]> {
 const min_stamp_digits = 8
 
 fn is_date_or_time(field: [u8]) -> Bool {
-  var digits_in_row = 0, dots = 0
+  var digits_in_row = 0, dots = 0, highest: u8 = 0
   for byte in field {
     if byte == ':' or (byte is '-' | '/' and digits_in_row > 0) { return true }
     if byte == '.' { dots += 1 }
+    highest = max(highest, byte)
     digits_in_row = if byte.is_digit() { digits_in_row + 1 } else { 0 }
     if dots == 2 or (dots == 0 and digits_in_row == min_stamp_digits) { return true }
   }
 
-  is_time_in_words(field.trim_chars(padding))
+  // Most fields are plain numbers, with no letter in them.
+  highest > '9' and is_time_in_words(field.trim_chars(padding))
 }
 
 const padding = ascii_set(" \"")
