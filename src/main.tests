@@ -267,6 +267,17 @@ test "downloads that share only a dry spell leave a break" with scenarios {
   })
 }
 
+test "it takes 32 shared readings to make a download redundant, unless told otherwise"
+    with scenarios {
+  with_tool(() => {
+    write_file("in/avon/a", rising(0, 100))
+    write_file("in/avon/31", rising(10, 41))
+    write_file("in/avon/32", rising(50, 82))
+    expect run_command("in --list redundant") == CommandResult { stdout: "in/avon/32\n" }
+    expect run_command("in --list redundant --min-overlap 33") == CommandResult {}
+  })
+}
+
 test "chains that are under no station have no breaks between them" with scenarios {
   with_tool(() => {
     write_file("in/a", rising(0, 100))
