@@ -58,16 +58,29 @@ The archive is held in memory, and needs about three times its size, or more if 
 
 ## What's proved, and what isn't
 
+A stretch is *long* if it has `--min-overlap` readings, where a run of one value counts as one. The proofs are about a run that finishes, and take Stet's own libraries as given.
+
 Proved:
-- Every overlap that's found is the same readings in both downloads, byte for byte.
-- No such overlap is one repeated value. Picking the value out of a line is only tested.
+- A file's readings are exactly its lines after the declared header, apart from blank lines, in order.
+- Every overlap that's found is the same readings in both downloads, byte for byte. It's long, and isn't one repeated value. Picking the value out of a line is only tested.
+- Two downloads that share a long stretch are always in one chain. Only overlaps hold a chain together, and no download is in two.
+- Each `--list` has exactly the paths of the downloads with its verdict. It's refused if a path would be taken for two, and only then.
 - The program writes no file, apart from its standard output and error.
 
-Checked on every run, by a check that's proved, before anything is printed:
-- All the readings of a redundant download appear, in order, in downloads that are kept, so no reading is lost. The program would crash if they didn't.
+Checked on every run, before any finding is printed. The check is proved, and the program would crash if it failed:
+- All the readings of a redundant download appear, in order, in downloads that are kept.
+- Each of those agrees with it wherever both have a reading, as they're lined up, and shares a long stretch with the next.
+
+Proved to follow from that check:
+- Removing the redundant files breaks no chain.
+- Every path that `--list redundant` prints is that of a file that was read, and every reading of every file that was read is in a file that isn't on that list. This goes from the bytes that were read to the bytes that are printed. It takes for granted that different files have different paths. It doesn't cover a list that's cut short on its way out, so check the exit code before you remove anything.
 
 Only tested:
-- Reading the archive, splitting files into headers and readings, and printing the report and the lists.
-- That an overlap is as long as `--min-overlap` says, and that no two downloads that share one are missed. Both are compared with a slow model.
-- That no smaller set would do, where all copies agree and readings don't repeat. That's compared with trying every set.
-- Chains, breaks, stations and divergences, and that removing the redundant files breaks no chain. That it hides no disagreement is tested only on readings that don't repeat.
+- Reading the archive: that each file is read whole and once, and that one that isn't surveyed is named and never relied on. That's tried with each call to the disk failing in turn.
+- Reading the options, spelling a file's path, and wording the report.
+- Which field is the value. It's a guess unless you give `--value-field`, and all that's said above about long stretches rests on it.
+- That the check passes, and that anything is found redundant at all.
+- That no smaller set would do, where all copies agree and lines don't repeat. That's compared with trying every set.
+- The order of a chain, which way repeating readings are lined up, and breaks, stations and divergences. That removing the redundant files hides no disagreement is tested only on lines that don't repeat.
+
+Overlaps, a whole archive's chains and what's kept are also compared with slow models, on readings with times, dry spells and damage, at small minimums and at 32. All of the test data is made up.
