@@ -169,6 +169,8 @@ pub proof fn more_is_still_long(
   claim download.is_long(wide_start, wide_end, min_overlap)
 
   runs.runs_in_part(download.readings, download.value_field, start, end)
+
+  // The wider stretch leaves out no more changes at its start, and takes in no fewer at its end.
   runs.changes_only_grow(download.readings, download.value_field, wide_start + 1, start + 1)
   runs.changes_only_grow(download.readings, download.value_field, end, wide_end)
 }

@@ -77,9 +77,4 @@ pub fn listing(survey: Survey, which: Which, archive: Str, terminator: u8) -> Li
 proof fn one_more_path(list: [u8], path: [u8], terminator: u8) {
   require list.is_empty() or list.last() == terminator, not path.has(terminator)
   claim (list + path + [terminator]).parts(terminator) == paths_in(list, terminator) + [path, []]
-
-  if list.size > 0 {
-    earlier = list[..list.size - 1]
-    prove list == earlier + [terminator] + []
-  }
 }

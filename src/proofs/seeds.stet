@@ -199,5 +199,7 @@ proof fn same_hash(
   (first, last) = (here.changes[index], here.changes[index + span - 1])
   (other_first, other_last) = (there.changes[other_index], there.changes[other_index + span - 1])
   prove first <= last
+
+  // Both hashes are of the same readings.
   prove here.readings[first - 1..last + 1] == there.readings[other_first - 1..other_last + 1]
 }
