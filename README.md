@@ -52,7 +52,7 @@ That prints:
 
     survey archive --header-prefix '#' --list redundant -0 | xargs -0 -r ls -l
 
-The exit code is 0 for a finished survey, whatever it found, and 1 if part of the archive couldn't be read. It's 2 if nothing was printed because of the options, the archive's folder or a path that needs `-0`, and 3 if the output couldn't be written.
+The exit code is 0 for a finished survey, whatever it found, and 1 if part of the archive couldn't be read. It's 2 if nothing was printed because of the options, the archive's folder or a path that needs `-0`, 3 if the output couldn't be written, and 141 if its reader went away.
 
 The archive is held in memory, and needs about three times its size, or more if its lines are very short. On four cores, 8,000 files with 40 million readings (660 MB, already cached) took 2 seconds and 2 GB. The findings describe the files as they were read, so don't act on them if the archive has changed since. NOTES.md has the finer rules.
 
@@ -73,10 +73,11 @@ Checked on every run, before any finding is printed. The check is proved, and th
 
 Proved to follow from that check:
 - Removing the redundant files breaks no chain.
-- Every path that `--list redundant` prints is that of a file that was read, and every reading of every file that was read is in a file that isn't on that list. This goes from the bytes that were read to the bytes that are printed. It takes for granted that different files have different paths. It doesn't cover a list that's cut short on its way out, so check the exit code before you remove anything.
+- Every path that `--list redundant` prints is that of a file that was read, and every reading of every file that was read is in a file that isn't on that list. This goes from the bytes that were read to the bytes that are printed. It takes for granted that different files have different paths. It holds too for the first paths of a list whose output fails.
 
 Only tested:
 - Reading the archive: that each file is read whole and once, and that one that isn't surveyed is named and never relied on. That's tried with each call to the disk failing in turn.
+- That a pipe gets only whole paths, of up to 4 KB, if the survey is killed. A file on a full disk can still end with part of a path, so check the exit code before you act on a saved list.
 - Reading the options, spelling a file's path, and wording the report.
 - Which field is the value. It's a guess unless you give `--value-field`, and all that's said above about long stretches rests on it.
 - That the check passes, and that anything is found redundant at all.

@@ -78,3 +78,23 @@ proof fn one_more_path(list: [u8], path: [u8], terminator: u8) {
   require list.is_empty() or list.last() == terminator, not path.has(terminator)
   claim (list + path + [terminator]).parts(terminator) == paths_in(list, terminator) + [path, []]
 }
+
+// Whether `part` is the start of `list`, and doesn't stop inside a line.
+pub spec fn is_first_lines_of(part: [u8], list: [u8], terminator: u8) -> Bool {
+  part.size <= list.size
+    and part == list[..part.size]
+    and (part.size == 0 or part.size == list.size or part.last() == terminator)
+}
+
+pub proof fn first_lines_add_no_path(part: [u8], list: [u8], terminator: u8) {
+  require is_first_lines_of(part, list, terminator)
+  claim every path in paths_in(part, terminator) { paths_in(list, terminator).has(path) }
+
+  if 0 < part.size < list.size {
+    before = part[..part.size - 1]
+    prove part == before + [terminator] + []
+    prove list == before + [terminator] + list[part.size..]
+    parts_join(before, terminator, [])
+    parts_join(before, terminator, list[part.size..])
+  }
+}

@@ -6,7 +6,7 @@ import io
 import parallel
 import ./archive { Archive }
 import ./download { Download, Layout, MinOverlap }
-import ./listing { Which, listing, paths_in }
+import ./listing { Which, first_lines_add_no_path, is_first_lines_of, listing, paths_in }
 import ./removal
 import ./report
 import ./survey { Survey }
@@ -76,6 +76,23 @@ spec fn Options.is_safe_list(self, found: Archive, list: [u8]) -> Bool {
   removal.is_safe(paths_in(list, @terminator()), found.files, @layout(), @archive.text())
 }
 
+// A pipe takes a write of up to 4 KB whole or not at all. So if the survey is killed, the reader
+// isn't left with the start of a path, which could name a download that's kept.
+fn print_by_line(output: [u8], terminator: u8) {
+  claim io.printed() is some(out) and is_first_lines_of(out, output, terminator)
+  claim if succeeds { io.printed() == output }
+
+  var done = 0
+  while done < output.size {
+    invariant 0 <= done <= output.size and io.printed() == output[..done]
+    invariant done == 0 or done == output.size or output[done - 1] == terminator
+
+    end = min(done + output[done..].find_or_end(terminator) + 1, output.size)
+    io.with_stdout(add => add(output[done..end]))
+    done = end
+  }
+}
+
 const exit_partly_read: u8 = 1
 const exit_refused: u8 = 2
 const exit_output_lost: u8 = 3
@@ -115,7 +132,8 @@ fn main() -> u8 {
     return io.report(exit_refused, "survey: a path has a line break in it, so use --null")
   }
 
-  io.with_stdout(add => add(output)) catch e {
+  print_by_line(output, options.terminator()) catch e {
+    proof first_lines_add_no_path(io.printed() else [], output, options.terminator())
     return io.report(exit_output_lost, "survey: the output is incomplete: {e}")
   }
 
