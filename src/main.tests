@@ -267,6 +267,19 @@ test "downloads that share only a dry spell leave a break" with scenarios {
   })
 }
 
+test "two dry gauges aren't joined by a date that has a comma in it" with scenarios {
+  with_tool(() => {
+    var dry = ""
+    for hour in 0..48 {
+      dry.add("\"Jan {1 + hour / 24}, 2026 {hour % 24}:00\",0.00,ok\n")
+    }
+
+    write_file("in/avon/a", dry)
+    write_file("in/wye/b", dry)
+    expect run_command("in --value-field 2 --list redundant") == CommandResult {}
+  })
+}
+
 test "it takes 32 shared readings to make a download redundant, unless told otherwise"
     with scenarios {
   with_tool(() => {
