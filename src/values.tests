@@ -48,3 +48,36 @@ test "the value is the same at any time, even if it's missing" {
     }
   }
 }
+
+// What a spreadsheet might have in the cells beside the value.
+const awkward_cells: List<Text> = [
+  "Jan 31, 2026 08:15", "2026-01-31 08:15", "dry; checked", "a\tb", "\"a\", she said", "", "ok",
+]
+
+type Cell = Int where 0 <= it < awkward_cells.size
+
+// Quotes a cell as a spreadsheet does, which is always or only where it has to.
+fn written(cell: Str, quotes_all: Bool) -> Text {
+  is_plain = not cell.is_empty() and cell.find_in(ascii_set("\t;, \"")) is none
+  if is_plain and not quotes_all { cell } else { "\"{cell.replace("\"", "\"\"")}\"" }
+}
+
+test "the chosen field is the value, whatever is quoted in the line" (
+  before: List<Cell>,
+  after: List<Cell>,
+  quotes_all: Bool,
+) {
+  if before.is_empty() and after.is_empty() { return }
+
+  level = written(each("0.00", "1,25", "NaN", ""), quotes_all)
+  cells = before.map(cell => written(awkward_cells[cell], quotes_all))
+    + [level]
+    + after.map(cell => written(awkward_cells[cell], quotes_all))
+  expect value(cells.join(each("\t", ";", ",", ", ", " ", "  ")), before.size + 1) == level
+}
+
+test "a quote that isn't around a field hides no separator" {
+  expect value("12\",08:15,3\"", 1) == "12\""
+  expect value("\"08:15,1.25", 2) == "1.25"
+  expect value("\"08:15;1.25;ok\"", 2) == "1.25"
+}
