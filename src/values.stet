@@ -16,13 +16,48 @@ pub fn value_of(reading: [u8], field: Field?) -> [u8] {
   (value else []).trim()
 }
 
-// A comma separates fields only if nothing else does, since it may be a decimal comma.
+// A comma comes after the others, since it may be a decimal comma. Spaces come last of all.
+const separators = "\t;,"
+
 fn fields_of(reading: [u8]) -> List<[u8]> {
-  for separator in "\t;,".bytes {
+  if reading.has('"') and quoted_fields_of(reading) is some(fields) { return fields }
+
+  for separator in separators.bytes {
     if reading.has(separator) { return reading.split(separator).list() }
   }
 
   reading.words().list()
+}
+
+// Returns none if nothing outside the quotes divides the line, as when all of it is quoted.
+fn quoted_fields_of(reading: [u8]) -> List<[u8]>? {
+  for separator in separators.bytes {
+    fields = split_outside_quotes(reading, separator)
+    if fields.size > 1 { return fields }
+  }
+
+  words = split_outside_quotes(reading, ' ').filter(word => not word.is_empty())
+  if words.size > 1 { words } else { none }
+}
+
+// A quote after a digit means inches, and one that's never closed is an ordinary byte too.
+fn split_outside_quotes(reading: [u8], separator: u8) -> List<[u8]> {
+  var fields = List<[u8]>(), start = 0, at = 0
+  while at < reading.size {
+    if reading[at] == separator {
+      fields.push(reading[start..at])
+      start = at + 1
+    } else if reading[at] == '"'
+        and (at == 0 or not reading[at - 1].is_digit())
+        and reading[at + 1..].find('"') is some(size) {
+      at += size + 1
+    }
+
+    at += 1
+  }
+
+  fields.push(reading[start..])
+  fields
 }
 
 // The shortest stamp that's all digits is a date such as 20260131.
