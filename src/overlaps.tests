@@ -40,6 +40,15 @@ test "two dry gauges aren't joined, even if their clocks agree" {
   expect shared_by(dry, dry, 2).is_empty()
 }
 
+test "nor are they if the time comes last, and is written as in France" {
+  var dry = ""
+  for minute in 0..600 {
+    dry.add("0,00;01/08/2026;{minute / 60}h{(minute % 60).zero_pad(2)}\n")
+  }
+
+  expect shared_by(dry, dry).is_empty()
+}
+
 // Checks what's found for two downloads against the slow model.
 fn expect_shared_as_in_model(here: [Reading], there: [Reading], min_overlap: MinOverlap) {
   shared = shared_by(file_of(here), file_of(there), min_overlap)
