@@ -49,6 +49,60 @@ test "the value is the same at any time, even if it's missing" {
   }
 }
 
+// What people put between the numbers of a date or a time.
+const joiners: List<Text> = [
+  " ",
+  "-",
+  "/",
+  ":",
+  "_",
+  "T",
+  "h",
+  " h ",
+  "-W",
+  "年",
+  "時",
+  "시 ",
+  " de mayo de ",
+  ". ",
+  "\u{a0}",
+]
+
+type Joiner = Int where 0 <= it < joiners.size
+type Part = Int where 0 <= it < 60
+
+test "a stamp of several numbers is never the value, however they're joined" (
+  first: Part,
+  rest: List<(Joiner, Part)>,
+) {
+  if rest.is_empty() { return }
+
+  (year, width) = (each(0, 2000), each(1, 2))
+  var stamp = (year + first).zero_pad(width)
+  for (joiner, part) in rest { stamp.add(joiners[joiner] + part.zero_pad(width)) }
+
+  expect value("0,00;{stamp}{each("", "Z", "分")}") == "0,00"
+}
+
+test "one number is the value, however it's written" {
+  level = each(
+    "1,25",
+    "1.234,5",
+    "1,234.5",
+    "1 234,5",
+    "1\u{a0}234\u{a0}567",
+    "1\u{202f}234",
+    "1'234.5",
+    "1.5e-3",
+    "15E+02",
+    "1e3",
+    "125 cm",
+    "12 m3",
+    "<0.01",
+  )
+  expect value("17;{level}") == level
+}
+
 // What a spreadsheet might have in the cells beside the value.
 const awkward_cells: List<Text> = [
   "Jan 31, 2026 08:15", "2026-01-31 08:15", "dry; checked", "a\tb", "\"a\", she said", "", "ok",
