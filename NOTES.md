@@ -18,7 +18,7 @@
 ## Other rules
 - Line endings (LF or CR LF), blank lines and a leading byte order mark aren't part of any reading. All other bytes are, so `1.20` and `1.2` differ.
 - Fields are separated by tabs if the line has any, or else by semicolons, or else by commas, or else by spaces. Those inside double quotes don't count, unless the whole line is quoted. So a line with spaces and a decimal comma is divided at the comma.
-- A field is a date or a time if it has a colon, a digit and then `-` or `/`, two dots, or eight digits before any dot. So is AM or PM by itself, and a day and a month's name that end with the year, such as 31 Jan 2026.
+- A field is a date or a time if it has a colon, a digit and then `-` or `/`, two dots, or eight digits before any dot. So is AM or PM by itself, and any field with two numbers in it, such as 8h15 or 31 Jan 2026. Decimals, thousands, an exponent and a unit such as m3 don't make a second number.
 - A download that's empty, or too short or too flat to make an overlap, is kept and is in no chain, even if it has an exact copy.
 - Several kept files may hold a redundant one between them, but each has to agree with it wherever they overlap, and to overlap the next by enough to be joined.
 - Of identical copies, the one that's kept is under the right station if any is, and then the first by name. Otherwise a misfiled download may be one to keep.

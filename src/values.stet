@@ -64,32 +64,46 @@ fn split_outside_quotes(reading: [u8], separator: u8) -> List<[u8]> {
 const min_stamp_digits = 8
 
 fn is_date_or_time(field: [u8]) -> Bool {
-  var digits_in_row = 0, dots = 0, highest: u8 = 0
+  var digits_in_row = 0, dots = 0, is_plain = true
   for byte in field {
     if byte == ':' or (byte is '-' | '/' and digits_in_row > 0) { return true }
     if byte == '.' { dots += 1 }
-    highest = max(highest, byte)
+    if byte > '9' or byte == ' ' { is_plain = false }
     digits_in_row = if byte.is_digit() { digits_in_row + 1 } else { 0 }
     if dots == 2 or (dots == 0 and digits_in_row == min_stamp_digits) { return true }
   }
 
-  // Most fields are plain numbers, with no letter in them.
-  highest > '9' and is_time_in_words(field.trim_chars(padding))
+  // Most fields are plain numbers, with no letter or space in them.
+  not is_plain and (is_am_or_pm(field.trim_chars(padding)) or has_second_number(field))
 }
 
 const padding = ascii_set(" \"")
 
-// AM or PM by itself, or a date that ends with its year, such as 31 Jan 2026, in any language.
-fn is_time_in_words(field: [u8]) -> Bool {
-  if field.size == 2 {
-    return field.equals_no_case_ascii("am") or field.equals_no_case_ascii("pm")
+fn is_am_or_pm(word: [u8]) -> Bool {
+  word.equals_no_case_ascii("am") or word.equals_no_case_ascii("pm")
+}
+
+const digits = ascii_set("0123456789")
+
+// A value is one number. So 8h15, 31 Jan 2026 and 2026年1月31日 aren't values, in any language.
+fn has_second_number(field: [u8]) -> Bool {
+  var end = field.skip(field.find_in_or_end(digits), digits)
+  while field[end..].find_in(digits) is some(gap_size) {
+    start = end + gap_size
+    gap = field[end..start]
+    end = field.skip(start, digits)
+    if not is_within_number(gap, end - start) { return true }
   }
 
-  if field.size <= 4 { return false }
+  false
+}
 
-  (day_and_month, year) = (field[..field.size - 4], field[field.size - 4..])
-  day_and_month.last() is some(last)
-    and (last == ' ' or last.is_letter())
-    and year.all(byte => byte.is_digit())
-    and day_and_month.any(byte => byte.is_digit())
+const point_and_exponent_marks: List<Text> = [".", ",", "e", "e-", "e+", "E", "E-", "E+"]
+const thousands_marks: List<Text> = [" ", "'", "\u{a0}", "\u{202f}"]
+
+// Whether one value could have `gap` between two of its digits, and then this many digits.
+fn is_within_number(gap: [u8], digits_after: Int) -> Bool {
+  point_and_exponent_marks.any(mark => gap == mark.bytes)
+    or (digits_after == 3 and thousands_marks.any(mark => gap == mark.bytes))
+    or (digits_after == 1 and gap.ends_with("m"))  // a unit such as m3
 }
