@@ -83,6 +83,17 @@ test "a break is shown by the readings on each side, and a misfiled download lea
   })
 }
 
+test "a break starts where the chain ends, though a download in it lacks many readings"
+    with scenarios {
+  with_tool(() => {
+    write_file("in/avon/a", rising(0, 1000))
+    write_file("in/avon/b", rising(0, 100) + rising(900, 1100))
+    write_file("in/avon/c", rising(1050, 1200))
+    write_file("in/avon/d", rising(2000, 2100))
+    expect run_command("in").stdout.contains("ends    avon/c:150: 1199\n")
+  })
+}
+
 test "a divergence is shown by both lines, with anything unprintable escaped" with scenarios {
   with_tool(() => {
     write_file("in/avon/a", "# Avon\n" + rising(0, 120))
