@@ -58,6 +58,33 @@ test "an archive's chains are the groups of downloads that long stretches join" 
   expect survey.unplaced.map(id => Int(id)) == ids.filter(id => run_count(files[id]) < min_overlap)
 }
 
+test "no download goes on past either end of its chain, whatever blocks the downloads lack" (
+  visits: [(Point, Point, Point); 5],
+) {
+  // Each download has two blocks, which may be adjacent. Its first and last lines may be cut.
+  is_cut = each(false, true)
+  blocks = visits.map(((start, gap, size)) => {
+    (100 + start, 105 + start, 105 + start + gap, 110 + start + gap + size)
+  })
+
+  intact = blocks.map(((a, b, c, d)) => rising(a, b) + rising(c, d))
+  var files = List<Text>()
+  for id, lines in intact {
+    files.push(if is_cut { "cut {id}\n{lines}cut {id}" } else { lines })
+  }
+
+  downloads = parsed(files)
+  survey = Survey.of(downloads, 3)
+  for chain in 0..survey.chains.size {
+    (first, last) = survey.ends_of(chain)
+    (opening, closing) = (intact[first.id].first_bytes(12), intact[last.id].last_bytes(12))
+    for lines in intact {
+      if lines.bytes.find_bytes(opening) is some(at) { expect at == 0 }
+      if lines.bytes.find_bytes(closing) is some(at) { expect at + closing.size == lines.size }
+    }
+  }
+}
+
 fn kept_of(files: [Text], min_overlap: MinOverlap = 32) -> List<Int> {
   var kept = List<Int>()
   for id, verdict in Survey.of(parsed(files), min_overlap).verdicts {
