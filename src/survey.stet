@@ -123,14 +123,36 @@ pub fn Survey.breaks(self) -> List<Break> {
     .flat_map(entry => find_breaks(entry.value))
 }
 
-// Where the first and last readings of a chain are, in downloads that are kept.
+// Where the first and last readings of a chain are, in downloads that are kept. A download that
+// lacks some readings shifts the `start` and `end` of those beyond it, so the overlaps come first.
 pub fn Survey.ends_of(self, chain: Size) -> (Place, Place) {
   kept = @chains[chain].members.filter(member => @is_kept(member.id))
-  last = kept.max_by(member => member.end) else panic("a chain keeps at least one download")
-  (
-    Place { id: kept[0].id, at: 0 },
-    Place { id: last.id, at: @downloads[last.id].readings.size - 1 },
-  )
+  first = kept.min_by(member => (@is_preceded(member.id), member.start))
+    else panic("a chain keeps at least one download")
+  last = kept.max_by(member => (not @is_outlasted(member.id), member.end))
+    else panic("a chain keeps at least one download")
+  (Place { id: first.id, at: 0 }, Place { id: last.id, at: @downloads[last.id].readings.size - 1 })
+}
+
+// A download's first or last line may have been cut, and then no other has it.
+const most_cut_lines = 1
+
+// Whether a kept download has this one's first readings, and more before them.
+fn Survey.is_preceded(self, id: Size) -> Bool {
+  @overlaps[id].any(overlap => {
+    stretch = overlap.stretches[0]
+    @is_kept(overlap.other) and stretch.here <= most_cut_lines and stretch.here < stretch.there
+  })
+}
+
+// Whether a kept download has this one's last readings, and more after them.
+fn Survey.is_outlasted(self, id: Size) -> Bool {
+  @overlaps[id].any(overlap => {
+    stretch = overlap.stretches[overlap.stretches.size - 1]
+    left_here = @downloads[id].readings.size - stretch.end_here()
+    left_there = @downloads[overlap.other].readings.size - stretch.end_there()
+    @is_kept(overlap.other) and left_here <= most_cut_lines and left_here < left_there
+  })
 }
 
 pub fn Survey.reading_at(self, place: Place) -> [u8] { @downloads[place.id].readings[place.at] }
