@@ -28,6 +28,22 @@ test "a gap starts where the record ends, and not at a chain that lies inside an
   expect breaks_of(spans) == [(0, 1, :same_dates), (0, 2, :gap)]
 }
 
+test "8:00 comes before 10:00" {
+  expect breaks_of([
+    ("01.01.2026 8:00", "01.01.2026 9:00"),
+    ("01.01.2026 10:00", "01.01.2026 11:00"),
+  ]) == [(0, 1, :gap)]
+}
+
+test "of two chains that end on one day, a gap starts at the later" {
+  spans = [
+    ("2026-01-01 00:00", "2026-01-09 23:00"),
+    ("2026-01-05 00:00", "2026-01-09 01:00"),
+    ("2026-02-01 00:00", "2026-03-01 00:00"),
+  ]
+  expect breaks_of(spans) == [(0, 1, :same_dates), (0, 2, :gap)]
+}
+
 test "chains with no dates come last, and their order isn't guessed" {
   expect breaks_of([("5", "6"), ("2026-01-01", "2026-02-01"), ("1", "2")])
     == [(1, 0, :undated), (0, 2, :undated)]
