@@ -48,3 +48,39 @@ test "chains with no dates come last, and their order isn't guessed" {
   expect breaks_of([("5", "6"), ("2026-01-01", "2026-02-01"), ("1", "2")])
     == [(1, 0, :undated), (0, 2, :undated)]
 }
+
+type Spelling = padded | unpadded | twelve_hour | compact
+
+// The line that a logger writes, this many half hours into 2026.
+fn line_at(half_hours: Int, spelling: Spelling) -> Text {
+  day = (1 + half_hours / 48).zero_pad(2)
+  (hour, minute) = (half_hours % 48 / 2, (half_hours % 2 * 30).zero_pad(2))
+  match spelling {
+    :padded => "2026-01-{day}T{hour.zero_pad(2)}:{minute}Z,1"
+    :unpadded => "{day}.01.2026;{hour}:{minute};1"
+    :twelve_hour =>
+      "\"2026/01/{day} {(hour + 11) % 12 + 1}:{minute}:00 {if hour < 12 { "AM" } else { "pm" }}\",1"
+    :compact => "2026-01-{day},{hour * 100 + half_hours % 2 * 30},1"
+  }
+}
+
+type HalfHours = Int where 0 <= it < 100
+
+test "each break runs from the latest reading so far to the next chain to begin" (
+  visits: [(HalfHours, HalfHours); 4],
+) {
+  spelling = each(Spelling.all)
+  times = visits.map(((start, size)) => (Int(start), start + size))
+  lines = times.map(((start, end)) => (line_at(start, spelling), line_at(end, spelling)))
+  found = breaks_of(lines.map(each => (each.0[..], each.1[..])))
+  expect found.map(each => times[each.1].0) == times.map(each => each.0).sorted()[1..]
+
+  for index, (before, _, _) in found {
+    var latest = 0
+    for chain, (_, end) in times {
+      if not found[index..].any(each => each.1 == chain) { latest = max(latest, end) }
+    }
+
+    expect times[before].1 == latest
+  }
+}
