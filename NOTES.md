@@ -28,5 +28,5 @@
 - A chain belongs to the station that holds most of its downloads, and the rest are misfiled, including any that are under no station. A tie is reported as a tie. So a logger that's moved with its memory intact shows as misfiled.
 - A break lies between two chains of one station, even if they touch or share a little. A tied chain, or one under no station, has no breaks.
 - A chain is listed in the order that its downloads start, counted in readings. Beyond a download that lacks a block of readings, that order can be off by the size of the block.
-- Breaks are in order of date if readings begin with one such as 2026-01-31, 2026/01/31 or 31.01.2026. Otherwise the report says that the order isn't known.
+- Breaks are in order of date if readings begin with one such as 2026-01-31, 2026/01/31 or 31.01.2026, and then of the time that follows it. Time zones are ignored. With no such date, the report says that the order isn't known.
 - Hidden names, symbolic links, special files and a file's second name (a hard link or a bind mount) aren't surveyed. They're named in the report, or on standard error with `--list`, and are on neither list.

@@ -16,20 +16,19 @@ pub data Break { before: Size, after: Size, kind: Kind }
 pub fn find_breaks(spans: [Span]) -> List<Break> {
   var dated = List<Dated>(), undated = List<Size>()
   for span in spans {
-    if date_of(span.first) is some(start) and date_of(span.last) is some(end) {
-      dated.push(Dated { chain: span.chain, start, end, first: span.first })
+    if stamp_of(span.first) is some(start) and stamp_of(span.last) is some(end) {
+      dated.push(Dated { chain: span.chain, start, end })
     } else {
       undated.push(span.chain)
     }
   }
 
-  // Within a day, the rest of the reading starts with the time.
-  dated.sort_by(each => (each.start, each.first))
+  dated.sort_by(each => each.start)
 
   var breaks = List<Break>(), furthest: Dated? = none
   for next in dated {
     if furthest is some(before) {
-      kind: Kind = if next.start < before.end { :same_dates } else { :gap }
+      kind: Kind = if next.start.date < before.end.date { :same_dates } else { :gap }
       breaks.push(Break { before: before.chain, after: next.chain, kind })
       if next.end < before.end { continue }
     }
@@ -46,12 +45,40 @@ pub fn find_breaks(spans: [Span]) -> List<Break> {
   breaks
 }
 
-data Dated { chain: Size, start: Date, end: Date, first: [u8] }
+data Dated { chain: Size, start: Stamp, end: Stamp }
+
+// When a reading was taken. What follows the hour starts with the minutes, so it's in order as
+// text.
+data Stamp { date: Date, hour: Int, rest: [u8] }
+
+Stamp is Ordered
+
+const digits = ascii_set("0123456789")
+const minutes_and_seconds = ascii_set("0123456789:. ")
+
+// The first number after the date is taken for the hour. It only orders the readings of one day, so
+// it does no harm if it's something else.
+fn stamp_of(reading: [u8]) -> Stamp? {
+  date = try date_of(reading)
+  time = from_date(reading)[date_size..]
+  start = time.find_in_or_end(digits)
+  end = time.skip(start, digits)
+  (hour, rest) = (time[start..end].parse_digits(10) else 0, time[end..])
+
+  half = rest.trim_start_chars(minutes_and_seconds)
+  if half.starts_with_no_case_ascii("am") { return Stamp { date, hour: hour % 12, rest } }
+  if half.starts_with_no_case_ascii("pm") { return Stamp { date, hour: hour % 12 + 12, rest } }
+  Stamp { date, hour, rest }
+}
+
+const date_size = 10
+
+fn from_date(reading: [u8]) -> [u8] { reading.trim_start().trim_start_chars("\"") }
 
 // Reads a date at the start of a reading, as 2026-01-31, 2026/01/31 or 31.01.2026. One such as
 // 01/02/2026 means different days in different countries, so it isn't read.
 fn date_of(reading: [u8]) -> Date? {
-  stamp = try reading.trim_start().trim_start_chars("\"").slice(0, 10)
+  stamp = try from_date(reading).slice(0, date_size)
   (year, month, day) = if stamp[4] is '-' | '/' and stamp[7] == stamp[4] {
     (stamp[..4], stamp[5..7], stamp[8..])
   } else if stamp[2] == '.' and stamp[5] == '.' {
