@@ -1,11 +1,30 @@
 #!/bin/sh
-# Runs the built program, $PROGRAM, on downloads that nearly overlap in a great many ways.
+# Runs the built program, $PROGRAM, on downloads that nearly overlap in a great many ways. Each
+# survey takes about a second, and would take many minutes if it tried every way.
 set -eu
 
-# Two sensors flicker between two values. Each has a blip of its own just too often to be joined.
-flicker() { awk -v blip="$1" 'BEGIN { for (i = 1; i <= 1000000; i++) print i % 30 ? i % 2 : blip }'; }
+# A sensor that flickers between two values, with a blip after every so many readings. The other
+# arguments are the blip and the number of readings.
+flicker() {
+  awk -v every="$1" -v blip="$2" -v n="$3" 'BEGIN {
+    for (i = 1; i <= n; i++) print i % (every + 1) ? flip++ % 2 : blip
+  }'
+}
+
+# Takes the minimum, the readings between blips in each download, and the number of chains.
+try() {
+  size=$(($1 > 100 ? 200000 : 1000000))
+  flicker "$2" 7 "$size" > in/a/one
+  flicker "$3" 8 "$size" > in/a/other
+  timeout 60 "$PROGRAM" in --min-overlap "$1" > out || { echo "too slow for $*"; exit 1; }
+  grep -q ", in $4 chain" out || { echo "wrong for $*:"; head out; exit 1; }
+}
+
 mkdir -p in/a
-flicker 7 > in/a/one
-flicker 8 > in/a/other
-timeout 30 "$PROGRAM" in > out || { echo "it took too long"; exit 1; }
-grep -q ', in 2 chains$' out
+for minimum in 32 8 1000; do
+  try "$minimum" $((minimum - 3)) $((minimum - 3)) 2
+  try "$minimum" $((minimum - 1)) 1000000 2
+  try "$minimum" 1000000 $((minimum - 1)) 2
+  try "$minimum" "$minimum" $((minimum + 1)) 1
+  try "$minimum" $((2 * minimum - 1)) "$minimum" 1
+done
