@@ -128,7 +128,10 @@ pub fn find_overlaps(downloads: [Download], min_overlap: MinOverlap) -> List<Lis
     }
   }
 
-  prove every id, own in seeds { own.are_of(downloads[id], min_overlap) }
+  prove every id, own in seeds {
+    own.are_of(downloads[id], min_overlap) and own.density == :sparse
+  }
+
   prove every index, pair in pairs {
     if pair.0 < downloads.size
         and pair.1 < downloads.size
@@ -187,8 +190,7 @@ fn compare(
   min_overlap: MinOverlap,
 ) -> List<Stretch> {
   claim every stretch in result { stretch.is_confirmed(here, there, min_overlap) }
-  claim if here_seeds.are_of(here, min_overlap)
-      and there_seeds.are_of(there, min_overlap)
+  claim if are_seeds_of(here, here_seeds, there, there_seeds, min_overlap)
       and share_long_stretch(here, there, min_overlap) {
     not result.is_empty()
   }
@@ -205,6 +207,15 @@ fn compare(
   }
 
   if clean.max_by(stretch => stretch.size) is some(longest) { return [longest] }
+
+  // If readings repeat, each seed has many twins, and every one may be a near miss. The twin of a
+  // full seed never is.
+  if here_seeds.twin_count(there_seeds) > here.readings.size + there.readings.size {
+    full_here = Seeds.of(here, min_overlap, :full)
+    full_there = Seeds.of(there, min_overlap, :full)
+    return stretches_in_order(here, full_here, there, full_there, min_overlap)
+  }
+
   stretches_in_order(here, here_seeds, there, there_seeds, min_overlap)
 }
 
@@ -218,8 +229,7 @@ fn stretches_in_order(
   min_overlap: MinOverlap,
 ) -> List<Stretch> {
   claim every stretch in result { stretch.is_confirmed(here, there, min_overlap) }
-  claim if here_seeds.are_of(here, min_overlap)
-      and there_seeds.are_of(there, min_overlap)
+  claim if are_seeds_of(here, here_seeds, there, there_seeds, min_overlap)
       and share_long_stretch(here, there, min_overlap) {
     not result.is_empty()
   }
@@ -233,7 +243,8 @@ fn stretches_in_order(
       }
     }
 
-    if seed.at < done_here { continue }
+    // A seed takes in the reading before its first change, so that has to be unused too.
+    if not stretches.is_empty() and seed.at <= done_here { continue }
 
     twins = there_seeds.matching(seed.hash, done_there)
     for count, twin in twins {

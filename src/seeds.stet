@@ -15,7 +15,12 @@ import ./runs { changes_before }
 // `at` is the index of the reading that makes the seed's first change of value.
 pub data Seed { hash: Int, at: Size }
 
+pub type Density =
+  | sparse  // few and short, so they're quick to make, but may be shared where no long stretch is
+  | full    // one at every change, and as long as an overlap has to be
+
 pub type Seeds {
+  pub readonly density: Density,
   pub readonly in_order: List<Seed>,
   by_hash: List<Seed>,  // the same seeds, sorted by hash and then by position
 }
@@ -30,11 +35,13 @@ const widest_window = 8
 const most_changes_in_seed = 24
 
 // Returns how many seeds are in a window, and how many changes are in a seed.
-fn window_and_span(min_overlap: MinOverlap) -> (Int, Int) {
+fn window_and_span(min_overlap: MinOverlap, density: Density) -> (Int, Int) {
   // A whole window of seeds has to fit in the fewest changes that an overlap can have.
   claim result.0 >= 1 and result.1 >= 1 and result.0 + result.1 <= min_overlap
 
   fewest_changes = min_overlap - 1
+  if density is :full { return (1, fewest_changes) }
+
   window = min(fewest_changes.ceil_div(4), widest_window)
   (window, min(fewest_changes - window + 1, most_changes_in_seed))
 }
@@ -43,7 +50,7 @@ fn window_and_span(min_overlap: MinOverlap) -> (Int, Int) {
 pub spec fn Seeds.are_of(self, download: Download, min_overlap: MinOverlap) -> Bool {
   opaque
 
-  (window, span) = window_and_span(min_overlap)
+  (window, span) = window_and_span(min_overlap, @density)
   every start in 0..download.changes.size - (window + span - 2) {
     any seed in @in_order {
       is_seed_at(seed, download, lowest_of(download, start, window), span)
@@ -51,10 +58,10 @@ pub spec fn Seeds.are_of(self, download: Download, min_overlap: MinOverlap) -> B
   }
 }
 
-pub fn Seeds.of(download: Download, min_overlap: MinOverlap) -> Seeds {
-  claim result.are_of(download, min_overlap)
+pub fn Seeds.of(download: Download, min_overlap: MinOverlap, density: Density = :sparse) -> Seeds {
+  claim result.are_of(download, min_overlap) and result.density == density
 
-  (window, span) = window_and_span(min_overlap)
+  (window, span) = window_and_span(min_overlap, density)
   changes = download.changes
   hashes = download.readings.map(reading => xxh.xxh64(reading))
   ranks = changes.map(at => hash_of(hashes[at - 1..at + 1]))
@@ -85,7 +92,7 @@ pub fn Seeds.of(download: Download, min_overlap: MinOverlap) -> Seeds {
   }
 
   by_hash = in_order.sorted_by(seed => seed.hash)
-  Seeds { in_order, by_hash }
+  Seeds { density, in_order, by_hash }
 }
 
 fn hash_of(reading_hashes: [u64]) -> Int {
@@ -102,6 +109,11 @@ pub fn Seeds.matching(self, hash: Int, start: Int = 0) -> [Seed] {
 
   rest = @by_hash[@by_hash.partition_point(seed => (seed.hash, seed.at) < (hash, start))..]
   rest[..rest.partition_point(seed => seed.hash == hash)]
+}
+
+// The number of ways to pair one of these seeds with one of the other's that has the same hash.
+pub fn Seeds.twin_count(self, other: Seeds) -> Int {
+  @in_order.sum(seed => other.matching(seed.hash).size)
 }
 
 // False only if no overlap with the other download can include this one's first reading.

@@ -49,6 +49,19 @@ pub proof fn sharing_is_mutual(here: Download, there: Download, min_overlap: Int
   }
 }
 
+// Whether each download has its seeds, and they were made in the same way.
+spec fn are_seeds_of(
+  here: Download,
+  here_seeds: Seeds,
+  there: Download,
+  there_seeds: Seeds,
+  min_overlap: MinOverlap,
+) -> Bool {
+  here_seeds.are_of(here, min_overlap)
+    and there_seeds.are_of(there, min_overlap)
+    and here_seeds.density == there_seeds.density
+}
+
 spec fn have_useful_seed(
   here: Download,
   here_seeds: Seeds,
@@ -70,13 +83,12 @@ proof fn sharing_shows_in_seeds(
   there_seeds: Seeds,
   min_overlap: MinOverlap,
 ) {
-  claim if here_seeds.are_of(here, min_overlap)
-      and there_seeds.are_of(there, min_overlap)
+  claim if are_seeds_of(here, here_seeds, there, there_seeds, min_overlap)
       and share_long_stretch(here, there, min_overlap) {
     have_useful_seed(here, here_seeds, there, there_seeds, min_overlap)
   }
 
-  if here_seeds.are_of(here, min_overlap) and there_seeds.are_of(there, min_overlap) {
+  if are_seeds_of(here, here_seeds, there, there_seeds, min_overlap) {
     prove every stretch: Stretch {
       if stretch.is_long_match(here, there, min_overlap) {
         have_useful_seed(here, here_seeds, there, there_seeds, min_overlap)

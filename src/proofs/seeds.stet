@@ -13,6 +13,7 @@ pub proof fn shared_stretch_has_a_seed(
   min_overlap: MinOverlap,
 ) {
   require here_seeds.are_of(here, min_overlap), there_seeds.are_of(there, min_overlap)
+  require here_seeds.density == there_seeds.density
   require here.matches(start_here, there, start_there, size),
     here.is_long(start_here, start_here + size, min_overlap)
   claim any seed in here_seeds.in_order {
@@ -21,7 +22,7 @@ pub proof fn shared_stretch_has_a_seed(
     }
   }
 
-  (window, span) = window_and_span(min_overlap)
+  (window, span) = window_and_span(min_overlap, here_seeds.density)
   first = changes_before(here.readings, start_here + 1, here.value_field)
   other_first = changes_before(there.readings, start_there + 1, there.value_field)
   prove every offset in 0..min_overlap - 1 {
