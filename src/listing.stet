@@ -29,6 +29,11 @@ spec fn belongs_on(which: Which, verdict: Verdict?) -> Bool {
 // The paths of those of the first `count` downloads that belong on this list.
 spec fn paths_on(which: Which, survey: Survey, archive: Str, count: Int) -> List<List<u8>> {
   decreases count
+  claim every id, download in survey.downloads {
+    if id < count <= survey.downloads.size and belongs_on(which, survey.verdicts.get(id)) {
+      result.has(path_of(archive, download.name))
+    }
+  }
 
   download = survey.downloads.get(count - 1) else return []
   earlier = paths_on(which, survey, archive, count - 1)
@@ -53,6 +58,15 @@ pub fn listing(survey: Survey, which: Which, archive: Str, terminator: u8) -> Li
     every path in paths_in(result, terminator) {
       any id, download in survey.downloads {
         belongs_on(which, survey.verdicts.get(id)) and path == path_of(archive, download.name)
+      }
+    }
+  }
+
+  // Or that a download is lost because it was left off the list of those to keep.
+  claim if succeeds {
+    every id, download in survey.downloads {
+      if belongs_on(which, survey.verdicts.get(id)) {
+        paths_in(result, terminator).has(path_of(archive, download.name))
       }
     }
   }

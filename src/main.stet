@@ -53,6 +53,7 @@ fn Options.terminator(self) -> u8 {
 // What the tool prints for this archive. It fails if a list has a path that needs --null.
 fn Options.output(self, found: Archive) -> List<u8> {
   claim if succeeds and @list is some(:redundant) { @is_safe_list(found, result) }
+  claim if succeeds and @list is some(:keep) { @is_full_list(found, result) }
 
   layout = @layout()
   downloads = parallel.map(found.files, file => Download.parse(file.name, file.contents, layout))
@@ -67,6 +68,14 @@ fn Options.output(self, found: Archive) -> List<u8> {
       survey,
       paths_in(list, @terminator()),
     )
+  } else {
+    proof removal.kept_paths_are_enough(
+      found.files,
+      layout,
+      @archive.text(),
+      survey,
+      paths_in(list, @terminator()),
+    )
   }
 
   list
@@ -74,6 +83,10 @@ fn Options.output(self, found: Archive) -> List<u8> {
 
 spec fn Options.is_safe_list(self, found: Archive, list: [u8]) -> Bool {
   removal.is_safe(paths_in(list, @terminator()), found.files, @layout(), @archive.text())
+}
+
+spec fn Options.is_full_list(self, found: Archive, list: [u8]) -> Bool {
+  removal.is_enough(paths_in(list, @terminator()), found.files, @layout(), @archive.text())
 }
 
 // A pipe takes a write of up to 4 KB whole or not at all. So if the survey is killed, the reader
@@ -108,6 +121,15 @@ fn main() -> u8 {
         and if options.list is some(:redundant) {
           io.printed() is some(out) and options.is_safe_list(found, out)
         }
+    }
+  }
+
+  // Nor does saving just the files that `--list keep` prints, if the survey reports success.
+  claim every cli.read<Options>(_, _, _, _, _) returned options {
+    every archive.read(_) returned found {
+      if result == 0 and options.list is some(:keep) {
+        io.printed() is some(out) and options.is_full_list(found, out)
+      }
     }
   }
 

@@ -1,4 +1,5 @@
-// Says when a list of paths is safe to remove, from the files alone. Only claims use this.
+// Says when a list of paths is safe to remove, or enough to keep, from the files alone. Only claims
+// use this.
 import ./archive { File }
 import ./download { Layout, readings_in }
 import ./listing { path_of }
@@ -33,6 +34,29 @@ spec fn remains(
 
   any file in files {
     not paths.has(path_of(archive, file.name)) and readings_in(file.contents, layout).has(reading)
+  }
+}
+
+// Every reading of every file is in a file that's on the list.
+pub spec fn is_enough(paths: [List<u8>], files: [File], layout: Layout, archive: Str) -> Bool {
+  every file in files {
+    every reading in readings_in(file.contents, layout) {
+      is_listed(reading, paths, files, layout, archive)
+    }
+  }
+}
+
+spec fn is_listed(
+  reading: [u8],
+  paths: [List<u8>],
+  files: [File],
+  layout: Layout,
+  archive: Str,
+) -> Bool {
+  opaque
+
+  any file in files {
+    paths.has(path_of(archive, file.name)) and readings_in(file.contents, layout).has(reading)
   }
 }
 
@@ -72,5 +96,32 @@ pub proof fn redundant_paths_are_safe(
     } by {
       prove remains(reading, paths, files, layout, archive)
     }
+  }
+}
+
+pub proof fn kept_paths_are_enough(
+  files: [File],
+  layout: Layout,
+  archive: Str,
+  survey: Survey,
+  paths: [List<u8>],
+) {
+  require survey.downloads.size == files.size, loses_no_reading(survey.downloads, survey.verdicts)
+  require every id, download in survey.downloads {
+    download.name == files[id].name and download.readings == readings_in(files[id].contents, layout)
+  }
+
+  require every id, download in survey.downloads {
+    if survey.verdicts.get(id) is some(:keep) { paths.has(path_of(archive, download.name)) }
+  }
+
+  claim is_enough(paths, files, layout, archive)
+
+  prove every file in files {
+    every reading in readings_in(file.contents, layout) {
+      is_listed(reading, paths, files, layout, archive)
+    }
+  } by {
+    prove is_listed(reading, paths, files, layout, archive)
   }
 }
