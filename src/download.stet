@@ -168,10 +168,10 @@ pub proof fn more_is_still_long(
   require 0 <= wide_start <= start and end <= wide_end <= download.readings.size
   claim download.is_long(wide_start, wide_end, min_overlap)
 
-  runs.runs_in_part(download.readings, download.value_field, start, end)
-
-  // The wider stretch leaves out no more changes at its start, and takes in no fewer at its end.
+  // The wider stretch leaves out no more changes at its start.
   runs.changes_only_grow(download.readings, download.value_field, wide_start + 1, start + 1)
+
+  // And it takes in no fewer at its end.
   runs.changes_only_grow(download.readings, download.value_field, end, wide_end)
 }
 

@@ -73,8 +73,8 @@ pub fn listing(survey: Survey, which: Which, archive: Str, terminator: u8) -> Li
 
   var out = List<u8>()
   for id, download in survey.downloads {
+    // What's there so far is the list for the downloads before this one.
     invariant out.parts(terminator) == paths_on(which, survey, archive, id) + [[]]
-    invariant out.is_empty() or out.last() == terminator
 
     if survey.is_kept(id) != (which is :keep) { continue }
 
@@ -106,9 +106,8 @@ pub proof fn first_lines_add_no_path(part: [u8], list: [u8], terminator: u8) {
 
   if 0 < part.size < list.size {
     before = part[..part.size - 1]
-    prove part == before + [terminator] + []
+
+    // So the list splits into the part's paths, and then those of the rest.
     prove list == before + [terminator] + list[part.size..]
-    parts_join(before, terminator, [])
-    parts_join(before, terminator, list[part.size..])
   }
 }

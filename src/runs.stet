@@ -64,8 +64,8 @@ pub proof fn change_is_before(
   // Just `rank` changes come before this one, and the count only grows along the readings.
   changes_only_grow(readings, field, end, readings.size)
   if rank < changes.size {
-    changes_only_grow(readings, field, end, changes[rank])
-    changes_only_grow(readings, field, changes[rank] + 1, end)
+    changes_only_grow(readings, field, end, changes[rank])      // if it's at `end` or later
+    changes_only_grow(readings, field, changes[rank] + 1, end)  // if it's before `end`
   }
 }
 

@@ -157,16 +157,6 @@ proof fn longest_match_is_long(
         and stretch.is_long_match(here, there, min_overlap) {
       here.is_long(start_here, start_here + size, min_overlap)
     }
-  } by {
-    prove stretch.size <= size
-    more_is_still_long(
-      here,
-      start_here,
-      start_here + stretch.size,
-      start_here,
-      start_here + size,
-      min_overlap,
-    )
   }
 }
 
@@ -184,14 +174,5 @@ pub proof fn sharing_takes_a_long_download(
     if stretch.is_long_match(here, there, min_overlap) {
       here.is_long(0, here.readings.size, min_overlap)
     }
-  } by {
-    more_is_still_long(
-      here,
-      stretch.here,
-      stretch.here + stretch.size,
-      0,
-      here.readings.size,
-      min_overlap,
-    )
   }
 }
