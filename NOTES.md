@@ -1,8 +1,10 @@
 # Notes
 
 ## Open questions about the spec
-- **Who declares the header lines?** Taken to be whoever runs the survey, by a count or a prefix. With no declaration, no line is ignored, since ignoring a reading could lose it.
-- **Which part of a line is the value?** Two dry gauges write the same lines if their clocks agree, so "one repeated value" can't mean one repeated line. Taken to be the last field that isn't a date or a time, unless the user names another. That's a guess. A last field that changes and doesn't look like a date, such as a record number or a day count, makes a flat stretch look varied, so such files need `--value-field`.
+- **Should the survey guess which field is the value? Where it guesses wrong, rule 3 is broken.** Two dry gauges write the same lines if their clocks agree, so "one repeated value" can't mean one repeated line. The value is taken to be the last field that isn't a date or a time, unless the user names another. If that's a plain number that counts, two dry gauges are joined, and one may be called redundant. That happens with a record number (`2026-01-31 08:15,0.00,33`), a day count (`0.00,46053.34`), or a bare time that comes last or before a missing value (`2026 031 0815`). No one line tells those from a station's number and then a level. The alternative is to require `--value-field` wherever a line has several such fields. That's safe, but the option is one for the whole archive, so each format would need its own survey.
+- **Who declares the header lines?** Taken to be whoever runs the survey, by a count or a prefix. With no declaration, no line is ignored, since ignoring a reading could lose it. But `--header-lines` is one count for every file. A file with a shorter header has its first readings ignored, and may be called redundant though no other file has them. The alternative is to accept only prefixes.
+- **Are there downloads in UTF-16, or with lines that end in CR alone?** Taken to be none. The first kind is read as bytes, so its first and last lines show as divergences. The second is one reading, and is kept. The alternative is to convert them, and then overlaps wouldn't be byte for byte.
+- **If readings repeat, does a short clean overlap outweigh a longer one with a difference in it?** Taken to, since the difference may come from lining them up wrongly. So two copies that both begin and end with the same flicker, and differ in the middle, are shown as one continuing the other, with no divergence. Both are kept. The alternative reports some divergences that aren't real.
 - **How long is a long overlap?** Taken to be 32 readings, where a stretch of one value counts as one reading. The user can choose another number.
 - **How is a file's station known?** Taken to be the folder that it's shelved in, since names are inconsistent and headers are ignored.
 

@@ -43,10 +43,10 @@ That prints:
 
 | Option | What it does |
 |-|-|
-| `--header-lines N` | Ignores the first N lines of every file. |
+| `--header-lines N` | Ignores the first N lines of every file, even if they're readings. If headers differ in length, use prefixes. |
 | `--header-prefix TEXT` | Then ignores lines that begin with TEXT, up to the first reading. It can be repeated. |
 | `--min-overlap N` | Joins two downloads only if they share N readings in a row, 32 by default. A stretch of one value counts as one reading. |
-| `--value-field N` | Says which field is the value, counting from 1. By default it's the last that isn't a date or a time. Set it if lines end with a flag, a record number or a battery voltage. |
+| `--value-field N` | Says which field is the value, counting from 1. By default it's the last that isn't a date or a time. Set it if lines end with a flag, a record number, a day count or a battery voltage, or two dry gauges may be joined. |
 | `--station-depth N` | Says how many folders make a station's name: 1 by default, 2 for COUNTRY/STATION, or 0 if the archive is one station. |
 | `--list keep`, `--list redundant` | Prints just those paths. With `-0`, each ends with a NUL byte. |
 
@@ -54,7 +54,7 @@ That prints:
 
 The exit code is 0 for a finished survey, whatever it found, and 1 if part of the archive couldn't be read. It's 2 if nothing was printed because of the options, the archive's folder or a path that needs `-0`, 3 if the output couldn't be written, and 141 if its reader went away.
 
-The archive is held in memory, and needs about three times its size, or more if its lines are very short. On four cores, 8,000 files with 40 million readings (660 MB, already cached) took 2 seconds and 2 GB. The findings describe the files as they were read, so don't act on them if the archive has changed since. NOTES.md has the finer rules.
+The archive is held in memory, and needs about three times its size, or more if its lines are very short. On four cores, 8,000 files with 40 million readings (660 MB, already cached) took 2 seconds and 2 GB. Every two downloads that overlap are compared, so 1,000 files of 8,000 readings that all overlap took 5 to 10 seconds, and twice as many of twice the size took ten times as long. The findings describe the files as they were read, so don't act on them if the archive has changed since. NOTES.md has the finer rules.
 
 ## What's proved, and what isn't
 
@@ -80,7 +80,7 @@ Only tested:
 - Reading the archive: that each file is read whole and once, and that one that isn't surveyed is named and never relied on. That's tried with each call to the disk failing in turn.
 - That a pipe gets only whole paths, of up to 4 KB, if the survey is killed. A file on a full disk can still end with part of a path, so check the exit code before you act on a saved list.
 - Reading the options, spelling a file's path, and wording the report.
-- Which field is the value. It's a guess unless you give `--value-field`, and all that's said above about long stretches rests on it.
+- How a line is divided into fields, and which is the value. That's a guess unless you give `--value-field`, and all that's said above about long stretches rests on it.
 - That the check passes, and that anything is found redundant at all.
 - That no smaller set would do, where all copies agree and lines don't repeat. That's compared with trying every set.
 - The order of a chain, which way repeating readings are lined up, and breaks, stations and divergences. That removing the redundant files hides no disagreement is tested only on lines that don't repeat.
