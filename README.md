@@ -73,7 +73,7 @@ Checked on every run, before any finding is printed. The check is proved, and th
 
 Proved to follow from that check:
 - Removing the redundant files breaks no chain.
-- Every path that `--list redundant` prints is that of a file that was read, and every reading of every file that was read is in a file that isn't on that list. This goes from the bytes that were read to the bytes that are printed. It takes for granted that different files have different paths. It holds too for the first paths of a list whose output fails.
+- Every path that `--list redundant` prints is that of a file that was read, and every reading of every file that was read is in a file that isn't on that list. This goes from the bytes that were read to the bytes that are printed. It takes for granted that different files have different paths. It holds too for the whole paths that were printed before the output failed.
 - Every reading of every file that was read is in a file that `--list keep` prints, if the exit code is 0. Files that weren't surveyed, such as hidden ones, are on neither list.
 
 Only tested:
