@@ -291,6 +291,96 @@ test "two dry gauges aren't joined by a date that has a comma in it" with scenar
   })
 }
 
+// The readings from `start` up to `end` of a gauge that's read every quarter of an hour. `rest`
+// gives what follows the time.
+fn quarterly(start: Int, end: Int, rest: fn(Int) -> Text) -> Text {
+  var lines = ""
+  for n in start..end {
+    lines.add("2026-01-31 {(n / 4).zero_pad(2)}:{(n % 4 * 15).zero_pad(2)}{rest(n)}\n")
+  }
+
+  lines
+}
+
+test "two dry gauges aren't joined by a record number" with scenarios {
+  with_tool(() => {
+    for station in ["avon", "wye"] {
+      write_file("in/{station}/a.csv", quarterly(0, 40, n => ",0.00,{n + 1}"))
+    }
+
+    expect run_command("in") == CommandResult {
+      stdout: """
+        2 downloads with 80 readings, in 0 chains
+        2 to keep, 0 redundant
+
+        Kept, but too short or too flat to place (see --min-overlap, --value-field)
+          avon/a.csv: 40 readings, 0 changes of value, 40 with no known value
+          wye/a.csv: 40 readings, 0 changes of value, 40 with no known value
+
+        """,
+    }
+  })
+}
+
+test "nor by a battery voltage on every other line" with scenarios {
+  with_tool(() => {
+    for station in ["avon", "wye"] {
+      write_file("in/{station}/a.csv", quarterly(0, 6, n => ",0.00" + ",12.6".repeat(n % 2)))
+    }
+
+    expect run_command("in --min-overlap 2") == CommandResult {
+      stdout: """
+        2 downloads with 12 readings, in 0 chains
+        2 to keep, 0 redundant
+
+        Kept, but too short or too flat to place (see --min-overlap, --value-field)
+          avon/a.csv: 6 readings, 0 changes of value, 3 with no known value
+          wye/a.csv: 6 readings, 0 changes of value, 3 with no known value
+
+        """,
+    }
+  })
+}
+
+test "no change is counted beside a reading with no known value, or across it" with scenarios {
+  with_tool(() => {
+    for name in ["a.csv", "b.csv"] {
+      write_file("in/avon/{name}", quarterly(0, 5, n => ",1.0{n}" + ",checked".repeat(Int(n == 2))))
+      write_file("in/wye/{name}", quarterly(0, 6, n => ",2.0{n}" + ",checked".repeat(Int(n == 2))))
+    }
+
+    expect run_command("in --min-overlap 4") == CommandResult {
+      stdout: """
+        4 downloads with 22 readings, in 1 chain
+        3 to keep, 1 redundant
+
+        Chain 1: wye
+          keep       wye/a.csv: 6 readings
+          redundant  wye/b.csv: 6 readings, contained in wye/a.csv
+
+        Kept, but too short or too flat to place (see --min-overlap, --value-field)
+          avon/a.csv: 5 readings, 2 changes of value, 1 with no known value
+          avon/b.csv: 5 readings, 2 changes of value, 1 with no known value
+
+        """,
+    }
+  })
+}
+
+test "with the value's field named, only the gauge that varies has a redundant download"
+    with scenarios {
+  with_tool(() => {
+    write_file("in/avon/a.csv", quarterly(0, 6, n => ",1.0{n},{n + 1}"))
+    write_file("in/avon/b.csv", quarterly(1, 5, n => ",1.0{n},{n + 1}"))
+    for station in ["dee", "wye"] {
+      write_file("in/{station}/a.csv", quarterly(0, 6, n => ",0.00,{n + 1}"))
+    }
+
+    expect run_command("in --min-overlap 3 --value-field 2 --list redundant")
+      == CommandResult { stdout: "in/avon/b.csv\n" }
+  })
+}
+
 test "it takes 32 shared readings to make a download redundant, unless told otherwise"
     with scenarios {
   with_tool(() => {
