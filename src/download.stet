@@ -1,6 +1,6 @@
 // One file from a logger, as a list of readings.
 import ./runs { changes_at, changes_before, find_changes, lists_changes, run_count }
-import ./values { Field }
+import ./values { Field, may_show_one_value }
 
 // How to read every file. Its header is a fixed number of lines, and then any that begin with one
 // of the prefixes.
@@ -49,11 +49,15 @@ pub spec fn Download.matches(
     and @value_field == other.value_field
 }
 
-// Whether the readings from `start` up to `end` are more than one repeated value.
+// Whether the readings from `start` up to `end` are more than one repeated value, whichever of
+// their fields is really the value.
 pub spec fn Download.varies(self, start: Int, end: Int) -> Bool {
   opaque
 
-  any at in start + 1..end { changes_at(@readings, at, @value_field) }
+  any at in start + 1..end {
+    changes_at(@readings, at, @value_field)
+      and not may_show_one_value(@readings[at - 1], @readings[at], @value_field)
+  }
 }
 
 pub spec fn have_one_value_field(downloads: [Download]) -> Bool {

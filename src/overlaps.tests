@@ -49,6 +49,34 @@ test "nor are they if the time comes last, and is written as in France" {
   expect shared_by(dry, dry).is_empty()
 }
 
+// What a logger may write beside the level.
+type Column = date | time | record_number | station_number | voltage | flag | empty
+
+fn cell(column: Column, n: Int) -> Text {
+  match column {
+    :date => "2026-01-{10 + n}"
+    :time => "{n}:15"
+    :record_number => "{n + 1}"
+    :station_number => "40123"
+    :voltage => "12.{n % 3}"
+    :flag => if n % 2 == 0 { "ok" } else { "checked" }
+    :empty => ""
+  }
+}
+
+test "nor are they whatever other columns each line has" (
+  lines: [(List<Column>, List<Column>); 4],
+) {
+  (level, separator) = (each("0.00", "-1", "NaN"), each("\t", ";", ",", " "))
+  var dry = ""
+  for n, (before, after) in lines {
+    cells = before.map(column => cell(column, n)) + [level] + after.map(column => cell(column, n))
+    dry.add("{cells.join(separator)}\n")
+  }
+
+  expect shared_by(dry, dry, 2).is_empty()
+}
+
 // Checks what's found for two downloads against the slow model.
 fn expect_shared_as_in_model(here: [Reading], there: [Reading], min_overlap: MinOverlap) {
   shared = shared_by(file_of(here), file_of(there), min_overlap)

@@ -16,6 +16,16 @@ pub fn value_of(reading: [u8], field: Field?) -> [u8] {
   (value else []).trim()
 }
 
+// Whether nobody has said which field is the value, and the two readings have the same thing in
+// fields that could be it.
+pub spec fn may_show_one_value(reading: [u8], other: [u8], field: Field?) -> Bool {
+  field is none and any ours in fields_of(reading) {
+    any theirs in fields_of(other) {
+      not is_date_or_time(ours) and not is_date_or_time(theirs) and ours.trim() == theirs.trim()
+    }
+  }
+}
+
 // A comma comes after the others, since it may be a decimal comma. Spaces come last of all.
 const separators = "\t;,"
 
