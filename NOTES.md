@@ -1,7 +1,6 @@
 # Notes
 
 ## Open questions about the spec
-- **Should the survey guess which field is the value? Where it guesses wrong, rule 3 is broken.** Two dry gauges write the same lines if their clocks agree, so "one repeated value" can't mean one repeated line. The value is taken to be the last field that isn't a date or a time, unless the user names another. If that's a plain number that counts, two dry gauges are joined, and one may be called redundant. That happens with a record number (`2026-01-31 08:15,0.00,33`), a day count (`0.00,46053.34`), or a bare time that comes last or before a missing value (`2026 031 0815`). No one line tells those from a station's number and then a level. The alternative is to require `--value-field` wherever a line has several such fields. That's safe, but the option is one for the whole archive, so each format would need its own survey.
 - **Who declares the header lines?** Taken to be whoever runs the survey, by a count or a prefix. With no declaration, no line is ignored, since ignoring a reading could lose it. But `--header-lines` is one count for every file. A file with a shorter header has its first readings ignored, and may be called redundant though no other file has them. The alternative is to accept only prefixes.
 - **Are there downloads in UTF-16, or with lines that end in CR alone?** Taken to be none. The first kind is read as bytes, so its first and last lines show as divergences. The second is one reading, and is kept. The alternative is to convert them, and then overlaps wouldn't be byte for byte.
 - **If readings repeat, does a short clean overlap outweigh a longer one with a difference in it?** Taken to, since the difference may come from lining them up wrongly. So two copies that both begin and end with the same flicker, and differ in the middle, are shown as one continuing the other, with no divergence. Both are kept. The alternative reports some divergences that aren't real.
@@ -11,7 +10,7 @@
 ## Rules that must always hold
 1. A file is called redundant only when all its readings appear, in order, in files being kept.
 2. Every overlap is confirmed byte for byte.
-3. A stretch of one repeated value is never enough to join two downloads.
+3. A stretch of one repeated value is never enough to join two downloads. Two gauges that each show one repeated value are never joined because the survey picked among several fields.
 4. Two downloads that share a long stretch are always put in the same chain, whatever they're called.
 5. Removing the redundant files never breaks a chain, and never leaves damaged copies in place of a good one.
 6. The survey never changes the archive.
@@ -21,6 +20,7 @@
 - Line endings (LF or CR LF), blank lines and a leading byte order mark aren't part of any reading. All other bytes are, so `1.20` and `1.2` differ.
 - Fields are separated by tabs if the line has any, or else by semicolons, or else by commas, or else by spaces. Those inside double quotes don't count, unless the whole line is quoted. So a line with spaces and a decimal comma is divided at the comma.
 - A field is a date or a time if it has a colon, a digit and then `-` or `/`, two dots, or eight digits before any dot. So is AM or PM by itself, and any field with two numbers in it, such as 8h15 or 31 Jan 2026. Decimals, thousands, an exponent and a unit such as m3 don't make a second number.
+- A reading's value is empty if all of its fields are dates or times, or if it lacks the field that `--value-field` names. That counts as a known value.
 - A download that's empty, or too short or too flat to make an overlap, is kept and is in no chain, even if it has an exact copy.
 - Several kept files may hold a redundant one between them, but each has to agree with it wherever they overlap, and to overlap the next by enough to be joined.
 - Of identical copies, the one that's kept is under the right station if any is, and then the first by name. Otherwise a misfiled download may be one to keep.

@@ -45,8 +45,8 @@ That prints:
 |-|-|
 | `--header-lines N` | Ignores the first N lines of every file, even if they're readings. If headers differ in length, use prefixes. |
 | `--header-prefix TEXT` | Then ignores lines that begin with TEXT, up to the first reading. It can be repeated. |
-| `--min-overlap N` | Joins two downloads only if they share N readings in a row, 32 by default. A stretch of one value counts as one reading. |
-| `--value-field N` | Says which field is the value, counting from 1. By default it's the last that isn't a date or a time. Set it if lines end with a flag, a record number, a day count or a battery voltage, or two dry gauges may be joined. |
+| `--min-overlap N` | Joins two downloads only if they share N readings in a row, 32 by default. A stretch counts for one more than its changes of value, and a change is between two neighboring readings whose values are known and differ. |
+| `--value-field N` | Says which field is the value, counting from 1. By default it's the one that isn't a date or a time. A reading with several of those, counting empty ones, has *no known value*. So set this if lines also have a station, a flag, a record number or a battery voltage, or their files will be kept as too flat to place. |
 | `--station-depth N` | Says how many folders make a station's name: 1 by default, 2 for COUNTRY/STATION, or 0 if the archive is one station. |
 | `--list keep`, `--list redundant` | Prints just those paths. With `-0`, each ends with a NUL byte. |
 
@@ -58,11 +58,11 @@ The archive is held in memory, and needs about three times its size, or more if 
 
 ## What's proved, and what isn't
 
-A stretch is *long* if it has `--min-overlap` readings, where a run of one value counts as one. The proofs are about a run that finishes, and take Stet's own libraries as given.
+A stretch is *long* if it counts for `--min-overlap` readings or more. The proofs are about a run that finishes, and take Stet's own libraries as given.
 
 Proved:
 - A file's readings are exactly its lines after the declared header, apart from blank lines, in order.
-- Every overlap that's found is the same readings in both downloads, byte for byte. It's long, and isn't one repeated value. Picking the value out of a line is only tested.
+- Every overlap that's found is the same readings in both downloads, byte for byte. It's long, and isn't one repeated value. Without `--value-field`, that holds whichever field is really the value, so long as it isn't taken for a date or a time. Dividing a line into fields and telling dates and times are only tested.
 - Two downloads that share a long stretch are always in one chain. Only overlaps hold a chain together, and no download is in two.
 - Each `--list` has exactly the paths of the downloads with its verdict. It's refused if a path would be taken for two, and only then.
 - The program writes no file, apart from its standard output and error.
@@ -80,9 +80,9 @@ Only tested:
 - Reading the archive: that each file is read whole and once, and that one that isn't surveyed is named and never relied on. That's tried with each call to the disk failing in turn.
 - That a pipe gets only whole paths, of up to 4 KB, if the survey is killed. A file on a full disk can still end with part of a path, so check the exit code before you act on a saved list.
 - Reading the options, spelling a file's path, and wording the report.
-- How a line is divided into fields, and which is the value. That's a guess unless you give `--value-field`, and all that's said above about long stretches rests on it.
+- How a line is divided into fields, which of them are dates or times, and that the value is then the right one. All that's said above about long stretches rests on that.
 - That the check passes, and that anything is found redundant at all.
 - That no smaller set would do, where all copies agree and lines don't repeat. That's compared with trying every set.
 - The order of a chain, which way repeating readings are lined up, and breaks, stations and divergences. That removing the redundant files hides no disagreement is tested only on lines that don't repeat.
 
-Overlaps, a whole archive's chains and what's kept are also compared with slow models, on readings with times, dry spells and damage, at small minimums and at 32. All of the test data is made up.
+Overlaps, a whole archive's chains and what's kept are also compared with slow models, on readings with times, unknown values, dry spells and damage, at small minimums and at 32. All of the test data is made up.

@@ -17,8 +17,9 @@ pub type MinOverlap = Int where it >= 2
 pub type Download {
   pub readonly name: Str,
   pub readonly readings: List<[u8]>,
-  // The index of each reading whose value differs from the one before it, in rising order.
+  // The index of each reading whose value is known to differ from the last one's, in rising order.
   pub readonly changes: List<Size>,
+  pub readonly unknown_count: Size,  // the number of readings with no known value
   // For each header line or blank line, the number of readings that come before it.
   ignored_lines: List<Size>,
   pub readonly value_field: Field?,
@@ -133,8 +134,15 @@ pub fn Download.parse(name: Str, contents: [u8], layout: Layout) -> Download {
     }
   }
 
-  changes = find_changes(readings, layout.value_field)
-  Download { name, readings, changes, ignored_lines, value_field: layout.value_field }
+  (changes, unknown_count) = find_changes(readings, layout.value_field)
+  Download {
+    name,
+    readings,
+    changes,
+    unknown_count,
+    ignored_lines,
+    value_field: layout.value_field,
+  }
 }
 
 fn Layout.is_header(self, index: Int, line: [u8]) -> Bool {

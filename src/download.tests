@@ -52,11 +52,13 @@ test "a stretch of one value counts as one reading, whatever its times" {
 }
 
 test "every stretch is judged as a count of its runs would judge it" (levels: List<Level>) {
-  contents = file_of(stamped(levels, each(Stamps.all)))
+  readings = stamped(levels, each(Stamps.all))
+  contents = file_of(readings)
   download = Download.parse("file", contents, Layout {})
+  expect download.unknown_count == readings.count(reading => reading.level is none)
   for end in 0..=levels.size {
     for start in 0..=end {
-      runs = levels[start..end].chunks_by(level => level).size
+      runs = samples.run_count(readings[start..end])
       for min_overlap in 2..5 {
         expect download.can_join_by(start, end, min_overlap) == (runs >= min_overlap)
       }

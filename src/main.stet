@@ -18,7 +18,7 @@ data Options {
   archive: cli.File,              // a folder that holds a folder of downloads for each station
   header_lines: Size = 0,         // ignore this many lines at the top of each file
   header_prefixes: List<Prefix>,  // then ignore lines that begin with this, until one doesn't
-  value_field: values.Field?,     // where the value is, if not in the last field that isn't a time
+  value_field: values.Field?,     // where the value is, if several fields aren't dates or times
   min_overlap: MinOverlap = 32,   // readings that join two files, not counting repeats of a value
   station_depth: Size = 1,        // how many folders make a station's name: 2 for COUNTRY/STATION
   list: Which?,                   // print just the paths of these downloads

@@ -367,6 +367,14 @@ test "no change is counted beside a reading with no known value, or across it" w
   })
 }
 
+test "a large count of readings with no known value has commas, like the others" with scenarios {
+  with_tool(() => {
+    write_file("in/avon/a", "avon,1\n".repeat(1000))
+    expect run_command("in").stdout
+      .ends_with("avon/a: 1,000 readings, 0 changes of value, 1,000 with no known value\n")
+  })
+}
+
 test "with the value's field named, only the gauge that varies has a redundant download"
     with scenarios {
   with_tool(() => {

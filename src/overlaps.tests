@@ -1,6 +1,7 @@
 import random
 import ./samples {
   Level, Reading, Stamps, around, draw_levels, file_of, parsed, rising, run_count, share_enough,
+  stamped,
 }
 
 // Each stretch that the two files share, as where it starts in each and its size.
@@ -142,13 +143,17 @@ test "two downloads of one series overlap cleanly, however it repeats" (
   is_contained: Bool,
   min_overlap: SmallMinimum,
 ) {
-  if parts[1].chunks_by(level => level).size < min_overlap { return }
+  stamps = each(Stamps.all)
+  if run_count(stamped(parts[1], stamps)) < min_overlap { return }
 
-  expect_clean(parts, is_contained, each(Stamps.all), min_overlap)
+  expect_clean(parts, is_contained, stamps, min_overlap)
 }
 
 test "they do at the default minimum too" (seed: u64, is_contained: Bool) {
   var rng = random.new(seed)
   parts = [rng.below(40), 32 + rng.below(3), rng.below(40)].map(runs => draw_levels(edit rng, runs))
-  expect_clean(parts, is_contained, each(Stamps.all), 32)
+  stamps = each(Stamps.all)
+
+  // Readings with no known value hide some of the changes that were drawn.
+  expect_clean(parts, is_contained, stamps, min(run_count(stamped(parts[1], stamps)), 32))
 }

@@ -134,7 +134,10 @@ const unplaced_title = "Kept, but too short or too flat to place (see --min-over
 
 fn unplaced_line(download: Download) -> Text {
   changes = download.changes.size.with_noun("change", "changes")
-  "{shown_name(download.name)}: {reading_count(download.readings.size)}, {changes} of value"
+  line = "{shown_name(download.name)}: {reading_count(download.readings.size)}, {changes} of value"
+  if download.unknown_count == 0 { return line }
+
+  "{line}, {download.unknown_count.with_commas()} with no known value"
 }
 
 pub fn skipped_line(skipped: Skipped) -> Text {

@@ -1,9 +1,12 @@
 // Says how many readings a stretch counts for, when a run of one value counts as one.
 import ./values { Field, value_of }
 
-// Whether the reading at this index has another value than the one before it.
+// Whether the reading at this index and the one before it have values that are known, and differ.
 pub spec fn changes_at(readings: [[u8]], at: Int, field: Field?) -> Bool {
-  0 < at < readings.size and value_of(readings[at - 1], field) != value_of(readings[at], field)
+  0 < at < readings.size
+    and value_of(readings[at - 1], field) is some(before)
+    and value_of(readings[at], field) is some(after)
+    and before != after
 }
 
 pub spec fn changes_before(readings: [[u8]], end: Int, field: Field?) -> Int {
@@ -27,20 +30,26 @@ pub spec fn lists_changes(changes: [Size], readings: [[u8]], field: Field?) -> B
     }
 }
 
-pub fn find_changes(readings: [[u8]], field: Field?) -> List<Size> {
-  claim lists_changes(result, readings, field)
+// Returns the changes, and the number of readings with no known value.
+pub fn find_changes(readings: [[u8]], field: Field?) -> (List<Size>, Size) {
+  claim lists_changes(result.0, readings, field)
 
-  var changes = List<Size>(), previous: [u8] = []
+  var changes = List<Size>(), unknown_count: Size = 0, previous: [u8]? = none
   for index, reading in readings {
-    invariant index == 0 or previous == value_of(readings[index - 1], field)
+    invariant previous == if index == 0 { none } else { value_of(readings[index - 1], field) }
     invariant changes.size == changes_before(readings, index, field)
 
     value = value_of(reading, field)
-    if index > 0 and value != previous { changes.push(index) }
+    if value is none {
+      unknown_count += 1
+    } else if previous is not none and value != previous {
+      changes.push(index)
+    }
+
     previous = value
   }
 
-  changes
+  (changes, unknown_count)
 }
 
 pub proof fn changes_only_grow(readings: [[u8]], field: Field?, early: Int, late: Int) {

@@ -6,11 +6,12 @@ import ./download { Download, Layout }
 pub type Level = low | mid | high
 
 // What a logger writes beside each value. With dates, no two lines of a gauge are alike, even where
-// it's flat. With only a time of day, lines can repeat from one day to the next.
-pub type Stamps = absent | dated | time_of_day
+// it's flat. With only a time of day, lines can repeat from one day to the next. A battery
+// voltage comes after every seventh dated reading, whose value then isn't known.
+pub type Stamps = absent | dated | time_of_day | with_voltage
 
 // A reading as the slow models see it, so that they needn't pick the value out of a line.
-pub data Reading { line: Text, level: Level }
+pub data Reading { line: Text, level: Level? }
 
 // A reading every six hours. `first` is the number of readings since the clock was set.
 pub fn stamped(levels: [Level], stamps: Stamps, first: Int = 0) -> List<Reading> {
@@ -19,11 +20,12 @@ pub fn stamped(levels: [Level], stamps: Stamps, first: Int = 0) -> List<Reading>
     hours = 6 * (first + index)
     line = match stamps {
       :absent => "{level}"
-      :dated => "{Moment.from_seconds(1_767_225_600 + 3600 * hours)},{level}"
+      :dated | :with_voltage => "{Moment.from_seconds(1_767_225_600 + 3600 * hours)},{level}"
       :time_of_day => "{level};{hours.floor_mod(24)}:00"
     }
 
-    Reading { line, level }
+    has_voltage = stamps is :with_voltage and (first + index).floor_mod(7) == 2
+    if has_voltage { Reading { line: "{line},12.6", level: none } } else { Reading { line, level } }
   })
 }
 
@@ -34,8 +36,18 @@ pub fn around(before: [Level], shared: [Level], after: [Level], stamps: Stamps) 
 
 pub fn file_of(readings: [Reading]) -> Text { readings.map(each => "{each.line}\n").join("") }
 
-// The number of readings, where a stretch of one value counts as one.
-pub fn run_count(readings: [Reading]) -> Int { readings.chunks_by(each => each.level).size }
+// The index of the first reading, and of each whose value is known to differ from its neighbor's.
+fn run_starts(readings: [Reading]) -> List<Int> {
+  List.filled_by(readings.size, at => at).filter(at => {
+    at == 0
+      or (readings[at - 1].level is some(before)
+        and readings[at].level is some(after)
+        and before != after)
+  })
+}
+
+// What a stretch counts for, which is one more than its changes of value.
+pub fn run_count(readings: [Reading]) -> Int { run_starts(readings).size }
 
 // A slow model of an overlap, which tries every two places to start.
 pub fn share_enough(here: [Reading], there: [Reading], min_overlap: Int) -> Bool {
@@ -66,11 +78,11 @@ pub fn draw_levels(edit rng: random.Rng, runs: Int) -> List<Level> {
 // The start and end of one visit's download. Both are near a multiple of half the minimum, in runs,
 // so that many overlaps are just long enough or just too short.
 pub fn draw_span(edit rng: random.Rng, series: [Reading], min_overlap: Int) -> (Int, Int) {
-  runs = series.chunks_by(each => each.level)
+  starts = run_starts(series)
   step = min_overlap / 2
-  first = step * rng.below(runs.size / step)
+  first = step * rng.below(starts.size / step)
   ends = [first, first + step * rng.between(2, 5)].map(count => {
-    (runs.first_items(count).sum(run => run.size) + rng.between(-2, 2)).clamp(0, series.size)
+    ((starts.get(count) else series.size) + rng.between(-2, 2)).clamp(0, series.size)
   })
 
   (ends[0], ends[1])
@@ -83,11 +95,12 @@ pub fn draw_archive(seed: u64, stamps: Stamps, min_overlap: Int) -> List<List<Re
   gauges = List.filled_by(2, _ => {
     var levels = draw_levels(edit rng, 4 * min_overlap)
     for edit level in levels[min_overlap..2 * min_overlap + 2] { level = :low }
-    stamped(levels, stamps)
+    levels
   })
 
   List.filled_by(9, _ => {
-    series = gauges[Int(rng.chance(0.3))]
+    levels = gauges[Int(rng.chance(0.3))]
+    series = stamped(levels, stamps)
     (start, end) = draw_span(edit rng, series, min_overlap)
     if start >= end { return [] }
 
@@ -95,7 +108,7 @@ pub fn draw_archive(seed: u64, stamps: Stamps, min_overlap: Int) -> List<List<Re
     middle = match rng.below(12) {
       0 => List<Reading>()
       1 => series[at..at + 1] + series[at..at + 1]
-      2 | 3 => stamped([Level.all[(Int(series[at].level) + 1) % 3]], stamps, first: at)
+      2 | 3 => stamped([Level.all[(Int(levels[at]) + 1) % 3]], stamps, first: at)
       else => series[at..at + 1].list()
     }
 

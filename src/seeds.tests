@@ -1,4 +1,4 @@
-import ./samples { Level, Stamps, around, file_of, parsed, rising }
+import ./samples { Level, Stamps, around, file_of, parsed, rising, run_count, stamped }
 
 fn pairs_of(files: [Text], min_overlap: MinOverlap) -> List<(Size, Size)> {
   candidate_pairs(parsed(files).map(download => Seeds.of(download, min_overlap)))
@@ -21,10 +21,10 @@ test "a shared stretch has a seed, whatever surrounds it" (
   shared: List<Level>,
   sides: [List<Level>; 4],
 ) {
-  runs = shared.chunks_by(level => level).size
+  stamps = each(Stamps.all)
+  runs = run_count(stamped(shared, stamps))
   if runs < 2 { return }
 
-  stamps = each(Stamps.all)
   here = around(sides[0], shared, sides[1], stamps)
   there = around(sides[2], shared, sides[3], stamps)
   expect pairs_of([file_of(here), file_of(there)], runs) == [(0, 1)]

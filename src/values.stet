@@ -4,16 +4,15 @@
 // The position of a field in a reading, counting from 1.
 pub type Field = Int where it >= 1
 
-// Returns the chosen field, or else the last one that isn't a date or a time. The result is empty
-// if there's no such field, so a wrong guess tends to make readings look flat, and keeps files.
-pub fn value_of(reading: [u8], field: Field?) -> [u8] {
+// Returns the chosen field, or else the one that isn't a date or a time. The result is empty if
+// there's no such field. If there are several, the value isn't known, since any of them could be a
+// counter that makes a dry gauge look varied.
+pub fn value_of(reading: [u8], field: Field?) -> [u8]? {
   fields = fields_of(reading)
-  value = match field {
-    some(number) => fields.get(number - 1)
-    none => fields.last_where(each => not is_date_or_time(each))
-  }
+  if field is some(number) { return (fields.get(number - 1) else []).trim() }
 
-  (value else []).trim()
+  at = fields.find_where(each => not is_date_or_time(each)) else return some([])
+  if fields[at + 1..].all(each => is_date_or_time(each)) { fields[at].trim() } else { none }
 }
 
 // Whether nobody has said which field is the value, and the two readings have the same thing in

@@ -1,11 +1,13 @@
-fn value(reading: Str, field: Field? = none) -> Text { value_of(reading, field).utf8_lossy() }
+fn value(reading: Str, field: Field? = none) -> Text? {
+  value_of(reading, field).map(bytes => bytes.utf8_lossy())
+}
 
-test "the value is the last field that isn't a date or a time" {
+test "the value is the one field that isn't a date or a time" {
   expect value("1.25") == "1.25"
   expect value("2026-01-31T08:15Z, -0.25") == "-0.25"
   expect value("31.01.2026;08:15;1,25") == "1,25"
   expect value("01/31/2026 08:15\t1,25") == "1,25"
-  expect value("2026 031 0815   1.5e-3") == "1.5e-3"
+  expect value("2026-031 08:15   1.5e-3") == "1.5e-3"
   expect value("0.123456789,1769847300") == "0.123456789"
   expect value("1.25;31.01.2026;08:15") == "1.25"
   expect value("1.25 31-Jan-2026") == "1.25"
@@ -13,8 +15,21 @@ test "the value is the last field that isn't a date or a time" {
 
 test "a clock is never taken for a missing value" {
   expect value("2026-01-31 08:15") == ""
-  expect value("17,") == ""
-  expect value("17,NaN") == "NaN"
+  expect value("08:15,") == ""
+  expect value("08:15,NaN") == "NaN"
+}
+
+test "the value isn't known if several fields could be it, even empty or equal ones" {
+  reading = each(
+    "2026 031 0815   1.5e-3",
+    "17,",
+    "17,NaN",
+    "avon,08:15,1.25",
+    "08:15,1.25,",
+    "08:15,,",
+    "08:15;0;0",
+  )
+  expect value(reading) is none
 }
 
 test "the user can choose the field" {
@@ -100,7 +115,7 @@ test "one number is the value, however it's written" {
     "12 m3",
     "<0.01",
   )
-  expect value("17;{level}") == level
+  expect value("08:15;{level}") == level
 }
 
 // What a spreadsheet might have in the cells beside the value.
