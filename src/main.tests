@@ -451,6 +451,53 @@ test "the declared header lines aren't counted as readings" with scenarios {
   })
 }
 
+// Readings whose levels rise from 8.25, and so have one digit or two before the point.
+fn levels(start: Int, end: Int) -> Text { quarterly(start, end, n => ",{8 + n}.25") }
+
+test "a file with a shorter header than the count keeps its first readings" with scenarios {
+  with_tool(() => {
+    write_file("in/avon/a.csv", "Date,Level\n" + levels(0, 6))
+    write_file("in/avon/b.csv", "TOA5\nAvon\nDate,Level\n" + levels(2, 8))
+    expect run_command("in --min-overlap 3 --header-lines 3") == CommandResult {
+      stdout: """
+        2 downloads with 12 readings, in 1 chain
+        2 to keep, 0 redundant
+
+        Chain 1: avon
+          keep       avon/a.csv: 6 readings
+          keep       avon/b.csv: 6 readings, continues avon/a.csv (4 shared)
+
+        """,
+    }
+
+    write_file("in/avon/a.csv", "Date,Level\n" + levels(0, 50))
+    write_file("in/avon/b.csv", "TOA5\nAvon\nDate,Level\n" + levels(2, 96))
+    expect run_command("in --header-lines 3 --list redundant") == CommandResult {}
+  })
+}
+
+test "the counted lines are compared with the first reading after any prefixes" with scenarios {
+  with_tool(() => {
+    write_file("in/avon/a.csv", "40123\n2026-02-01 09:30,visit 4\n# Avon\n" + levels(0, 8))
+    write_file("in/avon/b.csv", levels(1, 6))
+    write_file("in/avon/c.csv", "Date,Level\n{levels(2, 3)}# checked\n{levels(3, 5)}")
+    expect run_command("in --min-overlap 3 --header-lines 2 --header-prefix '#'") == CommandResult {
+      stdout: """
+        3 downloads with 17 readings, in 1 chain
+        2 to keep, 1 redundant
+
+        Chain 1: avon
+          keep       avon/a.csv: 8 readings
+          redundant  avon/b.csv: 5 readings, contained in avon/a.csv
+
+        Kept, but too short or too flat to place (see --min-overlap, --value-field)
+          avon/c.csv: 4 readings, 1 change of value, 1 with no known value
+
+        """,
+    }
+  })
+}
+
 test "a download that looks flat is listed, until the right field is chosen" with scenarios {
   with_tool(() => {
     write_file("in/avon/a", "08:00,1.1,ok\n08:15,1.2,ok\n08:30,1.3,ok\n")
