@@ -83,6 +83,16 @@ spec fn Layout.declares(self, index: Int, line: [u8]) -> Bool {
   index < @header_lines or any prefix in @header_prefixes { line.starts_with(prefix.bytes) }
 }
 
+// Two lines look alike if they have the same shape, in which each run of digits is one 0.
+fn shape_of(line: [u8]) -> List<u8> {
+  var shape = List<u8>()
+  for byte in line {
+    if not byte.is_digit() { shape.push(byte) } else if shape.last() != '0' { shape.push('0') }
+  }
+
+  shape
+}
+
 // The header ends at the first line that's neither declared nor blank.
 spec fn header_size(lines: [List<u8>], layout: Layout) -> Int {
   opaque
@@ -117,6 +127,15 @@ pub fn Download.parse(name: Str, contents: [u8], layout: Layout) -> Download {
   // The harm to rule out is that a line is ignored, though nobody asked for that.
   claim every index, line in lines_in(contents) {
     is_blank(line) or layout.declares(index, line) or result.readings.has(line)
+  }
+
+  // Or that the count is too large for this file, and takes in lines like its first reading.
+  claim if result.readings.first() is some(first) {
+    every index, line in lines_in(contents) {
+      if index < layout.header_lines and shape_of(line) == shape_of(first) {
+        result.readings.has(line)
+      }
+    }
   }
 
   spec lines = lines_in(contents)

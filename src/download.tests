@@ -21,6 +21,30 @@ test "a line with a header's prefix is a reading once the readings have begun" {
     == ["1", "#N/A", "2"]
 }
 
+test "lines look alike if only their runs of digits differ" {
+  expect shape_of("2026-01-31 8:00,10.25") == "0-0-0 0:0,0.0".bytes
+  expect shape_of("-0 m3, \u{663}") == "-0 m0, \u{663}".bytes
+  expect shape_of("").is_empty()
+}
+
+const header_samples: List<Text> = ["TOA5", "Date,Level", "40123", "2026-02-01,visit 4", "# 1", ""]
+
+type HeaderSample = Int where 0 <= it < header_samples.size
+type Few = Int where 0 <= it <= 4
+
+test "a count that's too large for a file's header loses none of its readings" (
+  header: List<HeaderSample>,
+  levels: List<u16>,
+  excess: Few,
+) {
+  if levels.size <= excess { return }
+
+  readings = levels.map(level => "2026-1-{level % 31 + 1},{level}.5")
+  lines = header.map(sample => header_samples[sample]) + readings
+  layout = Layout { header_lines: header.size + excess, header_prefixes: ["#"] }
+  expect readings_of(each("", "\u{feff}") + lines.join(each("\n", "\r\n")), layout) == readings
+}
+
 test "line endings, blank lines and a byte order mark aren't part of a reading" {
   expect readings_of("\u{feff}1\r\n\r\n 2 \n \t\n3") == ["1", " 2 ", "3"]
   expect readings_of("").is_empty()
