@@ -43,7 +43,7 @@ That prints:
 
 | Option | What it does |
 |-|-|
-| `--header-lines N` | Ignores the first N lines of every file, even if they're readings. If headers differ in length, use prefixes. |
+| `--header-lines N` | Ignores the first N lines of every file. But if any of them look like the first reading after the header, the readings begin at the earliest. Two lines *look alike* if they're the same once each run of digits is replaced by `0`. |
 | `--header-prefix TEXT` | Then ignores lines that begin with TEXT, up to the first reading. It can be repeated. |
 | `--min-overlap N` | Joins two downloads only if they share N readings in a row, 32 by default. A stretch counts for one more than its changes of value, and a change is between two neighboring readings whose values are known and differ. |
 | `--value-field N` | Says which field is the value, counting from 1. By default it's the one that isn't a date or a time. A reading with several of those, counting empty ones, has *no known value*. So set this if lines also have a station, a flag, a record number or a battery voltage, or their files will be kept as too flat to place. |
@@ -61,7 +61,7 @@ The archive is held in memory, and needs about three times its size, or more if 
 A stretch is *long* if it counts for `--min-overlap` readings or more. The proofs are about a run that finishes, and take Stet's own libraries as given.
 
 Proved:
-- A file's readings are exactly its lines after the declared header, apart from blank lines, in order.
+- A file's readings are exactly its lines after the header, apart from blank lines, in order. Only declared lines are in the header, and the count never ignores a line that looks like the first reading.
 - Every overlap that's found is the same readings in both downloads, byte for byte. It's long, and isn't one repeated value. Without `--value-field`, that holds whichever field is really the value, so long as it isn't taken for a date or a time. Dividing a line into fields and telling dates and times are only tested.
 - Two downloads that share a long stretch are always in one chain. Only overlaps hold a chain together, and no download is in two.
 - Each `--list` has exactly the paths of the downloads with its verdict. It's refused if a path would be taken for two, and only then.

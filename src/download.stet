@@ -3,7 +3,7 @@ import ./runs { changes_at, changes_before, find_changes, lists_changes, run_cou
 import ./values { Field, may_show_one_value }
 
 // How to read every file. Its header is a fixed number of lines, and then any that begin with one
-// of the prefixes.
+// of the prefixes. It ends sooner if one of the counted lines looks like the first reading.
 pub data Layout {
   header_lines: Size = 0,
   header_prefixes: List<Text> = [],
@@ -84,17 +84,18 @@ spec fn Layout.declares(self, index: Int, line: [u8]) -> Bool {
 }
 
 // Two lines look alike if they have the same shape, in which each run of digits is one 0.
-fn shape_of(line: [u8]) -> List<u8> {
-  var shape = List<u8>()
-  for byte in line {
-    if not byte.is_digit() { shape.push(byte) } else if shape.last() != '0' { shape.push('0') }
-  }
+spec fn shape_of(line: [u8]) -> List<u8> {
+  decreases line.size
+  claim result.all(byte => byte.is_space()) == line.all(byte => byte.is_space())
 
-  shape
+  last = line.last() else return []
+  before = line[..line.size - 1]
+  if not last.is_digit() { return shape_of(before) + [last] }
+  if before.last() is some('0'..='9') { shape_of(before) } else { shape_of(before) + ['0'] }
 }
 
-// The header ends at the first line that's neither declared nor blank.
-spec fn header_size(lines: [List<u8>], layout: Layout) -> Int {
+// The declared header ends at the first line that's neither declared nor blank.
+spec fn declared_size(lines: [List<u8>], layout: Layout) -> Int {
   opaque
 
   claim 0 <= result <= lines.size
@@ -109,6 +110,20 @@ spec fn header_size(lines: [List<u8>], layout: Layout) -> Int {
   range_list(0, lines.size)
       .find_where(index => not layout.declares(index, lines[index]) and not is_blank(lines[index]))
     else lines.size
+}
+
+// If any counted lines look like the line after the declared header, the earliest ends the header.
+spec fn header_size(lines: [List<u8>], layout: Layout) -> Int {
+  claim 0 <= result <= declared_size(lines, layout)
+  claim if lines.get(result) is some(start) {
+    not is_blank(start) and every index in 0..min(result, layout.header_lines) {
+      shape_of(lines[index]) != shape_of(start)
+    }
+  }
+
+  declared = declared_size(lines, layout)
+  first = lines.get(declared) else return declared
+  lines[..layout.header_lines].find_where(line => shape_of(line) == shape_of(first)) else declared
 }
 
 // The rule. The readings are the lines after the header that aren't blank, in order.
@@ -138,21 +153,20 @@ pub fn Download.parse(name: Str, contents: [u8], layout: Layout) -> Download {
     }
   }
 
-  spec lines = lines_in(contents)
-  spec header = header_size(lines, layout)
+  lines = (contents.strip_prefix(byte_order_mark) else contents).lines()
+  header = layout.find_first_reading(lines)
   var readings = List<[u8]>(), ignored_lines = List<Size>()
-  for index, line in (contents.strip_prefix(byte_order_mark) else contents).lines() {
-    invariant readings.is_empty() == (index <= header)
-    invariant index <= header or readings == lines[header..index].filter(each => not is_blank(each))
+  for index, line in lines {
+    invariant readings == lines[min(header, index)..index].filter(each => not is_blank(each))
 
-    is_header = readings.is_empty() and layout.is_header(index, line)
-    if is_header or line.trim().is_empty() {
+    if index < header or line.trim().is_empty() {
       ignored_lines.push(readings.size)
     } else {
       readings.push(line)
     }
   }
 
+  prove readings.first() == lines.get(header)
   (changes, unknown_count) = find_changes(readings, layout.value_field)
   Download {
     name,
@@ -162,6 +176,38 @@ pub fn Download.parse(name: Str, contents: [u8], layout: Layout) -> Download {
     ignored_lines,
     value_field: layout.value_field,
   }
+}
+
+// Returns the index of the first line that's a reading, or the number of lines if none is.
+fn Layout.find_first_reading(self, lines: [[u8]]) -> Int {
+  claim result == header_size(lines, self)
+
+  for index, line in lines {
+    if @is_header(index, line) or line.trim().is_empty() { continue }
+
+    // The count is for every file, and this one's header may be shorter.
+    shape = find_shape(line)
+    return lines[..@header_lines].find_where(counted => find_shape(counted) == shape) else index
+  }
+
+  lines.size
+}
+
+fn find_shape(line: [u8]) -> List<u8> {
+  claim result == shape_of(line)
+
+  var shape = List<u8>()
+  for at, byte in line {
+    invariant shape == shape_of(line[..at])
+
+    if not byte.is_digit() {
+      shape.push(byte)
+    } else if at == 0 or not line[at - 1].is_digit() {
+      shape.push('0')
+    }
+  }
+
+  shape
 }
 
 fn Layout.is_header(self, index: Int, line: [u8]) -> Bool {

@@ -21,10 +21,24 @@ test "a line with a header's prefix is a reading once the readings have begun" {
     == ["1", "#N/A", "2"]
 }
 
+test "the readings begin at the earliest counted line that looks like the first one after them" {
+  expect readings_of("Avon\n10,1\nm\n\n2,20\n3,3\n", Layout { header_lines: 5 })
+    == ["10,1", "m", "2,20", "3,3"]
+  expect readings_of("-1\n2\n3\n-4\n", Layout { header_lines: 2 }) == ["2", "3", "-4"]
+
+  layout = Layout { header_lines: 1, header_prefixes: ["0"] }
+  expect readings_of("01\n02\n3\n", layout) == ["01", "02", "3"]
+  expect readings_of("Avon\n02\n3\n", layout) == ["3"]
+}
+
+test "a file that ends within the count has no readings" {
+  expect readings_of("1\n2\n", Layout { header_lines: each(2, 3) }).is_empty()
+}
+
 test "lines look alike if only their runs of digits differ" {
-  expect shape_of("2026-01-31 8:00,10.25") == "0-0-0 0:0,0.0".bytes
-  expect shape_of("-0 m3, \u{663}") == "-0 m0, \u{663}".bytes
-  expect shape_of("").is_empty()
+  expect find_shape("2026-01-31 8:00,10.25") == "0-0-0 0:0,0.0".bytes
+  expect find_shape("-0 m3, \u{663}") == "-0 m0, \u{663}".bytes
+  expect find_shape("").is_empty()
 }
 
 const header_samples: List<Text> = ["TOA5", "Date,Level", "40123", "2026-02-01,visit 4", "# 1", ""]
@@ -60,9 +74,11 @@ test "line numbers count the lines that are ignored" (
   }
 
   download = Download.parse("file", contents, Layout { header_lines })
+
+  // The lines all look alike, so the count ignores none of them if one comes after it.
+  has_reading = lines_are_blank.last_items(max(lines_are_blank.size - header_lines, 0)).has(false)
   expect download.readings.size
-    == lines_are_blank.last_items(max(lines_are_blank.size - header_lines, 0))
-      .count(is_blank => not is_blank)
+    == if has_reading { lines_are_blank.count(is_blank => not is_blank) } else { 0 }
   for index, reading in download.readings { expect reading.to_int() == download.line_number(index) }
 }
 

@@ -16,7 +16,7 @@ import ./values
 // that holds every reading. It changes nothing.
 data Options {
   archive: cli.File,              // a folder that holds a folder of downloads for each station
-  header_lines: Size = 0,         // ignore this many lines at the top of each file
+  header_lines: Size = 0,         // ignore this many lines, or up to one like the first reading
   header_prefixes: List<Prefix>,  // then ignore lines that begin with this, until one doesn't
   value_field: values.Field?,     // where the value is, if several fields aren't dates or times
   min_overlap: MinOverlap = 32,   // readings that join two files, not counting repeats of a value
