@@ -1,13 +1,13 @@
 // One file from a logger, as a list of readings.
 import ./runs { changes_at, changes_before, find_changes, lists_changes, run_count }
-import ./values { Field, may_show_one_value }
+import ./values { Format, may_show_one_value }
 
 // How to read every file. Its header is a fixed number of lines, and then any that begin with one
 // of the prefixes. It ends sooner if one of the counted lines looks like the first reading.
 pub data Layout {
   header_lines: Size = 0,
   header_prefixes: List<Text> = [],
-  value_field: Field? = none,
+  format: Format = Format {},
 }
 
 // The fewest readings that join two downloads, where a stretch of one value counts as one reading.
@@ -22,17 +22,16 @@ pub type Download {
   pub readonly unknown_count: Size,  // the number of readings with no known value
   // For each header line or blank line, the number of readings that come before it.
   ignored_lines: List<Size>,
-  pub readonly value_field: Field?,
+  pub readonly format: Format,
 }
-  claim lists_changes(@changes, @readings, @value_field)
+  claim lists_changes(@changes, @readings, @format)
 
 // Whether the readings from `start` up to `end` are at least `min_overlap`, where a stretch of one
 // value counts as one reading.
 pub spec fn Download.is_long(self, start: Int, end: Int, min_overlap: Int) -> Bool {
   opaque
 
-  0 <= start <= end <= @readings.size
-    and run_count(@readings[start..end], @value_field) >= min_overlap
+  0 <= start <= end <= @readings.size and run_count(@readings[start..end], @format) >= min_overlap
 }
 
 // Whether the `size` readings from `start` are those of the other download from `other_start`, and
@@ -47,7 +46,7 @@ pub spec fn Download.matches(
   0 <= start <= start + size <= @readings.size
     and 0 <= other_start <= other_start + size <= other.readings.size
     and @readings[start..start + size] == other.readings[other_start..other_start + size]
-    and @value_field == other.value_field
+    and @format == other.format
 }
 
 // Whether the readings from `start` up to `end` are more than one repeated value, whichever of
@@ -56,14 +55,14 @@ pub spec fn Download.varies(self, start: Int, end: Int) -> Bool {
   opaque
 
   any at in start + 1..end {
-    changes_at(@readings, at, @value_field)
-      and not may_show_one_value(@readings[at - 1], @readings[at], @value_field)
+    changes_at(@readings, at, @format)
+      and not may_show_one_value(@readings[at - 1], @readings[at], @format)
   }
 }
 
-pub spec fn have_one_value_field(downloads: [Download]) -> Bool {
+pub spec fn have_one_format(downloads: [Download]) -> Bool {
   every one in downloads {
-    every other in downloads { one.value_field == other.value_field }
+    every other in downloads { one.format == other.format }
   }
 }
 
@@ -136,7 +135,7 @@ pub spec fn readings_in(contents: [u8], layout: Layout) -> List<List<u8>> {
 
 pub fn Download.parse(name: Str, contents: [u8], layout: Layout) -> Download {
   from name, contents
-  claim result.name == name and result.value_field == layout.value_field
+  claim result.name == name and result.format == layout.format
   claim result.readings == readings_in(contents, layout)
 
   // The harm to rule out is that a line is ignored, though nobody asked for that.
@@ -167,15 +166,8 @@ pub fn Download.parse(name: Str, contents: [u8], layout: Layout) -> Download {
   }
 
   prove readings.first() == lines.get(header)
-  (changes, unknown_count) = find_changes(readings, layout.value_field)
-  Download {
-    name,
-    readings,
-    changes,
-    unknown_count,
-    ignored_lines,
-    value_field: layout.value_field,
-  }
+  (changes, unknown_count) = find_changes(readings, layout.format)
+  Download { name, readings, changes, unknown_count, ignored_lines, format: layout.format }
 }
 
 // Returns the index of the first line that's a reading, or the number of lines if none is.
@@ -227,9 +219,9 @@ pub fn Download.can_join_by(self, start: Int, end: Int, min_overlap: MinOverlap)
   claim if result { @varies(start, end) }
 
   first = @changes.partition_point(change => change <= start)
-  proof runs.changes_up_to(@changes, @readings, @value_field, start + 1, first)
-  proof runs.change_is_before(@changes, @readings, @value_field, first + min_overlap - 2, end)
-  proof runs.runs_in_part(@readings, @value_field, start, end)
+  proof runs.changes_up_to(@changes, @readings, @format, start + 1, first)
+  proof runs.change_is_before(@changes, @readings, @format, first + min_overlap - 2, end)
+  proof runs.runs_in_part(@readings, @format, start, end)
   @changes[first..].get(min_overlap - 2) is some(change) and change < end
 }
 
@@ -246,10 +238,10 @@ pub proof fn more_is_still_long(
   claim download.is_long(wide_start, wide_end, min_overlap)
 
   // The wider stretch leaves out no more changes at its start.
-  runs.changes_only_grow(download.readings, download.value_field, wide_start + 1, start + 1)
+  runs.changes_only_grow(download.readings, download.format, wide_start + 1, start + 1)
 
   // And it takes in no fewer at its end.
-  runs.changes_only_grow(download.readings, download.value_field, end, wide_end)
+  runs.changes_only_grow(download.readings, download.format, end, wide_end)
 }
 
 // A download that's too short or too flat can't be joined even to a copy of itself.

@@ -42,7 +42,7 @@ fn Options.layout(self) -> Layout {
   Layout {
     header_lines: @header_lines,
     header_prefixes: @header_prefixes.map(prefix => prefix),
-    value_field: @value_field,
+    format: values.Format { value_field: @value_field },
   }
 }
 

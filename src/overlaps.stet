@@ -23,7 +23,7 @@ pub fn Stretch.is_clean(self, here: Download, there: Download) -> Bool {
 
 // The readings are the same in both downloads, byte for byte, are as many as the minimum asks for,
 // and aren't one repeated value. The two sides count runs alike if they have the same
-// `value_field`, as they do in a survey.
+// `format`, as they do in a survey.
 pub spec fn Stretch.is_confirmed(self, here: Download, there: Download, min_overlap: Int) -> Bool {
   opaque
 

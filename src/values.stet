@@ -4,12 +4,15 @@
 // The position of a field in a reading, counting from 1.
 pub type Field = Int where it >= 1
 
+// What the user has said about the fields of every reading.
+pub data Format { value_field: Field? = none }
+
 // Returns the chosen field, or else the one that isn't a date or a time. The result is empty if
 // there's no such field. If there are several, the value isn't known, since any of them could be a
 // counter that makes a dry gauge look varied.
-pub fn value_of(reading: [u8], field: Field?) -> [u8]? {
+pub fn value_of(reading: [u8], format: Format) -> [u8]? {
   fields = fields_of(reading)
-  if field is some(number) { return (fields.get(number - 1) else []).trim() }
+  if format.value_field is some(number) { return (fields.get(number - 1) else []).trim() }
 
   at = fields.find_where(each => not is_date_or_time(each)) else return some([])
   if fields[at + 1..].all(each => is_date_or_time(each)) { fields[at].trim() } else { none }
@@ -17,8 +20,8 @@ pub fn value_of(reading: [u8], field: Field?) -> [u8]? {
 
 // Whether nobody has said which field is the value, and the two readings have the same thing in
 // fields that could be it.
-pub spec fn may_show_one_value(reading: [u8], other: [u8], field: Field?) -> Bool {
-  field is none and any ours in fields_of(reading) {
+pub spec fn may_show_one_value(reading: [u8], other: [u8], format: Format) -> Bool {
+  format.value_field is none and any ours in fields_of(reading) {
     any theirs in fields_of(other) {
       not is_date_or_time(ours) and not is_date_or_time(theirs) and ours.trim() == theirs.trim()
     }

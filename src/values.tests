@@ -1,5 +1,5 @@
 fn value(reading: Str, field: Field? = none) -> Text? {
-  value_of(reading, field).map(bytes => bytes.utf8_lossy())
+  value_of(reading, Format { value_field: field }).map(bytes => bytes.utf8_lossy())
 }
 
 test "the value is the one field that isn't a date or a time" {

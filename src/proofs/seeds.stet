@@ -23,8 +23,8 @@ pub proof fn shared_stretch_has_a_seed(
   }
 
   (window, span) = window_and_span(min_overlap, here_seeds.density)
-  first = changes_before(here.readings, start_here + 1, here.value_field)
-  other_first = changes_before(there.readings, start_there + 1, there.value_field)
+  first = changes_before(here.readings, start_here + 1, here.format)
+  other_first = changes_before(there.readings, start_there + 1, there.format)
   prove every offset in 0..min_overlap - 1 {
     line_up(here, start_here, first + offset, there, start_there, other_first + offset, size)
   } by {
@@ -152,26 +152,26 @@ proof fn changes_line_up(
   claim line_up(
     here,
     start_here,
-    changes_before(here.readings, start_here + 1, here.value_field) + offset,
+    changes_before(here.readings, start_here + 1, here.format) + offset,
     there,
     start_there,
-    changes_before(there.readings, start_there + 1, there.value_field) + offset,
+    changes_before(there.readings, start_there + 1, there.format) + offset,
     size,
   )
 
-  field = here.value_field
-  index = changes_before(here.readings, start_here + 1, field) + offset
-  other_index = changes_before(there.readings, start_there + 1, field) + offset
-  runs.runs_in_part(here.readings, field, start_here, start_here + size)
-  runs.change_is_before(here.changes, here.readings, field, index, start_here + size)
-  runs.change_is_before(here.changes, here.readings, field, index, start_here + 1)
+  format = here.format
+  index = changes_before(here.readings, start_here + 1, format) + offset
+  other_index = changes_before(there.readings, start_there + 1, format) + offset
+  runs.runs_in_part(here.readings, format, start_here, start_here + size)
+  runs.change_is_before(here.changes, here.readings, format, index, start_here + size)
+  runs.change_is_before(here.changes, here.readings, format, index, start_here + 1)
 
   // Both downloads have as many changes before this one, and up to it.
   place = here.changes[index] - start_here
-  runs.changes_in_part(here.readings, field, start_here, start_here + size, place)
-  runs.changes_in_part(there.readings, field, start_there, start_there + size, place)
-  runs.change_is_before(there.changes, there.readings, field, other_index, start_there + place)
-  runs.change_is_before(there.changes, there.readings, field, other_index, start_there + place + 1)
+  runs.changes_in_part(here.readings, format, start_here, start_here + size, place)
+  runs.changes_in_part(there.readings, format, start_there, start_there + size, place)
+  runs.change_is_before(there.changes, there.readings, format, other_index, start_there + place)
+  runs.change_is_before(there.changes, there.readings, format, other_index, start_there + place + 1)
 }
 
 proof fn same_hash(
