@@ -389,6 +389,45 @@ test "with the value's field named, only the gauge that varies has a redundant d
   })
 }
 
+test "a decimal comma doesn't join two dry gauges, if spaces are said to divide the line"
+    with scenarios {
+  with_tool(() => {
+    for (name, start) in [("a.csv", 0), ("b.csv", 2)] {
+      lines = quarterly(start, 6, n => "  1,0{n} {n + 1}")
+      write_file("in/avon/{name}", lines.replace("-31 ", "-31T"))
+    }
+
+    for station in ["dee", "wye"] {
+      lines = quarterly(0, 6, n => " 0,00 {n + 1}")
+      write_file("in/{station}/a.csv", lines.replace("-31 ", "-31T"))
+    }
+
+    expect run_command("in --min-overlap 3 --separator space --value-field 2") == CommandResult {
+      stdout: """
+        4 downloads with 22 readings, in 1 chain
+        3 to keep, 1 redundant
+
+        Chain 1: avon
+          keep       avon/a.csv: 6 readings
+          redundant  avon/b.csv: 4 readings, contained in avon/a.csv
+
+        Kept, but too short or too flat to place (see --min-overlap, --value-field)
+          dee/a.csv: 6 readings, 0 changes of value
+          wye/a.csv: 6 readings, 0 changes of value
+
+        """,
+    }
+  })
+}
+
+test "any other word for a separator is refused" with scenarios {
+  with_tool(() => {
+    write_file("in/avon/a.csv", levels(0, 8))
+    result = run_command("in --separator {each("pipe", "','", "Tab", "semi", "''")}")
+    expect result.exit_code == 2 and result.stdout == "" and result.stderr.contains("separator")
+  })
+}
+
 test "it takes 32 shared readings to make a download redundant, unless told otherwise"
     with scenarios {
   with_tool(() => {
