@@ -420,6 +420,53 @@ test "a decimal comma doesn't join two dry gauges, if spaces are said to divide 
   })
 }
 
+const separator_words: List<(Text, Text)> = [
+  ("tab", "\t"),
+  ("semicolon", ";"),
+  ("comma", ","),
+  ("space", " "),
+  ("space", "   "),
+]
+
+// What a cell may have in it, beside the separator that divides the line.
+const cell_marks: List<Text> = ["\t", ";", ",", " ", ", ", "."]
+
+type SeparatorWord = Int where 0 <= it < separator_words.size
+type CellMark = Int where 0 <= it < cell_marks.size
+
+test "with the separator and the value named, only a level that varies joins two downloads" (
+  choice: SeparatorWord,
+  before: List<CellMark>,
+  point: CellMark,
+  after: List<CellMark>,
+) with scenarios {
+  (word, separator) = separator_words[choice]
+  marks = (before + [point] + after).map(mark => cell_marks[mark])
+  if marks.size == 1 { return }
+
+  with_tool(() => {
+    for (station, rise) in [("dry", 0), ("wet", 1)] {
+      var lines = ""
+      for n in 0..3 {
+        // Every other cell counts the readings. A cell is quoted only if it has to be.
+        cells = List.filled_by(marks.size, column => {
+          number = if column == before.size { rise * n } else { n }
+          cell = "{number}{marks[column]}{number}"
+          if cell.has(separator[0]) { "\"{cell}\"" } else { cell }
+        })
+
+        lines.add("{cells.join(separator)}\n")
+      }
+
+      for name in ["a", "b"] { write_file("in/{station}/{name}", lines) }
+    }
+
+    options = "--separator {word} --value-field {before.size + 1}"
+    expect run_command("in --min-overlap 2 --list redundant {options}")
+      == CommandResult { stdout: "in/wet/b\n" }
+  })
+}
+
 test "any other word for a separator is refused" with scenarios {
   with_tool(() => {
     write_file("in/avon/a.csv", levels(0, 8))
