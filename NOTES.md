@@ -9,7 +9,7 @@
 ## Rules that must always hold
 1. A file is called redundant only when all its readings appear, in order, in files being kept.
 2. Every overlap is confirmed byte for byte.
-3. A stretch of one repeated value is never enough to join two downloads. Two gauges that each show one repeated value are never joined because the survey picked among several fields.
+3. A stretch of one repeated value is never enough to join two downloads. Two gauges that each show one repeated value are never joined because the survey picked among several fields, or when the options rightly name the separator and the value.
 4. Two downloads that share a long stretch are always put in the same chain, whatever they're called.
 5. Removing the redundant files never breaks a chain, and never leaves damaged copies in place of a good one.
 6. The survey never changes the archive.
@@ -19,7 +19,7 @@
 ## Other rules
 - The user declares headers, and with no declaration no line is ignored. If a counted line is the first reading, every later line that isn't blank is a reading too, even one that's counted or has a prefix. A file with nothing after its declared header has no readings.
 - Line endings (LF or CR LF), blank lines and a leading byte order mark aren't part of any reading. All other bytes are, so `1.20` and `1.2` differ.
-- Fields are separated by tabs if the line has any, or else by semicolons, or else by commas, or else by spaces. Those inside double quotes don't count, unless the whole line is quoted. So a line with spaces and a decimal comma is divided at the comma.
+- Without `--separator`, fields are separated by tabs if the line has any, or else by semicolons, or else by commas, or else by spaces. With it or without, spaces in a row are one separator, and a separator inside double quotes doesn't count, unless the whole line is quoted.
 - A field is a date or a time if it has a colon, a digit and then `-` or `/`, two dots, or eight digits before any dot. So is AM or PM by itself, and any field with two numbers in it, such as 8h15 or 31 Jan 2026. Decimals, thousands, an exponent and a unit such as m3 don't make a second number.
 - A reading's value is empty if all of its fields are dates or times, or if it lacks the field that `--value-field` names. That counts as a known value.
 - A download that's empty, or too short or too flat to make an overlap, is kept and is in no chain, even if it has an exact copy.

@@ -46,6 +46,7 @@ That prints:
 | `--header-lines N` | Ignores the first N lines of every file. But if any of them look like the first reading after the header, the readings begin at the earliest. Two lines *look alike* if they're the same once each run of digits is replaced by `0`. |
 | `--header-prefix TEXT` | Then ignores lines that begin with TEXT, up to the first reading. It can be repeated. |
 | `--min-overlap N` | Joins two downloads only if they share N readings in a row, 32 by default. A stretch counts for one more than its changes of value, and a change is between two neighboring readings whose values are known and differ. |
+| `--separator NAME` | Divides every reading at `tab`, `semicolon`, `comma` or `space` alone. By default each line is divided at the first of those four that it has, so set this if lines have spaces and a decimal comma. |
 | `--value-field N` | Says which field is the value, counting from 1. By default it's the one that isn't a date or a time. A reading with several of those, counting empty ones, has *no known value*. So set this if lines also have a station, a flag, a record number or a battery voltage, or their files will be kept as too flat to place. |
 | `--station-depth N` | Says how many folders make a station's name: 1 by default, 2 for COUNTRY/STATION, or 0 if the archive is one station. |
 | `--list keep`, `--list redundant` | Prints just those paths. With `-0`, each ends with a NUL byte. |

@@ -18,6 +18,7 @@ data Options {
   archive: cli.File,              // a folder that holds a folder of downloads for each station
   header_lines: Size = 0,         // ignore this many lines, or up to one like the first reading
   header_prefixes: List<Prefix>,  // then ignore lines that begin with this, until one doesn't
+  separator: values.Separator?,   // divide every reading at this alone
   value_field: values.Field?,     // where the value is, if several fields aren't dates or times
   min_overlap: MinOverlap = 32,   // readings that join two files, not counting repeats of a value
   station_depth: Size = 1,        // how many folders make a station's name: 2 for COUNTRY/STATION
@@ -31,6 +32,7 @@ Options is cli.Cli {
   archive as "ARCHIVE",
   header_lines as "--header-lines N",
   header_prefixes as "--header-prefix TEXT",
+  separator as "--separator",
   value_field as "--value-field N",
   min_overlap as "--min-overlap N",
   station_depth as "--station-depth N",
@@ -42,7 +44,7 @@ fn Options.layout(self) -> Layout {
   Layout {
     header_lines: @header_lines,
     header_prefixes: @header_prefixes.map(prefix => prefix),
-    format: values.Format { value_field: @value_field },
+    format: values.Format { separator: @separator, value_field: @value_field },
   }
 }
 

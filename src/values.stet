@@ -4,14 +4,21 @@
 // The position of a field in a reading, counting from 1.
 pub type Field = Int where it >= 1
 
+pub table Separator | byte: u8 {
+  tab               | '\t'
+  semicolon         | ';'
+  comma             | ','
+  space             | ' '
+}
+
 // What the user has said about the fields of every reading.
-pub data Format { value_field: Field? = none }
+pub data Format { separator: Separator? = none, value_field: Field? = none }
 
 // Returns the chosen field, or else the one that isn't a date or a time. The result is empty if
 // there's no such field. If there are several, the value isn't known, since any of them could be a
 // counter that makes a dry gauge look varied.
 pub fn value_of(reading: [u8], format: Format) -> [u8]? {
-  fields = fields_of(reading)
+  fields = fields_of(reading, format.separator)
   if format.value_field is some(number) { return (fields.get(number - 1) else []).trim() }
 
   at = fields.find_where(each => not is_date_or_time(each)) else return some([])
@@ -21,8 +28,8 @@ pub fn value_of(reading: [u8], format: Format) -> [u8]? {
 // Whether nobody has said which field is the value, and the two readings have the same thing in
 // fields that could be it.
 pub spec fn may_show_one_value(reading: [u8], other: [u8], format: Format) -> Bool {
-  format.value_field is none and any ours in fields_of(reading) {
-    any theirs in fields_of(other) {
+  format.value_field is none and any ours in fields_of(reading, format.separator) {
+    any theirs in fields_of(other, format.separator) {
       not is_date_or_time(ours) and not is_date_or_time(theirs) and ours.trim() == theirs.trim()
     }
   }
@@ -31,7 +38,8 @@ pub spec fn may_show_one_value(reading: [u8], other: [u8], format: Format) -> Bo
 // A comma comes after the others, since it may be a decimal comma. Spaces come last of all.
 const separators = "\t;,"
 
-fn fields_of(reading: [u8]) -> List<[u8]> {
+fn fields_of(reading: [u8], named: Separator?) -> List<[u8]> {
+  if named is some(separator) { return fields_divided_at(reading, separator) }
   if reading.has('"') and quoted_fields_of(reading) is some(fields) { return fields }
 
   for separator in separators.bytes {
@@ -39,6 +47,18 @@ fn fields_of(reading: [u8]) -> List<[u8]> {
   }
 
   reading.words().list()
+}
+
+fn fields_divided_at(reading: [u8], separator: Separator) -> List<[u8]> {
+  // Quotes around the whole line hide no separator.
+  var fields = if reading.has('"') and quoted_fields_of(reading) is not none {
+    split_outside_quotes(reading, separator.byte)
+  } else {
+    reading.split(separator.byte).list()
+  }
+
+  if separator is :space { fields.retain(field => not field.is_empty()) }
+  fields
 }
 
 // Returns none if nothing outside the quotes divides the line, as when all of it is quoted.

@@ -150,3 +150,30 @@ test "a quote that isn't around a field hides no separator" {
   expect value("\"08:15,1.25", 2) == "1.25"
   expect value("\"08:15;1.25;ok\"", 2) == "1.25"
 }
+
+fn value_at(separator: Separator, reading: Str, field: Field? = none) -> Text? {
+  value_of(reading, Format { separator, value_field: field }).map(bytes => bytes.utf8_lossy())
+}
+
+test "a named separator is the only one, whether or not the field is chosen" {
+  expect value_at(:space, "2026-01-31T08:15 0,25") == "0,25"
+  expect value_at(:space, "2026-01-31T08:15 0,25 34") is none
+  expect value_at(:space, "a\tb;c 0,25", 2) == "0,25"
+  expect value_at(:comma, "08:15;a\tb, 0.25") == "0.25"
+  expect value_at(:semicolon, "08:15,0.25 ok", 2) == ""
+  expect value_at(:tab, "1 234,5") == "1 234,5"
+}
+
+test "spaces in a row are one separator, and others in a row have empty fields between them" {
+  expect value_at(:space, "  08:15   0,25 ") == "0,25"
+  expect value_at(:space, "  \"Jan 31\"   0,25 ", 2) == "0,25"
+  expect value_at(:tab, "08:15\t\t0,25", 3) == "0,25"
+  expect value_at(:tab, "08:15\t\t0,25") is none
+}
+
+test "quotes hide a named separator, unless they're around the whole line" {
+  expect value_at(:comma, "\"Jan 31, 2026\",0.25", 2) == "0.25"
+  expect value_at(:comma, "08:15 \"0,25\"", 2) == ""
+  expect value_at(:space, "\"08:15  0,25 34\"", 2) == "0,25"
+  expect value_at(:comma, "12\",0.25,3\"", 2) == "0.25"
+}
