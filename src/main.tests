@@ -584,6 +584,62 @@ test "the counted lines are compared with the first reading after any prefixes" 
   })
 }
 
+type ByteOrder = little | big
+
+// ASCII text in UTF-16, with its byte order mark.
+fn utf16(text: Str, order: ByteOrder) -> List<u8> {
+  var units: List<u16> = [0xfeff]
+  for byte in text.bytes { units.push(byte) }
+
+  var out = List<u8>()
+  for unit in units {
+    if order is :little { out.put_le16(unit) } else { out.put_be16(unit) }
+  }
+
+  out
+}
+
+test "files in UTF-16 that overlap and agree don't diverge" with scenarios {
+  with_tool(() => {
+    write_file("in/avon/a.csv", utf16(levels(0, 60), :little))
+    write_file("in/avon/b.csv", utf16(levels(20, 80), :little))
+    expect run_command("in") == CommandResult {
+      stdout: """
+        2 downloads with 0 readings, in 0 chains
+        2 to keep, 0 redundant
+
+        Kept, but in UTF-16, which isn't read
+          avon/a.csv
+          avon/b.csv
+
+        """,
+    }
+  })
+}
+
+test "a file in UTF-16 is kept, even if it has an exact copy" with scenarios {
+  with_tool(() => {
+    write_file("in/avon/a.csv", utf16(levels(0, 40), :little))
+    write_file("in/avon/b.csv", utf16(levels(0, 40), :little))
+    write_file("in/avon/c.csv", utf16(levels(0, 40), :big))
+    expect run_command("in --list redundant") == CommandResult {}
+    expect run_command("in --list keep")
+      == CommandResult { stdout: "in/avon/a.csv\nin/avon/b.csv\nin/avon/c.csv\n" }
+    expect run_command("in") == CommandResult {
+      stdout: """
+        3 downloads with 0 readings, in 0 chains
+        3 to keep, 0 redundant
+
+        Kept, but in UTF-16, which isn't read
+          avon/a.csv
+          avon/b.csv
+          avon/c.csv
+
+        """,
+    }
+  })
+}
+
 test "a download that looks flat is listed, until the right field is chosen" with scenarios {
   with_tool(() => {
     write_file("in/avon/a", "08:00,1.1,ok\n08:15,1.2,ok\n08:30,1.3,ok\n")
