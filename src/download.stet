@@ -71,6 +71,9 @@ pub data Place { id: Size, at: Size }
 
 const byte_order_mark = "\u{feff}"
 
+// Whether the file begins with UTF-16's byte order mark, in either order.
+pub spec fn is_in_utf16(contents: [u8]) -> Bool { contents is [0xff, 0xfe, ..] | [0xfe, 0xff, ..] }
+
 pub spec fn lines_in(contents: [u8]) -> List<List<u8>> {
   (contents.strip_prefix(byte_order_mark.bytes) else contents).line_list()
 }

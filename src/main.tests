@@ -640,6 +640,36 @@ test "a file in UTF-16 is kept, even if it has an exact copy" with scenarios {
   })
 }
 
+test "files in UTF-16 are named in their own section, and change no other finding" (
+  seed: u64,
+  stamps: Stamps,
+  orders: [ByteOrder?; 9],
+) with scenarios {
+  files = draw_archive(seed, stamps, 4).map(file_of)
+  with_tool(() => {
+    write_file("in/.hidden", "")
+    for id, order in orders {
+      if order is none { write_file("in/avon/{id}", files[id]) }
+    }
+
+    without = run_command("in --min-overlap 4").stdout
+    var section = ""
+    for id, order in orders {
+      write_file("in/avon/{id}", utf16(files[id], order else continue))
+      section.add("  avon/{id}\n")
+    }
+
+    if section != "" {
+      section = "\nKept, but in UTF-16, which isn't read\n{section}"
+    }
+
+    // The first two lines count the downloads.
+    expected = without.replace("\nNot surveyed\n", "{section}\nNot surveyed\n")
+    result = run_command("in --min-overlap 4")
+    expect result.exit_code == 0 and result.stdout.lines()[2..] == expected.lines()[2..]
+  })
+}
+
 test "a download that looks flat is listed, until the right field is chosen" with scenarios {
   with_tool(() => {
     write_file("in/avon/a", "08:00,1.1,ok\n08:15,1.2,ok\n08:30,1.3,ok\n")

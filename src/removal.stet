@@ -1,21 +1,26 @@
 // Says when a list of paths is safe to remove, or enough to keep, from the files alone. Only claims
 // use this.
 import ./archive { File }
-import ./download { Layout, readings_in }
+import ./download { Layout, is_in_utf16, readings_in }
 import ./listing { path_of }
 import ./survey { Survey }
 import ./verdicts { loses_no_reading }
 
 // Each path is that of a file that was read, and every reading of every file is in a file that
-// isn't on the list. The second part takes for granted that different files have different paths.
+// isn't on the list. Nor is any file in UTF-16 on it. The last two parts take for granted that
+// different files have different paths.
 pub spec fn is_safe(paths: [List<u8>], files: [File], layout: Layout, archive: Str) -> Bool {
   are_known = every path in paths {
     any file in files { path == path_of(archive, file.name) }
   }
 
+  spares_utf16 = every file in files {
+    if is_in_utf16(file.contents) { not paths.has(path_of(archive, file.name)) }
+  }
+
   are_known
     and if have_own_paths(files, archive) {
-      every file in files {
+      spares_utf16 and every file in files {
         every reading in readings_in(file.contents, layout) {
           remains(reading, paths, files, layout, archive)
         }
@@ -37,9 +42,13 @@ spec fn remains(
   }
 }
 
-// Every reading of every file is in a file that's on the list.
+// Every reading of every file is in a file that's on the list, and so is every file in UTF-16.
 pub spec fn is_enough(paths: [List<u8>], files: [File], layout: Layout, archive: Str) -> Bool {
-  every file in files {
+  has_utf16 = every file in files {
+    if is_in_utf16(file.contents) { paths.has(path_of(archive, file.name)) }
+  }
+
+  has_utf16 and every file in files {
     every reading in readings_in(file.contents, layout) {
       is_listed(reading, paths, files, layout, archive)
     }
