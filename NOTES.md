@@ -1,7 +1,6 @@
 # Notes
 
 ## Open questions about the spec
-- **Are there downloads in UTF-16, or with lines that end in CR alone?** Taken to be none. The first kind is read as bytes, so its first and last lines show as divergences. The second is one reading, and is kept. The alternative is to convert them, and then overlaps wouldn't be byte for byte.
 - **If readings repeat, does a short clean overlap outweigh a longer one with a difference in it?** Taken to, since the difference may come from lining them up wrongly. So two copies that both begin and end with the same flicker, and differ in the middle, are shown as one continuing the other, with no divergence. Both are kept. The alternative reports some divergences that aren't real.
 - **How long is a long overlap?** Taken to be 32 readings, where a stretch of one value counts as one reading. The user can choose another number.
 - **How is a file's station known?** Taken to be the folder that it's shelved in, since names are inconsistent and headers are ignored.
@@ -18,7 +17,7 @@
 
 ## Other rules
 - The user declares headers, and with no declaration no line is ignored. If a counted line is the first reading, every later line that isn't blank is a reading too, even one that's counted or has a prefix. A file with nothing after its declared header has no readings.
-- Line endings (LF or CR LF), blank lines and a leading byte order mark aren't part of any reading. All other bytes are, so `1.20` and `1.2` differ.
+- Line endings (LF or CR LF), blank lines and a leading byte order mark aren't part of any reading. All other bytes are, so `1.20` and `1.2` differ. CR alone ends no line.
 - Without `--separator`, fields are separated by tabs if the line has any, or else by semicolons, or else by commas, or else by spaces. With it or without, spaces in a row are one separator, and a separator inside double quotes doesn't count, unless the whole line is quoted.
 - A field is a date or a time if it has a colon, a digit and then `-` or `/`, two dots, or eight digits before any dot. So is AM or PM by itself, and any field with two numbers in it, such as 8h15 or 31 Jan 2026. Decimals, thousands, an exponent and a unit such as m3 don't make a second number.
 - A reading's value is empty if all of its fields are dates or times, or if it lacks the field that `--value-field` names. That counts as a known value.

@@ -4,7 +4,7 @@ Finds which river gauge downloads are contained in others or continue them, and 
 
 ## Running it
 
-Build it with `stet build`, which writes tmp/main, and copy that to a folder on your PATH as `survey`. An archive has a folder for each station. Each download is a text file with a reading on each line, oldest first.
+Build it with `stet build`, which writes tmp/main, and copy that to a folder on your PATH as `survey`. An archive has a folder for each station. Each download is a text file with a reading on each line, oldest first. A file that begins with the bytes FF FE or FE FF is in UTF-16, which isn't read. It counts as a download with no readings, is always kept, and is named in a section of its own.
 
     mkdir -p archive/avon archive/wye
     { echo '# Avon, spring'; seq 1 100; } > archive/avon/spring.csv
@@ -62,7 +62,7 @@ The archive is held in memory, and needs about three times its size, or more if 
 A stretch is *long* if it counts for `--min-overlap` readings or more. The proofs are about a run that finishes, and take Stet's own libraries as given.
 
 Proved:
-- A file's readings are exactly its lines after the header, apart from blank lines, in order. Only declared lines are in the header, and the count never ignores a line that looks like the first reading.
+- A file's readings are exactly its lines after the header, apart from blank lines, in order. A file in UTF-16 has none. Only declared lines are in the header, and the count never ignores a line that looks like the first reading.
 - Every overlap that's found is the same readings in both downloads, byte for byte. It's long, and isn't one repeated value. Without `--value-field`, that holds whichever field is really the value, so long as it isn't taken for a date or a time. Dividing a line into fields and telling dates and times are only tested.
 - Two downloads that share a long stretch are always in one chain. Only overlaps hold a chain together, and no download is in two.
 - Each `--list` has exactly the paths of the downloads with its verdict. It's refused if a path would be taken for two, and only then.
@@ -76,6 +76,7 @@ Proved to follow from that check:
 - Removing the redundant files breaks no chain.
 - Every path that `--list redundant` prints is that of a file that was read, and every reading of every file that was read is in a file that isn't on that list. This goes from the bytes that were read to the bytes that are printed. It takes for granted that different files have different paths. It holds too for the whole paths that were printed before the output failed.
 - Every reading of every file that was read is in a file that `--list keep` prints, if the exit code is 0. Files that weren't surveyed, such as hidden ones, are on neither list.
+- A file in UTF-16 is never on `--list redundant`, and is on `--list keep`, on the same terms.
 
 Only tested:
 - Reading the archive: that each file is read whole and once, and that one that isn't surveyed is named and never relied on. That's tried with each call to the disk failing in turn.

@@ -16,6 +16,7 @@ pub type MinOverlap = Int where it >= 2
 // A reading is a line without its line ending. It borrows the file's bytes.
 pub type Download {
   pub readonly name: Str,
+  pub readonly is_utf16: Bool,
   pub readonly readings: List<[u8]>,
   // The index of each reading whose value is known to differ from the last one's, in rising order.
   pub readonly changes: List<Size>,
@@ -74,7 +75,10 @@ const byte_order_mark = "\u{feff}"
 // Whether the file begins with UTF-16's byte order mark, in either order.
 pub spec fn is_in_utf16(contents: [u8]) -> Bool { contents is [0xff, 0xfe, ..] | [0xfe, 0xff, ..] }
 
+// A file in UTF-16 isn't read, so it has none.
 pub spec fn lines_in(contents: [u8]) -> List<List<u8>> {
+  if is_in_utf16(contents) { return [] }
+
   (contents.strip_prefix(byte_order_mark.bytes) else contents).line_list()
 }
 
@@ -132,6 +136,8 @@ spec fn header_size(lines: [List<u8>], layout: Layout) -> Int {
 pub spec fn readings_in(contents: [u8], layout: Layout) -> List<List<u8>> {
   opaque
 
+  claim if is_in_utf16(contents) { result.size == 0 }
+
   lines = lines_in(contents)
   lines[header_size(lines, layout)..].filter(line => not is_blank(line))
 }
@@ -139,6 +145,7 @@ pub spec fn readings_in(contents: [u8], layout: Layout) -> List<List<u8>> {
 pub fn Download.parse(name: Str, contents: [u8], layout: Layout) -> Download {
   from name, contents
   claim result.name == name and result.format == layout.format
+  claim result.is_utf16 == is_in_utf16(contents)
   claim result.readings == readings_in(contents, layout)
 
   // The harm to rule out is that a line is ignored, though nobody asked for that.
@@ -155,7 +162,9 @@ pub fn Download.parse(name: Str, contents: [u8], layout: Layout) -> Download {
     }
   }
 
-  lines = (contents.strip_prefix(byte_order_mark) else contents).lines()
+  is_utf16 = contents is [0xff, 0xfe, ..] | [0xfe, 0xff, ..]
+  text = if is_utf16 { contents[..0] } else { contents.strip_prefix(byte_order_mark) else contents }
+  lines = text.lines()
   header = layout.find_first_reading(lines)
   var readings = List<[u8]>(), ignored_lines = List<Size>()
   for index, line in lines {
@@ -170,7 +179,15 @@ pub fn Download.parse(name: Str, contents: [u8], layout: Layout) -> Download {
 
   prove readings.first() == lines.get(header)
   (changes, unknown_count) = find_changes(readings, layout.format)
-  Download { name, readings, changes, unknown_count, ignored_lines, format: layout.format }
+  Download {
+    name,
+    is_utf16,
+    readings,
+    changes,
+    unknown_count,
+    ignored_lines,
+    format: layout.format,
+  }
 }
 
 // Returns the index of the first line that's a reading, or the number of lines if none is.

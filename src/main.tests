@@ -640,6 +640,24 @@ test "a file in UTF-16 is kept, even if it has an exact copy" with scenarios {
   })
 }
 
+test "a bare byte order mark is UTF-16, its name is escaped, and other high bytes are read"
+    with scenarios {
+  with_tool(() => {
+    write_file("in/avon/a\nb", utf16("", each(ByteOrder.all)))
+    write_file("in/avon/half", utf16("", :little)[..1])
+    write_file("in/avon/late", concat([" ", utf16("", :little)]))
+    expect run_command("in").stdout.ends_with("""
+      Kept, but too short or too flat to place (see --min-overlap, --value-field)
+        avon/half: 1 reading, 0 changes of value
+        avon/late: 1 reading, 0 changes of value
+
+      Kept, but in UTF-16, which isn't read
+        avon/a\\nb
+
+      """)
+  })
+}
+
 test "files in UTF-16 are named in their own section, and change no other finding" (
   seed: u64,
   stamps: Stamps,

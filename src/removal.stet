@@ -4,7 +4,7 @@ import ./archive { File }
 import ./download { Layout, is_in_utf16, readings_in }
 import ./listing { path_of }
 import ./survey { Survey }
-import ./verdicts { loses_no_reading }
+import ./verdicts { keeps_the_empty, loses_no_reading }
 
 // Each path is that of a file that was read, and every reading of every file is in a file that
 // isn't on the list. Nor is any file in UTF-16 on it. The last two parts take for granted that
@@ -85,6 +85,7 @@ pub proof fn redundant_paths_are_safe(
   paths: [List<u8>],
 ) {
   require survey.downloads.size == files.size, loses_no_reading(survey.downloads, survey.verdicts)
+  require keeps_the_empty(survey.downloads, survey.verdicts)
   require every id, download in survey.downloads {
     download.name == files[id].name and download.readings == readings_in(files[id].contents, layout)
   }
@@ -116,6 +117,7 @@ pub proof fn kept_paths_are_enough(
   paths: [List<u8>],
 ) {
   require survey.downloads.size == files.size, loses_no_reading(survey.downloads, survey.verdicts)
+  require keeps_the_empty(survey.downloads, survey.verdicts)
   require every id, download in survey.downloads {
     download.name == files[id].name and download.readings == readings_in(files[id].contents, layout)
   }

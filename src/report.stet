@@ -21,8 +21,11 @@ pub fn report(survey: Survey, skipped: [Skipped]) -> Text {
   divergences = survey.divergences().flat_map(each => divergence_lines(survey, each))
   add_section(edit out, "Copies that diverge", divergences)
 
-  unplaced = survey.unplaced.map(id => unplaced_line(survey.downloads[id]))
-  add_section(edit out, unplaced_title, unplaced)
+  unplaced = survey.unplaced.filter(id => not survey.downloads[id].is_utf16)
+  add_section(edit out, unplaced_title, unplaced.map(id => unplaced_line(survey.downloads[id])))
+
+  unread = survey.unplaced.filter(id => survey.downloads[id].is_utf16)
+  add_section(edit out, utf16_title, unread.map(id => name_of(survey, id)))
   add_section(edit out, "Not surveyed", skipped.map(skipped_line))
   out
 }
@@ -131,6 +134,7 @@ fn add_section(edit out: Text, title: Str, lines: [Text]) {
 }
 
 const unplaced_title = "Kept, but too short or too flat to place (see --min-overlap, --value-field)"
+const utf16_title = "Kept, but in UTF-16, which isn't read"
 
 fn unplaced_line(download: Download) -> Text {
   changes = download.changes.size.with_noun("change", "changes")

@@ -9,7 +9,7 @@ import ./overlaps {
 }
 import ./selection { select }
 import ./stations { Home, home_of, station_of }
-import ./verdicts { Verdict, are_justified, loses_no_reading }
+import ./verdicts { Verdict, are_justified, keeps_the_empty, loses_no_reading }
 
 pub data Survey {
   downloads: [Download],
@@ -30,6 +30,7 @@ pub fn Survey.of(
   claim are_confirmed(result.overlaps, downloads, min_overlap)
   claim are_justified(downloads, result.verdicts, min_overlap)
   claim loses_no_reading(downloads, result.verdicts)
+  claim keeps_the_empty(downloads, result.verdicts)
 
   // The chains are just the groups of downloads that overlaps join.
   claim are_apart(result.chains) and every chain in result.chains {

@@ -88,6 +88,13 @@ spec fn is_in_kept(downloads: [Download], verdicts: [Verdict], reading: [u8]) ->
   }
 }
 
+// Nothing is known of a download with no readings, so no other can stand in for it.
+pub spec fn keeps_the_empty(downloads: [Download], verdicts: [Verdict]) -> Bool {
+  every id, download in downloads {
+    if download.readings.size == 0 { verdicts.get(id) is some(:keep) }
+  }
+}
+
 // Checks the verdicts against the rule, however they were reached.
 pub fn is_sound(downloads: [Download], verdicts: [Verdict], min_overlap: MinOverlap) -> Bool {
   claim if result { are_justified(downloads, verdicts, min_overlap) }
