@@ -167,6 +167,7 @@ pub fn Download.parse(name: Str, contents: [u8], layout: Layout) -> Download {
   lines = text.lines()
   header = layout.find_first_reading(lines)
   var readings = List<[u8]>(), ignored_lines = List<Size>()
+  readings.reserve(lines.size)
   for index, line in lines {
     invariant readings == lines[min(header, index)..index].filter(each => not is_blank(each))
 

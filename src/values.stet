@@ -96,8 +96,12 @@ fn split_outside_quotes(reading: [u8], separator: u8) -> List<[u8]> {
 const min_stamp_digits = 8
 
 fn is_date_or_time(field: [u8]) -> Bool {
-  var digits_in_row = 0, dots = 0, is_plain = true
-  for byte in field {
+  // Every field of every reading comes here, and most begin with digits, which are quick to skip.
+  start = field.skip(0, digits)
+  if start >= min_stamp_digits { return true }
+
+  var digits_in_row = start, dots = 0, is_plain = true
+  for byte in field[start..] {
     if byte == ':' or (byte is '-' | '/' and digits_in_row > 0) { return true }
     if byte == '.' { dots += 1 }
     if byte > '9' or byte == ' ' { is_plain = false }
