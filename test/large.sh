@@ -50,6 +50,15 @@ yes 0 | head -n 500000 > repeats/a/dry
 expect_line '3 to keep, 1 redundant'
 expect_line '  a/dry: 500,000 readings, 0 changes of value'
 
+# Two dry gauges that number their records. Every counted line is compared with the first reading,
+# and only the last of them looks like it.
+mkdir -p dry/a dry/b
+{ yes 'a note' | head -n 499999; seq -f '08:15 0,00 %.0f' 1 500000; } | tee dry/a/1 > dry/b/1
+"$PROGRAM" dry --header-lines 500000 --separator space > out
+expect_line '  b/1: 500,000 readings, 0 changes of value, 500,000 with no known value'
+"$PROGRAM" dry --header-lines 500000 --separator space --value-field 2 > out
+expect_line '  b/1: 500,000 readings, 0 changes of value'
+
 # Every two of these overlap.
 mkdir -p copies/a
 for n in $(seq 1 500); do seq "$n" $((n + 999)) > "copies/a/$n"; done
