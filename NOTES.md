@@ -1,9 +1,7 @@
 # Notes
 
 ## Open questions about the spec
-- **If readings repeat, does a short clean overlap outweigh a longer one with a difference in it?** Taken to, since the difference may come from lining them up wrongly. So two copies that both begin and end with the same flicker, and differ in the middle, are shown as one continuing the other, with no divergence. Both are kept. The alternative reports some divergences that aren't real.
-- **How long is a long overlap?** Taken to be 32 readings, where a stretch of one value counts as one reading. The user can choose another number.
-- **How is a file's station known?** Taken to be the folder that it's shelved in, since names are inconsistent and headers are ignored.
+None.
 
 ## Rules that must always hold
 1. A file is called redundant only when all its readings appear, in order, in files being kept.
@@ -26,8 +24,8 @@
 - Of identical copies, the one that's kept is under the right station if any is, and then the first by name. Otherwise a misfiled download may be one to keep.
 - Copies that share a long stretch and differ elsewhere are in one chain, and neither stands in for the other. A last line that was cut off is such a difference.
 - Divergences are reported between kept files only. Differences that are less than a long stretch apart are reported as one.
-- If readings repeat, as they can with no times, two downloads may line up in several ways. The longest way with no disagreement is used if there is one, and no divergence is then reported for them.
-- A chain belongs to the station that holds most of its downloads, and the rest are misfiled, including any that are under no station. A tie is reported as a tie. So a logger that's moved with its memory intact shows as misfiled.
+- If readings repeat, as they can with no times, two downloads may line up in several ways. The longest way with no disagreement is used if there is one, even if a longer way has a difference in it, and no divergence is then reported for them.
+- A file's station is its folder. A chain belongs to the station that holds most of its downloads, and the rest are misfiled, including any that are under no station. A tie is reported as a tie. So a logger that's moved with its memory intact shows as misfiled.
 - A break lies between two chains of one station, even if they touch or share a little. A tied chain, or one under no station, has no breaks.
 - A chain is listed in the order that its downloads start, counted in readings. Beyond a download that lacks a block of readings, that order can be off by the size of the block.
 - Breaks are in order of date if readings begin with one such as 2026-01-31, 2026/01/31 or 31.01.2026, and then of the time that follows it. Time zones are ignored. With no such date, the report says that the order isn't known.

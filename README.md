@@ -57,12 +57,30 @@ The exit code is 0 for a finished survey, whatever it found, and 1 if part of th
 
 The archive is held in memory, and needs about three times its size, or more if its lines are very short. On four cores, 8,000 files with 40 million readings (660 MB, already cached) took 2 seconds and 2 GB. Every two downloads that overlap are compared, so 1,000 files of 8,000 readings that all overlap took 5 to 10 seconds, and twice as many of twice the size took ten times as long. The findings describe the files as they were read, so don't act on them if the archive has changed since. NOTES.md has the finer rules.
 
+## Limits
+
+No rule can tell every line's meaning. These can still join two dry gauges, and then one may be called redundant:
+- A line's only plain field is taken for its value, even if it's a bare time, as in `2026-01-31,0815`. So is a record number beside a value that looks like a date or a time, such as `-99999999` or `0A3F`. Give `--value-field`.
+- A line that's divided in the wrong place gives the wrong value. Without `--separator space`, that of `2026-01-31T08:15 0,00 134` is `00 134`. Naming a separator that a line doesn't have makes it one field. If a whole line is quoted, quotes inside it hide no separator.
+- An empty value is a known one, so a level that's missing from some lines counts as changing. Where spaces divide a line, a missing field moves the later ones up, so `--value-field` can land on a record number.
+
+`--header-lines` can still be too large for a file:
+- A counted reading is ignored if neither it nor an earlier line looks like the first one after the header. That can happen with a minus sign, a `NaN` or an extra field. The file may then be called redundant without it, so use prefixes if headers differ in length.
+- A file that ends within the count has no readings, and is kept.
+- A counted header line that looks like a reading is taken for one, and so are the lines after it. That can keep a file that isn't needed, and show a false divergence, as a header that isn't declared can.
+
+And in the report:
+- UTF-16 with no byte order mark is read as bytes, and can show false divergences. A file whose lines end in CR alone is one reading, and is kept.
+- Where readings repeat, a short clean overlap outweighs a longer one with a difference in it, and hides that divergence.
+- Downloads that share less than `--min-overlap` aren't joined, so a break may be shown where no reading is missing.
+- A file's station is only its folder, so a chain that's mostly misfiled is given to the wrong one.
+
 ## What's proved, and what isn't
 
 A stretch is *long* if it counts for `--min-overlap` readings or more. The proofs are about a run that finishes, and take Stet's own libraries as given.
 
 Proved:
-- A file's readings are exactly its lines after the header, apart from blank lines, in order. A file in UTF-16 has none. Only declared lines are in the header, and the count never ignores a line that looks like the first reading.
+- A file's readings are exactly its lines after the header, apart from blank lines, in order. A file in UTF-16 has none. Only declared lines and blank ones are in the header, and the count never ignores a line that looks like the first reading.
 - Every overlap that's found is the same readings in both downloads, byte for byte. It's long, and isn't one repeated value. Without `--value-field`, that holds whichever field is really the value, so long as it isn't taken for a date or a time. Dividing a line into fields and telling dates and times are only tested.
 - Two downloads that share a long stretch are always in one chain. Only overlaps hold a chain together, and no download is in two.
 - Each `--list` has exactly the paths of the downloads with its verdict. It's refused if a path would be taken for two, and only then.
@@ -81,7 +99,7 @@ Proved to follow from that check:
 Only tested:
 - Reading the archive: that each file is read whole and once, and that one that isn't surveyed is named and never relied on. That's tried with each call to the disk failing in turn.
 - That a pipe gets only whole paths, of up to 4 KB, if the survey is killed. A file on a full disk can still end with part of a path, so check the exit code before you act on a saved list.
-- Reading the options, spelling a file's path, and wording the report.
+- Reading the options, spelling a file's path, and wording the report, with its count of unknown values.
 - How a line is divided into fields, which of them are dates or times, and that the value is then the right one. All that's said above about long stretches rests on that.
 - That the check passes, and that anything is found redundant at all.
 - That no smaller set would do, where all copies agree and lines don't repeat. That's compared with trying every set.
