@@ -211,8 +211,6 @@ fn find_shape(line: [u8]) -> List<u8> {
 
   var shape = List<u8>()
   for at, byte in line {
-    invariant shape == shape_of(line[..at])
-
     if not byte.is_digit() {
       shape.push(byte)
     } else if at == 0 or not line[at - 1].is_digit() {

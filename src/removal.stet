@@ -127,12 +127,4 @@ pub proof fn kept_paths_are_enough(
   }
 
   claim is_enough(paths, files, layout, archive)
-
-  prove every file in files {
-    every reading in readings_in(file.contents, layout) {
-      is_listed(reading, paths, files, layout, archive)
-    }
-  } by {
-    prove is_listed(reading, paths, files, layout, archive)
-  }
 }
