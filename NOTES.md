@@ -7,20 +7,25 @@ None.
 1. A file is called redundant only when all its readings appear, in order, in files being kept.
 2. Every overlap is confirmed byte for byte.
 3. A stretch of one repeated value is never enough to join two downloads. Two gauges that each show one repeated value are never joined because the survey picked among several fields, or when the options rightly name the separator and the value.
-4. Two downloads that share a long stretch are always put in the same chain, whatever they're called.
-5. Removing the redundant files never breaks a chain, and never leaves damaged copies in place of a good one.
+4. Two downloads that share a long stretch are always put in the same chain, whatever they're called and whatever their layouts. A shared stretch is long only if it's long as each of the two is read.
+5. Removing the redundant files loses no reading and breaks no chain, whatever their layouts, and never leaves damaged copies in place of a good one.
 6. The survey never changes the archive.
 7. A file that wasn't surveyed is named, and is never relied on to hold a reading.
 8. A header count never ignores a line that looks like the first reading after it.
+9. A download is read by one layout alone, chosen by its contents. Moving or renaming it, or adding a layout that doesn't match it, never changes its readings or their values.
+10. A line that isn't blank is ignored only if that download's own layout, or the command line where it has none, declares it.
 
 ## Other rules
-- The user declares headers, and with no declaration no line is ignored. If a counted line is the first reading, every later line that isn't blank is a reading too, even one that's counted or has a prefix. A file with nothing after its declared header has no readings.
+- The user declares headers and footers, and with no declaration no line is ignored. If a counted line is the first reading, every later line up to the footer that isn't blank is a reading too, even one that's counted or has a prefix. A file with nothing between its declared header and its footer has no readings.
+- A layout's markers may be on different lines, and in any order. They're looked for before any header or footer is taken off. A file in UTF-16 is counted under `no layout`.
+- The layouts file needn't be UTF-8: its markers and prefixes are compared byte for byte, and so is `--footer-prefix`. Names that differ in case are different. A file with no layouts in it is accepted. Only the first mistake that's met is reported, and a missing marker is met at the end of its layout.
 - Line endings (LF or CR LF), blank lines and a leading byte order mark aren't part of any reading. All other bytes are, so `1.20` and `1.2` differ. CR alone ends no line.
 - Without `--separator`, fields are separated by tabs if the line has any, or else by semicolons, or else by commas, or else by spaces. With it or without, spaces in a row are one separator, and a separator inside double quotes doesn't count, unless the whole line is quoted.
 - A field is a date or a time if it has a colon, a digit and then `-` or `/`, two dots, or eight digits before any dot. So is AM or PM by itself, and any field with two numbers in it, such as 8h15 or 31 Jan 2026. Decimals, thousands, an exponent and a unit such as m3 don't make a second number.
 - A reading's value is empty if all of its fields are dates or times, or if it lacks the field that `--value-field` names. That counts as a known value.
 - A download that's empty, or too short or too flat to make an overlap, is kept and is in no chain, even if it has an exact copy.
 - Several kept files may hold a redundant one between them, but each has to agree with it wherever they overlap, and to overlap the next by enough to be joined.
+- Where layouts pick different values, a download is kept if part of an overlap is long as it's read, but wouldn't be as the file that takes over that part is read, or as the other download is. Other holders aren't then tried.
 - Of identical copies, the one that's kept is under the right station if any is, and then the first by name. Otherwise a misfiled download may be one to keep.
 - Copies that share a long stretch and differ elsewhere are in one chain, and neither stands in for the other. A last line that was cut off is such a difference.
 - Divergences are reported between kept files only. Differences that are less than a long stretch apart are reported as one.
@@ -29,4 +34,6 @@ None.
 - A break lies between two chains of one station, even if they touch or share a little. A tied chain, or one under no station, has no breaks.
 - A chain is listed in the order that its downloads start, counted in readings. Beyond a download that lacks a block of readings, that order can be off by the size of the block.
 - Breaks are in order of date if readings begin with one such as 2026-01-31, 2026/01/31 or 31.01.2026, and then of the time that follows it. Time zones are ignored. With no such date, the report says that the order isn't known.
+- Wherever a download is the first by name, names are compared folder by folder, so `a/z` comes before `a-b/a`.
+- The layouts file is known by what it is and not by its path, so a hard link to it is `the layouts file` too. That reason comes before any other, but a hidden folder is still named only as a whole.
 - Hidden names, symbolic links, special files and a file's second name (a hard link or a bind mount) aren't surveyed. They're named in the report, or on standard error with `--list`, and are on neither list.
