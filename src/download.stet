@@ -2,11 +2,13 @@
 import ./runs { changes_at, changes_before, find_changes, lists_changes, run_count }
 import ./values { Format, may_show_one_value }
 
-// How to read every file. Its header is a fixed number of lines, and then any that begin with one
-// of the prefixes. It ends sooner if one of the counted lines looks like the first reading.
+// How to read a file. Its footer is the last lines, if they begin with one of its prefixes. Of the
+// rest, the header is a fixed number of lines, and then any that begin with one of its own
+// prefixes. It ends sooner if one of the counted lines looks like the first reading.
 pub data Layout {
   header_lines: Size = 0,
-  header_prefixes: List<Text> = [],
+  header_prefixes: List<List<u8>> = [],
+  footer_prefixes: List<List<u8>> = [],
   format: Format = Format {},
 }
 
@@ -86,7 +88,26 @@ spec fn is_blank(line: [u8]) -> Bool { line.trim().size == 0 }
 
 // Whether the user has declared a line like this one, at this index, to be part of a header.
 spec fn Layout.declares(self, index: Int, line: [u8]) -> Bool {
-  index < @header_lines or any prefix in @header_prefixes { line.starts_with(prefix.bytes) }
+  index < @header_lines or any prefix in @header_prefixes { line.starts_with(prefix) }
+}
+
+spec fn Layout.may_be_footer(self, line: [u8]) -> Bool {
+  is_blank(line) or any prefix in @footer_prefixes { line.starts_with(prefix) }
+}
+
+// The footer begins after the last line that can't be part of one.
+spec fn footer_start(lines: [List<u8>], layout: Layout) -> Int {
+  opaque
+
+  claim 0 <= result <= lines.size
+  claim every index in result..lines.size { layout.may_be_footer(lines[index]) }
+  claim result == 0 or not layout.may_be_footer(lines[result - 1])
+
+  if lines.find_last_where(line => not layout.may_be_footer(line)) is some(last) {
+    last + 1
+  } else {
+    0
+  }
 }
 
 // Two lines look alike if they have the same shape, in which each run of digits is one 0.
@@ -132,13 +153,14 @@ spec fn header_size(lines: [List<u8>], layout: Layout) -> Int {
   lines[..layout.header_lines].find_where(line => shape_of(line) == shape_of(first)) else declared
 }
 
-// The rule. The readings are the lines after the header that aren't blank, in order.
+// The rule. The readings are the lines between the header and the footer that aren't blank, in
+// order.
 pub spec fn readings_in(contents: [u8], layout: Layout) -> List<List<u8>> {
   opaque
 
   claim if is_in_utf16(contents) { result.size == 0 }
 
-  lines = lines_in(contents)
+  lines = lines_in(contents)[..footer_start(lines_in(contents), layout)]
   lines[header_size(lines, layout)..].filter(line => not is_blank(line))
 }
 
@@ -150,7 +172,12 @@ pub fn Download.parse(name: Str, contents: [u8], layout: Layout) -> Download {
 
   // The harm to rule out is that a line is ignored, though nobody asked for that.
   claim every index, line in lines_in(contents) {
-    is_blank(line) or layout.declares(index, line) or result.readings.has(line)
+    is_blank(line)
+      or layout.declares(index, line)
+      or result.readings.has(line)
+      or every later in index..lines_in(contents).size {
+        layout.may_be_footer(lines_in(contents)[later])
+      }
   }
 
   // Or that the count is too large for this file, and takes in lines like its first reading.
@@ -164,7 +191,8 @@ pub fn Download.parse(name: Str, contents: [u8], layout: Layout) -> Download {
 
   is_utf16 = contents is [0xff, 0xfe, ..] | [0xfe, 0xff, ..]
   text = if is_utf16 { contents[..0] } else { contents.strip_prefix(byte_order_mark) else contents }
-  lines = text.lines()
+  var lines = text.lines()
+  lines.truncate(layout.find_footer(lines))
   header = layout.find_first_reading(lines)
   var readings = List<[u8]>(), ignored_lines = List<Size>()
   readings.reserve(lines.size)
@@ -189,6 +217,21 @@ pub fn Download.parse(name: Str, contents: [u8], layout: Layout) -> Download {
     ignored_lines,
     format: layout.format,
   }
+}
+
+// Returns the index of the footer's first line, or the number of lines if there's no footer.
+fn Layout.find_footer(self, lines: [[u8]]) -> Int {
+  claim result == footer_start(lines, self)
+
+  for index, line in reverse lines {
+    if line.trim().is_empty() or @footer_prefixes.any(prefix => line.starts_with(prefix)) {
+      continue
+    }
+
+    return index + 1
+  }
+
+  0
 }
 
 // Returns the index of the first line that's a reading, or the number of lines if none is.

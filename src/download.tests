@@ -12,12 +12,12 @@ test "a header is a count of lines, and then any lines with a prefix" {
   expect readings_of("Avon\nlevel\n1\n", Layout { header_lines: 2 }) == ["1"]
   expect readings_of("Avon\n", Layout { header_lines: 2 }).is_empty()
 
-  layout = Layout { header_lines: 1, header_prefixes: ["#", "Datum"] }
+  layout = Layout { header_lines: 1, header_prefixes: ["#".bytes, "Datum".bytes] }
   expect readings_of("Avon\n# m\n\nDatum;Pegel\n1\n", layout) == ["1"]
 }
 
 test "a line with a header's prefix is a reading once the readings have begun" {
-  expect readings_of("# Avon\n1\n#N/A\n2\n", Layout { header_prefixes: ["#"] })
+  expect readings_of("# Avon\n1\n#N/A\n2\n", Layout { header_prefixes: ["#".bytes] })
     == ["1", "#N/A", "2"]
 }
 
@@ -26,7 +26,7 @@ test "the readings begin at the earliest counted line that looks like the first 
     == ["10,1", "m", "2,20", "3,3"]
   expect readings_of("-1\n2\n3\n-4\n", Layout { header_lines: 2 }) == ["2", "3", "-4"]
 
-  layout = Layout { header_lines: 1, header_prefixes: ["0"] }
+  layout = Layout { header_lines: 1, header_prefixes: ["0".bytes] }
   expect readings_of("01\n02\n3\n", layout) == ["01", "02", "3"]
   expect readings_of("Avon\n02\n3\n", layout) == ["3"]
 }
@@ -55,8 +55,43 @@ test "a count that's too large for a file's header loses none of its readings" (
 
   readings = levels.map(level => "2026-1-{level % 31 + 1},{level}.5")
   lines = header.map(sample => header_samples[sample]) + readings
-  layout = Layout { header_lines: header.size + excess, header_prefixes: ["#"] }
+  layout = Layout { header_lines: header.size + excess, header_prefixes: ["#".bytes] }
   expect readings_of(each("", "\u{feff}") + lines.join(each("\n", "\r\n")), layout) == readings
+}
+
+const with_footer = Layout { footer_prefixes: ["END".bytes, "Count".bytes] }
+
+test "a footer is the last lines that have one of its prefixes, with any blank ones" {
+  expect readings_of("1\n2\nCount 2\r\n \nEND\n\n", with_footer) == ["1", "2"]
+  expect readings_of("\u{feff}END", with_footer).is_empty()
+  expect readings_of("1\nEND\n") == ["1", "END"]
+}
+
+test "elsewhere, a line with a footer's prefix is a reading" {
+  expect readings_of("END\n1\nCount 1\n2\nEND\n", with_footer) == ["END", "1", "Count 1", "2"]
+  expect readings_of("1\nEND\n END\n", with_footer) == ["1", "END", " END"]
+}
+
+test "the footer is taken off before the header is looked for" {
+  layout = Layout { ..with_footer, header_lines: 2 }
+  expect readings_of("Count 9\nAvon\nCount 0\n", layout).is_empty()
+  expect readings_of("Count 9\nAvon\n1\nCount 1\n", layout) == ["1"]
+}
+
+test "a footer changes no reading or line number before it" (
+  body: List<HeaderSample>,
+  footer_is_blank: List<Bool>,
+  header_lines: Few,
+) {
+  contents = body.map(sample => "{header_samples[sample]}\n").join("")
+  footer = footer_is_blank.map(is_blank => if is_blank { " \n" } else { "END 1\n" }).join("")
+  whole = contents + footer
+  plain = Download.parse("file", contents, Layout { header_lines })
+  download = Download.parse("file", whole, Layout { ..with_footer, header_lines })
+  expect download.readings == plain.readings
+  for index in 0..plain.readings.size {
+    expect download.line_number(index) == plain.line_number(index)
+  }
 }
 
 test "line endings, blank lines and a byte order mark aren't part of a reading" {

@@ -4,6 +4,7 @@
 import cli
 import io
 import parallel
+import system
 import ./archive { Archive }
 import ./download { Download, Layout, MinOverlap }
 import ./listing { Which, first_lines_add_no_path, is_first_lines_of, listing, paths_in }
@@ -18,6 +19,7 @@ data Options {
   archive: cli.File,              // a folder that holds a folder of downloads for each station
   header_lines: Size = 0,         // ignore this many lines, or up to one like the first reading
   header_prefixes: List<Prefix>,  // then ignore lines that begin with this, until one doesn't
+  footer_prefixes: List<Prefix>,  // ignore a file's last lines, if they begin with this
   separator: values.Separator?,   // divide every reading at this alone
   value_field: values.Field?,     // where the value is, if several fields aren't dates or times
   min_overlap: MinOverlap = 32,   // readings that join two files, not counting repeats of a value
@@ -32,6 +34,7 @@ Options is cli.Cli {
   archive as "ARCHIVE",
   header_lines as "--header-lines N",
   header_prefixes as "--header-prefix TEXT",
+  footer_prefixes as "--footer-prefix TEXT",
   separator as "--separator",
   value_field as "--value-field N",
   min_overlap as "--min-overlap N",
@@ -43,7 +46,8 @@ Options is cli.Cli {
 fn Options.layout(self) -> Layout {
   Layout {
     header_lines: @header_lines,
-    header_prefixes: @header_prefixes.map(prefix => prefix),
+    header_prefixes: @header_prefixes.map(prefix => copy prefix.bytes),
+    footer_prefixes: @footer_prefixes.map(prefix => system.raw_name_bytes(prefix)),
     format: values.Format { separator: @separator, value_field: @value_field },
   }
 }

@@ -584,6 +584,39 @@ test "the counted lines are compared with the first reading after any prefixes" 
   })
 }
 
+// Readings whose levels rise from 0.51.
+fn low_levels(start: Int, end: Int) -> Text { quarterly(32 + start, 32 + end, n => ",0.{19 + n}") }
+
+test "a footer isn't counted as readings, and makes no divergence" with scenarios {
+  with_tool(() => {
+    write_file("in/avon/a.csv", "{low_levels(0, 6)}Count 6\n\nEND OF DATA\n\n")
+    write_file("in/avon/b.csv", low_levels(1, 5))
+    write_file("in/avon/c.csv", "{low_levels(3, 7)}END OF DATA\n{low_levels(7, 9)}END OF DATA\n")
+    write_file("in/avon/d.csv", "Count 0\nEND OF DATA\n")
+    expect run_command("in --min-overlap 3 --footer-prefix END --footer-prefix Count")
+      == CommandResult {
+        stdout: """
+          4 downloads with 17 readings, in 1 chain
+          3 to keep, 1 redundant
+
+          Chain 1: avon
+            keep       avon/a.csv: 6 readings
+            redundant  avon/b.csv: 4 readings, contained in avon/a.csv
+            keep       avon/c.csv: 7 readings, continues avon/a.csv (3 shared)
+
+          Kept, but too short or too flat to place (see --min-overlap, --value-field)
+            avon/d.csv: 0 readings, 0 changes of value
+
+          """,
+      }
+
+    expect run_command("in --footer-prefix ''") == CommandResult {
+      exit_code: 2,
+      stderr: "survey: --footer-prefix: can't be empty (see --help)\n",
+    }
+  })
+}
+
 type ByteOrder = little | big
 
 // ASCII text in UTF-16, with its byte order mark.
