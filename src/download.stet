@@ -37,8 +37,7 @@ pub spec fn Download.is_long(self, start: Int, end: Int, min_overlap: Int) -> Bo
   0 <= start <= end <= @readings.size and run_count(@readings[start..end], @format) >= min_overlap
 }
 
-// Whether the `size` readings from `start` are those of the other download from `other_start`, and
-// their values are picked out in the same way.
+// Whether the `size` readings from `start` are those of the other download from `other_start`.
 pub spec fn Download.matches(
   self,
   start: Int,
@@ -49,7 +48,6 @@ pub spec fn Download.matches(
   0 <= start <= start + size <= @readings.size
     and 0 <= other_start <= other_start + size <= other.readings.size
     and @readings[start..start + size] == other.readings[other_start..other_start + size]
-    and @format == other.format
 }
 
 // Whether the readings from `start` up to `end` are more than one repeated value, whichever of
@@ -270,6 +268,16 @@ fn Layout.is_header(self, index: Int, line: [u8]) -> Bool {
   index < @header_lines or @header_prefixes.any(prefix => line.starts_with(prefix))
 }
 
+// The same readings, with their values picked out in another way.
+pub fn Download.read_as(self, format: Format) -> Download {
+  claim result.readings == @readings and result.format == format
+
+  if format == @format { return self }
+
+  (changes, unknown_count) = find_changes(@readings, format)
+  Download { ..self, changes, unknown_count, format }
+}
+
 // The line of the file, counting from 1, that holds the reading at this index.
 pub fn Download.line_number(self, index: Int) -> Int {
   index + 1 + @ignored_lines.partition_point(readings_before => readings_before <= index)
@@ -285,6 +293,14 @@ pub fn Download.can_join_by(self, start: Int, end: Int, min_overlap: MinOverlap)
   proof runs.change_is_before(@changes, @readings, @format, first + min_overlap - 2, end)
   proof runs.runs_in_part(@readings, @format, start, end)
   @changes[first..].get(min_overlap - 2) is some(change) and change < end
+}
+
+// Where the shortest long stretch from `start` ends. If there's none, that's beyond the readings.
+pub fn Download.long_end(self, start: Size, min_overlap: MinOverlap) -> Int {
+  claim every end in 0..=@readings.size { @is_long(start, end, min_overlap) == (result <= end) }
+
+  first = @changes.partition_point(change => change <= start)
+  (@changes[first..].get(min_overlap - 2) else @readings.size) + 1
 }
 
 pub proof fn more_is_still_long(

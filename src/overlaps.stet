@@ -22,21 +22,23 @@ pub fn Stretch.is_clean(self, here: Download, there: Download) -> Bool {
 }
 
 // The readings are the same in both downloads, byte for byte, are as many as the minimum asks for,
-// and aren't one repeated value. The two sides count runs alike if they have the same
-// `format`, as they do in a survey.
+// and aren't one repeated value, as each of the two is read.
 pub spec fn Stretch.is_confirmed(self, here: Download, there: Download, min_overlap: Int) -> Bool {
   opaque
 
   @here + @size <= here.readings.size
     and @there + @size <= there.readings.size
     and here.readings[@here..@here + @size] == there.readings[@there..@there + @size]
-    and (here.is_long(@here, @here + @size, min_overlap)
-      or there.is_long(@there, @there + @size, min_overlap))
-    and (here.varies(@here, @here + @size) or there.varies(@there, @there + @size))
+    and here.is_long(@here, @here + @size, min_overlap)
+    and there.is_long(@there, @there + @size, min_overlap)
+    and here.varies(@here, @here + @size)
+    and there.varies(@there, @there + @size)
 }
 
 pub spec fn Stretch.is_long_match(self, here: Download, there: Download, min_overlap: Int) -> Bool {
-  here.matches(@here, there, @there, @size) and here.is_long(@here, @here + @size, min_overlap)
+  here.matches(@here, there, @there, @size)
+    and here.is_long(@here, @here + @size, min_overlap)
+    and there.is_long(@there, @there + @size, min_overlap)
 }
 
 // Whether two downloads have a long stretch in common, anywhere in either.
@@ -128,9 +130,7 @@ pub fn find_overlaps(downloads: [Download], min_overlap: MinOverlap) -> List<Lis
     }
   }
 
-  prove every id, own in seeds {
-    own.are_of(downloads[id], min_overlap) and own.density == :sparse
-  }
+  prove every id, own in seeds { own.are_of(downloads[id], min_overlap) }
 
   prove every index, pair in pairs {
     if pair.0 < downloads.size
@@ -190,18 +190,21 @@ fn compare(
   min_overlap: MinOverlap,
 ) -> List<Stretch> {
   claim every stretch in result { stretch.is_confirmed(here, there, min_overlap) }
-  claim if are_seeds_of(here, here_seeds, there, there_seeds, min_overlap)
+  claim if here_seeds.are_of(here, min_overlap)
+      and there_seeds.are_of(there, min_overlap)
       and share_long_stretch(here, there, min_overlap) {
     not result.is_empty()
   }
 
+  // Each download's seeds were made in its own format, so they say nothing of one in another.
+  is_mixed = here.format != there.format
   var clean = List<Stretch>()
-  if there_seeds.may_start_in(here_seeds) {
+  if is_mixed or there_seeds.may_start_in(here_seeds) {
     start = clean_start(here.readings, there.readings)
     if try_join(here, start, there, 0, min_overlap) is some(stretch) { clean.push(stretch) }
   }
 
-  if here_seeds.may_start_in(there_seeds) {
+  if is_mixed or here_seeds.may_start_in(there_seeds) {
     start = clean_start(there.readings, here.readings)
     if try_join(here, 0, there, start, min_overlap) is some(stretch) { clean.push(stretch) }
   }
@@ -210,12 +213,13 @@ fn compare(
 
   // If readings repeat, each seed has many twins, and every one may be a near miss. The twin of a
   // full seed never is.
-  if here_seeds.twin_count(there_seeds) > here.readings.size + there.readings.size {
-    full_here = Seeds.of(here, min_overlap, :full)
-    full_there = Seeds.of(there, min_overlap, :full)
+  if is_mixed or here_seeds.twin_count(there_seeds) > here.readings.size + there.readings.size {
+    full_here = Seeds.full(here, there.format, min_overlap)
+    full_there = Seeds.full(there, here.format, min_overlap)
     return stretches_in_order(here, full_here, there, full_there, min_overlap)
   }
 
+  proof sharing_shows_in_seeds(here, here_seeds, there, there_seeds, min_overlap)
   stretches_in_order(here, here_seeds, there, there_seeds, min_overlap)
 }
 
@@ -229,8 +233,7 @@ fn stretches_in_order(
   min_overlap: MinOverlap,
 ) -> List<Stretch> {
   claim every stretch in result { stretch.is_confirmed(here, there, min_overlap) }
-  claim if are_seeds_of(here, here_seeds, there, there_seeds, min_overlap)
-      and share_long_stretch(here, there, min_overlap) {
+  claim if have_useful_seed(here, here_seeds, there, there_seeds, min_overlap) {
     not result.is_empty()
   }
 
@@ -265,7 +268,6 @@ fn stretches_in_order(
     }
   }
 
-  proof sharing_shows_in_seeds(here, here_seeds, there, there_seeds, min_overlap)
   stretches
 }
 
@@ -286,6 +288,7 @@ fn try_join(
   size = here.readings[start_here..].common_prefix(there.readings[start_there..]).size
   proof longest_match_is_long(here, start_here, there, start_there, size, min_overlap)
   if not here.can_join_by(start_here, start_here + size, min_overlap) { return none }
+  if not there.can_join_by(start_there, start_there + size, min_overlap) { return none }
 
   Stretch { here: start_here, there: start_there, size }
 }

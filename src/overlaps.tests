@@ -1,7 +1,7 @@
 import random
 import ./samples {
-  Level, Reading, Stamps, around, draw_levels, file_of, parsed, rising, run_count, share_enough,
-  stamped,
+  Level, Reading, Row, Sensed, Sensor, Stamps, around, draw_levels, draw_rows, file_of, parsed,
+  parsed_by_sensor, rising, run_count, sensed, share_enough, stamped,
 }
 
 // Each stretch that the two files share, as where it starts in each and its size.
@@ -156,4 +156,50 @@ test "they do at the default minimum too" (seed: u64, is_contained: Bool) {
 
   // Readings with no known value hide some of the changes that were drawn.
   expect_clean(parts, is_contained, stamps, min(run_count(stamped(parts[1], stamps)), 32))
+}
+
+// Checks what's found for two downloads that may take their values from different sensors.
+fn expect_sensed_as_in_model(files: [Sensed], min_overlap: MinOverlap) {
+  downloads = parsed_by_sensor(files)
+  seeds = downloads.map(download => Seeds.of(download, min_overlap))
+  stretches = compare(downloads[0], seeds[0], downloads[1], seeds[1], min_overlap)
+  expect stretches.is_empty() == not share_enough(files[0].readings, files[1].readings, min_overlap)
+
+  var done_here = 0, done_there = 0
+  for stretch in stretches {
+    here = files[0].readings[stretch.here..stretch.end_here()]
+    there = files[1].readings[stretch.there..stretch.end_there()]
+    expect stretch.here >= done_here and stretch.there >= done_there
+    expect file_of(here) == file_of(there)
+    expect run_count(here) >= min_overlap and run_count(there) >= min_overlap
+    (done_here, done_there) = (stretch.end_here(), stretch.end_there())
+  }
+}
+
+// Two downloads with the middle one of five parts in common.
+fn sensed_around(parts: [List<Row>], sensors: [Sensor], has_times: Bool) -> List<Sensed> {
+  List.filled_by(2, id => {
+    (before, after) = (parts[3 * id], parts[3 * id + 1])
+    sensed(
+      before + parts[2] + after,
+      sensors[id],
+      if has_times { 1000 - before.size } else { none },
+    )
+  })
+}
+
+test "downloads with different values overlap exactly when a stretch is long for both" (
+  parts: [List<Row>; 5],
+  sensors: [Sensor; 2],
+  min_overlap: SmallMinimum,
+) {
+  expect_sensed_as_in_model(sensed_around(parts, sensors, each(false, true)), min_overlap)
+}
+
+test "they do if one sensor is still while the other varies" (seed: u64) {
+  var rng = random.new(seed)
+  min_overlap = each(3, 8, 32)
+  parts =
+    [1, 1, 6, 1, 1].map(most => draw_rows(edit rng, rng.below(most * min_overlap), min_overlap))
+  expect_sensed_as_in_model(sensed_around(parts, [0, 1], each(false, true)), min_overlap)
 }

@@ -1,6 +1,7 @@
 // Downloads for the tests to share.
 import random
 import ./download { Download, Layout }
+import ./values { Format }
 
 // With so few values, generated downloads are full of flat stretches and repeats.
 pub type Level = low | mid | high
@@ -49,12 +50,23 @@ fn run_starts(readings: [Reading]) -> List<Int> {
 // What a stretch counts for, which is one more than its changes of value.
 pub fn run_count(readings: [Reading]) -> Int { run_starts(readings).size }
 
-// A slow model of an overlap, which tries every two places to start.
+// A slow model of an overlap, which tries every two places to start. The same lines have to be
+// long as each side reads them.
 pub fn share_enough(here: [Reading], there: [Reading], min_overlap: Int) -> Bool {
   for i in 0..here.size {
     for j in 0..there.size {
-      common = here[i..].common_prefix(there[j..])
-      if common.size >= min_overlap and run_count(common) >= min_overlap { return true }
+      var size = 0
+      while i + size < here.size
+          and j + size < there.size
+          and here[i + size].line == there[j + size].line {
+        size += 1
+      }
+
+      if size >= min_overlap
+          and run_count(here[i..i + size]) >= min_overlap
+          and run_count(there[j..j + size]) >= min_overlap {
+        return true
+      }
     }
   }
 
@@ -125,4 +137,45 @@ pub fn rising(start: Int, end: Int) -> Text {
 
 pub fn parsed(files: [Text]) -> List<Download> {
   files.map(contents => Download.parse("file", contents, Layout {}))
+}
+
+// A logger with three sensors writes a level for each. A download's value is one of them.
+pub type Row = [Level; 3]
+pub type Sensor = Int where 0 <= it <= 2
+
+// A file of such rows, and what the slow models see of it.
+pub data Sensed { sensor: Sensor, contents: Text, readings: List<Reading> }
+
+// With `first`, each line ends with a time, as in `stamped`.
+pub fn sensed(rows: [Row], sensor: Sensor, first: Int?) -> Sensed {
+  readings = List.filled_by(rows.size, index => {
+    row = rows[index]
+    time = if first is some(count) { "{count + index}:00" } else { "" }
+    Reading { line: "{row[0]},{row[1]},{row[2]},{time}", level: row[sensor] }
+  })
+
+  Sensed { sensor, contents: file_of(readings), readings }
+}
+
+pub fn parsed_by_sensor(files: [Sensed]) -> List<Download> {
+  files.map(file => {
+    Download.parse("file", file.contents, Layout {
+      format: Format { value_field: file.sensor + 1 },
+    })
+  })
+}
+
+// Each sensor is lively for a while and then still, whatever the others are doing.
+pub fn draw_rows(edit rng: random.Rng, size: Int, min_overlap: Int) -> List<Row> {
+  var rows = List<Row>(), row: Row = [:low; 3], is_lively = [true; 3]
+  for _ in 0..size {
+    for sensor in 0..3 {
+      if rng.below(2 * min_overlap) == 0 { is_lively[sensor] = rng.chance(0.6) }
+      if is_lively[sensor] { row[sensor] = Level.all[rng.below(3)] }
+    }
+
+    rows.push(row)
+  }
+
+  rows
 }

@@ -2,8 +2,9 @@
 //
 // A seed is the hash of a few consecutive changes of value, with all the readings between them.
 // Only some are kept, chosen by winnowing: of each few in a row, the one with the lowest rank. The
-// choice depends on the readings alone, so two downloads that share enough to be joined always
-// share a seed. A shared seed is only a hint, and nothing is concluded from it.
+// choice depends on the readings and their format alone, so two downloads of one format that share
+// enough to be joined always share a seed. A shared seed is only a hint, and nothing is concluded
+// from it.
 part proofs/seeds
 
 import parallel
@@ -11,16 +12,12 @@ import splitmix
 import xxh
 import ./download { Download, MinOverlap }
 import ./runs { changes_before }
+import ./values { Format }
 
 // `at` is the index of the reading that makes the seed's first change of value.
 pub data Seed { hash: Int, at: Size }
 
-pub type Density =
-  | sparse  // few and short, so they're quick to make, but may be shared where no long stretch is
-  | full    // one at every change, and as long as an overlap has to be
-
 pub type Seeds {
-  pub readonly density: Density,
   pub readonly in_order: List<Seed>,
   by_hash: List<Seed>,  // the same seeds, sorted by hash and then by position
 }
@@ -35,13 +32,11 @@ const widest_window = 8
 const most_changes_in_seed = 24
 
 // Returns how many seeds are in a window, and how many changes are in a seed.
-fn window_and_span(min_overlap: MinOverlap, density: Density) -> (Int, Int) {
+fn window_and_span(min_overlap: MinOverlap) -> (Int, Int) {
   // A whole window of seeds has to fit in the fewest changes that an overlap can have.
   claim result.0 >= 1 and result.1 >= 1 and result.0 + result.1 <= min_overlap
 
   fewest_changes = min_overlap - 1
-  if density is :full { return (1, fewest_changes) }
-
   window = min(fewest_changes.ceil_div(4), widest_window)
   (window, min(fewest_changes - window + 1, most_changes_in_seed))
 }
@@ -50,7 +45,7 @@ fn window_and_span(min_overlap: MinOverlap, density: Density) -> (Int, Int) {
 pub spec fn Seeds.are_of(self, download: Download, min_overlap: MinOverlap) -> Bool {
   opaque
 
-  (window, span) = window_and_span(min_overlap, @density)
+  (window, span) = window_and_span(min_overlap)
   every start in 0..download.changes.size - (window + span - 2) {
     any seed in @in_order {
       is_seed_at(seed, download, lowest_of(download, start, window), span)
@@ -58,10 +53,12 @@ pub spec fn Seeds.are_of(self, download: Download, min_overlap: MinOverlap) -> B
   }
 }
 
-pub fn Seeds.of(download: Download, min_overlap: MinOverlap, density: Density = :sparse) -> Seeds {
-  claim result.are_of(download, min_overlap) and result.density == density
+// These seeds are few and short, so they're quick to make, but may be shared where no long stretch
+// is.
+pub fn Seeds.of(download: Download, min_overlap: MinOverlap) -> Seeds {
+  claim result.are_of(download, min_overlap)
 
-  (window, span) = window_and_span(min_overlap, density)
+  (window, span) = window_and_span(min_overlap)
   changes = download.changes
   hashes = download.readings.map(reading => xxh.xxh64(reading))
   ranks = changes.map(at => hash_of(hashes[at - 1..at + 1]))
@@ -92,7 +89,50 @@ pub fn Seeds.of(download: Download, min_overlap: MinOverlap, density: Density = 
   }
 
   by_hash = in_order.sorted_by(seed => seed.hash)
-  Seeds { density, in_order, by_hash }
+  Seeds { in_order, by_hash }
+}
+
+// Whether there's a seed for each stretch that's only just long in both formats.
+pub spec fn Seeds.are_full(
+  self,
+  download: Download,
+  other_format: Format,
+  min_overlap: MinOverlap,
+) -> Bool {
+  opaque
+
+  every start in 0..download.readings.size {
+    every end in start..download.readings.size + 1 {
+      if is_just_long(download, other_format, start, end, min_overlap) {
+        any seed in @in_order {
+          seed.at == start + 1 and seed.hash == hash_between(download, start, end)
+        }
+      }
+    }
+  }
+}
+
+// A full seed is a whole stretch that's long both as the download is read and in the other format,
+// and wouldn't be without its first reading or its last. So sharing one is enough to be joined.
+pub fn Seeds.full(download: Download, other_format: Format, min_overlap: MinOverlap) -> Seeds {
+  claim result.are_full(download, other_format, min_overlap)
+
+  reread = download.read_as(other_format)
+  hashes = download.readings.map(reading => xxh.xxh64(reading))
+  var in_order = List<Seed>()
+  var end = max(download.long_end(0, min_overlap), reread.long_end(0, min_overlap))
+  for start in 0..hashes.size {
+    next_end =
+      max(download.long_end(start + 1, min_overlap), reread.long_end(start + 1, min_overlap))
+    if end < next_end {
+      in_order.push(Seed { hash: hash_of(hashes[start..end]), at: start + 1 })
+    }
+
+    end = next_end
+  }
+
+  by_hash = in_order.sorted_by(seed => seed.hash)
+  Seeds { in_order, by_hash }
 }
 
 fn hash_of(reading_hashes: [u64]) -> Int {

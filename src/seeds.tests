@@ -1,4 +1,7 @@
-import ./samples { Level, Stamps, around, file_of, parsed, rising, run_count, stamped }
+import ./samples {
+  Level, Row, Sensor, Stamps, around, file_of, parsed, parsed_by_sensor, rising, run_count, sensed,
+  stamped,
+}
 
 fn pairs_of(files: [Text], min_overlap: MinOverlap) -> List<(Size, Size)> {
   candidate_pairs(parsed(files).map(download => Seeds.of(download, min_overlap)))
@@ -32,4 +35,28 @@ test "a shared stretch has a seed, whatever surrounds it" (
 
 test "seeds stay short for the largest minimum" {
   expect pairs_of([rising(0, 99), rising(0, 99)], Int.max_value()) == [(0, 1)]
+}
+
+test "a full seed is a stretch that's only just long for both sensors" (
+  rows: List<Row>,
+  other: Sensor,
+) {
+  min_overlap = each(2, 3, 5)
+  files = [sensed(rows, 0, none), sensed(rows, other, none)]
+  downloads = parsed_by_sensor(files)
+  hashes = downloads[0].readings.map(reading => xxh.xxh64(reading))
+  var expected = List<Seed>()
+  for start in 0..rows.size {
+    for end in start + 2..=rows.size {
+      are_long = [(start, end), (start + 1, end), (start, end - 1)].map(((low, high)) => {
+        files.all(file => run_count(file.readings[low..high]) >= min_overlap)
+      })
+
+      if are_long == [true, false, false] {
+        expected.push(Seed { hash: hash_of(hashes[start..end]), at: start + 1 })
+      }
+    }
+  }
+
+  expect Seeds.full(downloads[0], downloads[1].format, min_overlap).in_order == expected
 }

@@ -49,7 +49,7 @@ pub proof fn sharing_is_mutual(here: Download, there: Download, min_overlap: Int
   }
 }
 
-// Whether each download has its seeds, and they were made in the same way.
+// Whether each download has its seeds, and they have one format.
 spec fn are_seeds_of(
   here: Download,
   here_seeds: Seeds,
@@ -59,7 +59,7 @@ spec fn are_seeds_of(
 ) -> Bool {
   here_seeds.are_of(here, min_overlap)
     and there_seeds.are_of(there, min_overlap)
-    and here_seeds.density == there_seeds.density
+    and here.format == there.format
 }
 
 spec fn have_useful_seed(

@@ -13,7 +13,7 @@ pub proof fn shared_stretch_has_a_seed(
   min_overlap: MinOverlap,
 ) {
   require here_seeds.are_of(here, min_overlap), there_seeds.are_of(there, min_overlap)
-  require here_seeds.density == there_seeds.density
+  require here.format == there.format
   require here.matches(start_here, there, start_there, size),
     here.is_long(start_here, start_here + size, min_overlap)
   claim any seed in here_seeds.in_order {
@@ -22,7 +22,7 @@ pub proof fn shared_stretch_has_a_seed(
     }
   }
 
-  (window, span) = window_and_span(min_overlap, here_seeds.density)
+  (window, span) = window_and_span(min_overlap)
   first = changes_before(here.readings, start_here + 1, here.format)
   other_first = changes_before(there.readings, start_there + 1, there.format)
   prove every offset in 0..min_overlap - 1 {
@@ -53,6 +53,37 @@ pub proof fn shared_stretch_has_a_seed(
   prove any twin in there_seeds.in_order {
     is_seed_at(twin, there, lowest_of(there, other_first, window), span)
   }
+}
+
+spec fn is_long_in_both(
+  download: Download,
+  other_format: Format,
+  start: Int,
+  end: Int,
+  min_overlap: Int,
+) -> Bool {
+  0 <= start <= end <= download.readings.size
+    and runs.run_count(download.readings[start..end], download.format) >= min_overlap
+    and runs.run_count(download.readings[start..end], other_format) >= min_overlap
+}
+
+spec fn is_just_long(
+  download: Download,
+  other_format: Format,
+  start: Int,
+  end: Int,
+  min_overlap: Int,
+) -> Bool {
+  is_long_in_both(download, other_format, start, end, min_overlap)
+    and not is_long_in_both(download, other_format, start + 1, end, min_overlap)
+    and not is_long_in_both(download, other_format, start, end - 1, min_overlap)
+}
+
+spec fn hash_between(download: Download, start: Int, end: Int) -> Int {
+  opaque
+
+  if not (0 <= start <= end <= download.readings.size) { return 0 }
+  hash_of(download.readings.map(reading => xxh.xxh64(reading))[start..end])
 }
 
 spec fn is_by_hash(index: [(Int, Size)]) -> Bool {
@@ -148,7 +179,7 @@ proof fn changes_line_up(
 ) {
   require here.matches(start_here, there, start_there, size),
     here.is_long(start_here, start_here + size, min_overlap)
-  require 0 <= offset < min_overlap - 1
+  require here.format == there.format, 0 <= offset < min_overlap - 1
   claim line_up(
     here,
     start_here,
