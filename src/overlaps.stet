@@ -5,6 +5,7 @@ import parallel
 import ./alignment { clean_start }
 import ./download { Download, MinOverlap, more_is_still_long }
 import ./seeds { Seeds, candidate_pairs, has_pair, shared_stretch_has_a_seed }
+import ./values { Format }
 
 // `size` readings that two downloads have in common, from index `here` in one and `there` in the
 // other.
@@ -106,7 +107,7 @@ pub fn find_overlaps(downloads: [Download], min_overlap: MinOverlap) -> List<Lis
   claim are_complete(result, downloads, min_overlap)
 
   seeds = parallel.map(downloads, download => Seeds.of(download, min_overlap))
-  pairs = candidate_pairs(seeds)
+  pairs = pairs_to_compare(downloads, seeds, min_overlap)
   shared = parallel.map(pairs, ((a, b)) => {
     compare(downloads[a], seeds[a], downloads[b], seeds[b], min_overlap)
   })
@@ -149,11 +150,67 @@ pub fn find_overlaps(downloads: [Download], min_overlap: MinOverlap) -> List<Lis
     }
   } by {
     sharing_is_mutual(here, there, min_overlap)
-    sharing_shows_in_seeds(here, seeds[a], there, seeds[b], min_overlap)
     prove has_pair(pairs, a, b)
   }
 
   overlaps
+}
+
+// The indexes of the downloads that may overlap, sorted, with the lower index first.
+fn pairs_to_compare(
+  downloads: [Download],
+  seeds: [Seeds],
+  min_overlap: MinOverlap,
+) -> List<(Size, Size)> {
+  proved require seeds.size == downloads.size
+    and every id, own in seeds { own.are_of(downloads[id], min_overlap) }
+  claim every a, here in downloads {
+    every b, there in downloads {
+      if a != b and share_long_stretch(here, there, min_overlap) { has_pair(result, a, b) }
+    }
+  }
+
+  var pairs = candidate_pairs(seeds)
+  formats = Set.of(downloads.map(download => download.format)).keys()
+  if formats.size <= 1 { return pairs }
+
+  for index in 1..formats.size {
+    pairs.append(mixed_pairs(downloads, formats[index], formats[..index], min_overlap))
+  }
+
+  pairs.sort()
+  pairs.dedup()
+  pairs
+}
+
+// The downloads that may overlap, where one has this format and the other has one of `others`.
+// Their own seeds may differ. But the stretch has to be long in this format, so they share a seed
+// if both are read in it.
+fn mixed_pairs(
+  downloads: [Download],
+  format: Format,
+  others: [Format],
+  min_overlap: MinOverlap,
+) -> List<(Size, Size)> {
+  claim every a, here in downloads {
+    every b, there in downloads {
+      if here.format == format
+          and there.format != format
+          and others.has(there.format)
+          and share_long_stretch(here, there, min_overlap) {
+        has_pair(result, a, b)
+      }
+    }
+  }
+
+  seeds = parallel.map(downloads, download => {
+    if download.format != format and not others.has(download.format) { return Seeds.empty() }
+
+    Seeds.of(download.read_as(format), min_overlap)
+  })
+
+  candidate_pairs(seeds)
+    .filter(((a, b)) => (downloads[a].format == format) != (downloads[b].format == format))
 }
 
 // Adds an overlap of the download with index `id` to the lists of both its downloads.

@@ -1,7 +1,7 @@
 import random
 import ./samples {
-  Level, Reading, Row, Sensed, Sensor, Stamps, around, draw_levels, draw_rows, file_of, parsed,
-  parsed_by_sensor, rising, run_count, sensed, share_enough, stamped,
+  Level, Reading, Row, Sensed, Sensor, Stamps, around, draw_levels, draw_rows, draw_sensed_archive,
+  file_of, parsed, parsed_by_sensor, rising, run_count, sensed, share_enough, stamped,
 }
 
 // Each stretch that the two files share, as where it starts in each and its size.
@@ -160,9 +160,8 @@ test "they do at the default minimum too" (seed: u64, is_contained: Bool) {
 
 // Checks what's found for two downloads that may take their values from different sensors.
 fn expect_sensed_as_in_model(files: [Sensed], min_overlap: MinOverlap) {
-  downloads = parsed_by_sensor(files)
-  seeds = downloads.map(download => Seeds.of(download, min_overlap))
-  stretches = compare(downloads[0], seeds[0], downloads[1], seeds[1], min_overlap)
+  stretches =
+    find_overlaps(parsed_by_sensor(files), min_overlap)[0].flat_map(overlap => overlap.stretches)
   expect stretches.is_empty() == not share_enough(files[0].readings, files[1].readings, min_overlap)
 
   var done_here = 0, done_there = 0
@@ -202,4 +201,25 @@ test "they do if one sensor is still while the other varies" (seed: u64) {
   parts =
     [1, 1, 6, 1, 1].map(most => draw_rows(edit rng, rng.below(most * min_overlap), min_overlap))
   expect_sensed_as_in_model(sensed_around(parts, [0, 1], each(false, true)), min_overlap)
+}
+
+test "they do if the two sensors never vary at the same time" {
+  var rows = List<Row>()
+  for n in 0..40 { rows.push([Level.all[n % 3], :low, :low]) }
+  for n in 0..40 { rows.push([:low, Level.all[n % 3], :low]) }
+
+  downloads = parsed_by_sensor([sensed(rows, 0, 0), sensed(rows, 2, 0), sensed(rows, 1, 0)])
+  expect find_overlaps(downloads, 32).map(own => own.map(overlap => Int(overlap.other)))
+    == [[2], [], [0]]
+}
+
+test "each overlap of an archive with several formats is listed once, in order" (seed: u64) {
+  min_overlap = each(4, 32)
+  files = draw_sensed_archive(seed, each(false, true), min_overlap)
+  ids = List.filled_by(files.size, id => id)
+  for id, own in find_overlaps(parsed_by_sensor(files), min_overlap) {
+    expect own.map(overlap => Int(overlap.other)) == ids.filter(
+      other => other != id and share_enough(files[id].readings, files[other].readings, min_overlap)
+    )
+  }
 }

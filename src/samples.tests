@@ -179,3 +179,18 @@ pub fn draw_rows(edit rng: random.Rng, size: Int, min_overlap: Int) -> List<Row>
 
   rows
 }
+
+// Eight downloads from one logger, of which about half take their values from its first sensor.
+// Some are damaged.
+pub fn draw_sensed_archive(seed: u64, has_times: Bool, min_overlap: Int) -> List<Sensed> {
+  var rng = random.new(seed)
+  series = draw_rows(edit rng, 8 * min_overlap, min_overlap)
+  List.filled_by(8, _ => {
+    start = rng.below(6 * min_overlap)
+    var rows = series[start..].first_items(rng.between(min_overlap, 6 * min_overlap)).list()
+    if rng.chance(0.2) { rows[rng.below(rows.size)] = [:mid; 3] }
+
+    sensor = if rng.chance(0.3) { 0 } else { rng.below(3) }
+    sensed(rows, sensor, if has_times { start } else { none })
+  })
+}

@@ -92,6 +92,8 @@ pub fn Seeds.of(download: Download, min_overlap: MinOverlap) -> Seeds {
   Seeds { in_order, by_hash }
 }
 
+pub fn Seeds.empty() -> Seeds { Seeds { in_order: [], by_hash: [] } }
+
 // Whether there's a seed for each stretch that's only just long in both formats.
 pub spec fn Seeds.are_full(
   self,
