@@ -61,12 +61,6 @@ pub spec fn Download.varies(self, start: Int, end: Int) -> Bool {
   }
 }
 
-pub spec fn have_one_format(downloads: [Download]) -> Bool {
-  every one in downloads {
-    every other in downloads { one.format == other.format }
-  }
-}
-
 // One reading of one download, by their indexes.
 pub data Place { id: Size, at: Size }
 

@@ -1,6 +1,6 @@
 // Shows that the downloads that are kept hold each chain together. Only claims use this.
 import ./chains { Chain, cuts_no_overlap }
-import ./download { Download, MinOverlap, have_one_format }
+import ./download { Download, MinOverlap }
 import ./overlaps { Overlap, Stretch, are_confirmed, share_long_stretch, sharing_is_mutual }
 import ./verdicts { Piece, Verdict, are_justified, covers, is_joined, is_kept_copy, reach }
 
@@ -54,7 +54,7 @@ pub proof fn chain_survives(
   verdicts: [Verdict],
   min_overlap: MinOverlap,
 ) {
-  require have_one_format(downloads), are_confirmed(overlaps, downloads, min_overlap)
+  require are_confirmed(overlaps, downloads, min_overlap)
   require are_justified(downloads, verdicts, min_overlap), chain.is_connected(overlaps)
   claim survives(chain, downloads, verdicts, min_overlap)
 
@@ -93,7 +93,7 @@ proof fn no_overlap_is_cut(
   verdicts: [Verdict],
   min_overlap: MinOverlap,
 ) {
-  require have_one_format(downloads), are_confirmed(overlaps, downloads, min_overlap)
+  require are_confirmed(overlaps, downloads, min_overlap)
   require are_justified(downloads, verdicts, min_overlap),
     parts_no_kept_pair(groups, downloads, verdicts, min_overlap)
   claim cuts_no_overlap(with_redundant(groups, verdicts), overlaps)
@@ -122,7 +122,7 @@ spec fn kept_sharer(
   other: Download,
   min_overlap: MinOverlap,
 ) -> Int {
-  require have_one_format(downloads), are_justified(downloads, verdicts, min_overlap)
+  require are_justified(downloads, verdicts, min_overlap)
   require parts_no_kept_pair(groups, downloads, verdicts, min_overlap)
   require 0 <= id < downloads.size, share_long_stretch(downloads[id], other, min_overlap)
   claim is_kept(verdicts, result) and groups.get(result) == groups.get(stand_in(verdicts, id))
@@ -154,7 +154,7 @@ proof fn holders_are_in_one_group(
   index: Int,
   min_overlap: MinOverlap,
 ) {
-  require have_one_format(downloads), parts_no_kept_pair(groups, downloads, verdicts, min_overlap)
+  require parts_no_kept_pair(groups, downloads, verdicts, min_overlap)
   require 0 <= id < downloads.size,
     covers(downloads, verdicts, downloads[id], cover, min_overlap),
     0 <= index < cover.size
@@ -190,7 +190,7 @@ proof fn some_holder_shares(
   stretch: Stretch,
   min_overlap: MinOverlap,
 ) {
-  require have_one_format(downloads), 0 <= id < downloads.size
+  require 0 <= id < downloads.size
   require covers(downloads, verdicts, downloads[id], cover, min_overlap)
   require stretch.is_long_match(downloads[id], other, min_overlap)
   require 0 <= index < cover.size, cover[index].stretch.here <= stretch.here
@@ -241,7 +241,7 @@ proof fn holder_shares(
   end: Int,
   min_overlap: MinOverlap,
 ) {
-  require have_one_format(downloads), 0 <= id < downloads.size
+  require 0 <= id < downloads.size
   require is_kept_copy(downloads, verdicts, downloads[id], piece)
   require downloads[id].matches(stretch.here, other, stretch.there, stretch.size)
   require downloads[id].is_long(start, end, min_overlap)

@@ -1,6 +1,7 @@
 // Picks a small set of downloads that holds every reading.
 import ./chains { Chain }
 import ./download { Download, MinOverlap }
+import ./handover { are_handed_over, can_hand_over, keeps_every_link }
 import ./overlaps { Overlap }
 import ./verdicts { Piece, Verdict, are_justified, is_sound, loses_no_reading }
 
@@ -14,6 +15,7 @@ pub fn select(
   min_overlap: MinOverlap,
 ) -> List<Verdict> {
   claim are_justified(downloads, result, min_overlap) and loses_no_reading(downloads, result)
+  claim are_handed_over(downloads, overlaps, result, min_overlap)
 
   pieces = List.filled_by(downloads.size, id => clean_pieces(downloads, id, overlaps[id]))
   order = drop_order(downloads, pieces, chains, misfiled)
@@ -22,6 +24,7 @@ pub fn select(
 
   var selection = Selection {
     downloads,
+    overlaps,
     pieces,
     turns,
     min_overlap,
@@ -33,6 +36,10 @@ pub fn select(
   verdicts = take selection.verdicts
   if not is_sound(downloads, verdicts, min_overlap) {
     panic("a redundant download isn't held by those kept")
+  }
+
+  if not keeps_every_link(downloads, overlaps, verdicts, min_overlap) {
+    panic("a chain needs a redundant download")
   }
 
   verdicts
@@ -75,6 +82,7 @@ fn drop_order(
 // Each list has an item for each download.
 type Selection {
   downloads: [Download],
+  overlaps: [List<Overlap>],
   pieces: [List<Piece>],  // the parts of it that others could stand in for
   turns: [Int],           // its place in the order of dropping
   min_overlap: MinOverlap,
@@ -120,5 +128,5 @@ fn Selection.find_cover(self, id: Size, without: Size) -> List<Piece>? {
     reached = best.stretch.end_here()
   }
 
-  cover
+  if can_hand_over(@downloads, id, @overlaps[id], cover, @min_overlap) { cover } else { none }
 }

@@ -2,7 +2,7 @@
 import ./breaks { Break, Span, find_breaks }
 import ./chains { Chain, are_apart, find_chains }
 import ./divergences { Divergence, find_divergences }
-import ./download { Download, MinOverlap, Place, have_one_format }
+import ./download { Download, MinOverlap, Place }
 import ./kept_chains { chain_survives, survives }
 import ./overlaps {
   Overlap, are_confirmed, find_overlaps, share_long_stretch, sharing_takes_a_long_download,
@@ -26,7 +26,6 @@ pub fn Survey.of(
   min_overlap: MinOverlap,
   station_depth: Size = 1,
 ) -> Survey {
-  proved require have_one_format(downloads)
   claim are_confirmed(result.overlaps, downloads, min_overlap)
   claim are_justified(downloads, result.verdicts, min_overlap)
   claim loses_no_reading(downloads, result.verdicts)

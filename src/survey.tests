@@ -1,7 +1,9 @@
 import random
+import ./download { Layout }
+import ./values { Format }
 import ./samples {
-  Level, Reading, Stamps, draw_archive, draw_levels, draw_span, file_of, parsed, rising, run_count,
-  share_enough, stamped,
+  Level, Reading, Row, Sensed, Sensor, Stamps, draw_archive, draw_levels, draw_sensed_archive,
+  draw_span, file_of, parsed, parsed_by_sensor, rising, run_count, sensed, share_enough, stamped,
 }
 
 fn chains_of(files: [Text]) -> List<List<Int>> {
@@ -208,6 +210,80 @@ test "what's kept of an archive has the same chains, and every run of readings" 
       expect contents.any(each => each.contains(lines))
     }
   }
+}
+
+fn kept_by_sensor(files: [Sensed], min_overlap: MinOverlap) -> List<Int> {
+  downloads = parsed_by_sensor(files)
+  survey = Survey.of(downloads, min_overlap)
+  List.filled_by(files.size, id => id).filter(id => survey.is_kept(id))
+}
+
+// Each visit is a sensor, a start and an end. The first sensor changes at every reading, and the
+// second only at these.
+fn kept_of_visits(changes: [Int], visits: [(Sensor, Int, Int)]) -> List<Int> {
+  rows = List.filled_by(20, n => {
+    row: Row = [Level.all[n % 3], Level.all[changes.count(at => at <= n) % 3], :low]
+    row
+  })
+
+  kept_by_sensor(visits.map(((sensor, start, end)) => sensed(rows[start..end], sensor, start)), 3)
+}
+
+test "a download is kept if the one that holds it wouldn't be joined to its neighbor" {
+  visits: List<(Sensor, Int, Int)> = [(1, 0, 10), (0, 1, 10), (0, 7, 15)]
+  expect kept_of_visits([2, 3], visits) == [0, 1, 2]
+  expect kept_of_visits([2, 3, 8, 9], visits) == [0, 2]
+}
+
+test "or if those that hold it between them wouldn't be joined to each other" {
+  visits: List<(Sensor, Int, Int)> = [(0, 0, 10), (0, 2, 15), (1, 7, 20)]
+  expect kept_of_visits([12, 13], visits) == [0, 1, 2]
+  expect kept_of_visits([8, 9], visits) == [0, 2]
+}
+
+test "or if neither of them has enough of what it shares with a neighbor that's read otherwise" {
+  visits: List<(Sensor, Int, Int)> = [(0, 0, 10), (0, 2, 16), (0, 7, 20), (1, 4, 18)]
+  expect kept_of_visits([5, 12], visits) == [0, 1, 2, 3]
+  expect kept_of_visits([5, 8, 9, 12], visits) == [0, 2]
+}
+
+test "what's kept of an archive with several formats has the same chains, and every line" (
+  seed: u64,
+) {
+  min_overlap = each(3, 4, 32)
+  files = draw_sensed_archive(seed, each(false, true), min_overlap)
+  readings = files.map(file => copy file.readings)
+  before = model_chains(readings, List.filled_by(files.size, id => id), min_overlap)
+  downloads = parsed_by_sensor(files)
+  chains = Survey.of(downloads, min_overlap).chains
+  expect chains.map(chain => chain.members.map(member => Int(member.id)).sorted()).sorted()
+    == before
+
+  kept = kept_by_sensor(files, min_overlap)
+  expect model_chains(readings, kept, min_overlap)
+    == before.map(chain => chain.filter(id => kept.has(id))).sorted()
+  for file in files {
+    for at in 0..file.readings.size {
+      lines = file_of(file.readings[at..].first_items(min_overlap))
+      expect kept.any(id => files[id].contents.contains(lines))
+    }
+  }
+}
+
+test "formats that pick the same values keep no more than one format would" (
+  seed: u64,
+  is_named: [Bool; 9],
+) {
+  min_overlap = each(4, 32)
+  files = draw_archive(seed, :dated, min_overlap).map(file_of)
+  named = Layout { format: Format { separator: :comma, value_field: 2 } }
+  mixed = List.filled_by(files.size, id => {
+    Download.parse("file", files[id], if is_named[id] { named } else { Layout {} })
+  })
+
+  plain = parsed(files)
+  (found, expected) = (Survey.of(mixed, min_overlap), Survey.of(plain, min_overlap))
+  expect found.overlaps == expected.overlaps and found.verdicts == expected.verdicts
 }
 
 // Whether two downloads with dates have different values for the same moment.
