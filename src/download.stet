@@ -181,9 +181,7 @@ pub fn Download.parse(name: Str, contents: [u8], layout: Layout) -> Download {
     }
   }
 
-  is_utf16 = contents is [0xff, 0xfe, ..] | [0xfe, 0xff, ..]
-  text = if is_utf16 { contents[..0] } else { contents.strip_prefix(byte_order_mark) else contents }
-  var lines = text.lines()
+  var lines = lines_of(contents)
   lines.truncate(layout.find_footer(lines))
   header = layout.find_first_reading(lines)
   var readings = List<[u8]>(), ignored_lines = List<Size>()
@@ -202,13 +200,23 @@ pub fn Download.parse(name: Str, contents: [u8], layout: Layout) -> Download {
   (changes, unknown_count) = find_changes(readings, layout.format)
   Download {
     name,
-    is_utf16,
+    is_utf16: has_utf16_mark(contents),
     readings,
     changes,
     unknown_count,
     ignored_lines,
     format: layout.format,
   }
+}
+
+fn has_utf16_mark(contents: [u8]) -> Bool { contents is [0xff, 0xfe, ..] | [0xfe, 0xff, ..] }
+
+pub fn lines_of(contents: [u8]) -> List<[u8]> {
+  claim result == lines_in(contents)
+
+  if has_utf16_mark(contents) { return [] }
+
+  (contents.strip_prefix(byte_order_mark) else contents).lines()
 }
 
 // Returns the index of the footer's first line, or the number of lines if there's no footer.
