@@ -18,7 +18,7 @@ None.
 ## Other rules
 - The user declares headers and footers, and with no declaration no line is ignored. If a counted line is the first reading, every later line up to the footer that isn't blank is a reading too, even one that's counted or has a prefix. A file with nothing between its declared header and its footer has no readings.
 - A layout's markers may be on different lines, and in any order. They're looked for before any header or footer is taken off. A file in UTF-16 is counted under `no layout`.
-- The layouts file needn't be UTF-8: its markers and prefixes are compared byte for byte, and so is `--footer-prefix`. Names that differ in case are different. A file with no layouts in it is accepted. Only the first mistake that's met is reported, and a missing marker is met at the end of its layout.
+- The layouts file needn't be UTF-8: its markers and prefixes are compared byte for byte, and so is `--footer-prefix`. Names that differ in case are different. One in UTF-16 is refused, and one with no layouts in it is accepted. Only the first mistake that's met is reported, and a missing marker is met at the end of its layout.
 - Line endings (LF or CR LF), blank lines and a leading byte order mark aren't part of any reading. All other bytes are, so `1.20` and `1.2` differ. CR alone ends no line.
 - Without `--separator`, fields are separated by tabs if the line has any, or else by semicolons, or else by commas, or else by spaces. With it or without, spaces in a row are one separator, and a separator inside double quotes doesn't count, unless the whole line is quoted.
 - A field is a date or a time if it has a colon, a digit and then `-` or `/`, two dots, or eight digits before any dot. So is AM or PM by itself, and any field with two numbers in it, such as 8h15 or 31 Jan 2026. Decimals, thousands, an exponent and a unit such as m3 don't make a second number.

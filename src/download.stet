@@ -209,7 +209,7 @@ pub fn Download.parse(name: Str, contents: [u8], layout: Layout) -> Download {
   }
 }
 
-fn has_utf16_mark(contents: [u8]) -> Bool { contents is [0xff, 0xfe, ..] | [0xfe, 0xff, ..] }
+pub fn has_utf16_mark(contents: [u8]) -> Bool { contents is [0xff, 0xfe, ..] | [0xfe, 0xff, ..] }
 
 pub fn lines_of(contents: [u8]) -> List<[u8]> {
   claim result == lines_in(contents)
