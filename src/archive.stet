@@ -18,6 +18,14 @@ pub fn Archive.is_fully_read(self) -> Bool {
   not @skipped.any(each => each.reason is :unreadable(_))
 }
 
+// The file that --layouts names. With no such option, it's as if that were empty.
+pub data LayoutsFile { contents: List<u8> = [] }
+
+pub fn read_layouts_file(given: Path?) -> LayoutsFile {
+  path = given else return LayoutsFile {}
+  LayoutsFile { contents: io.read(path) }
+}
+
 // Fails only if the folder itself can't be read. A failure below it is recorded in `skipped`.
 pub fn read(path: Path) -> Archive {
   var walk = Walk { top: io.Folder.open_to_read(path) }

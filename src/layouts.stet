@@ -1,5 +1,7 @@
 // Chooses how to read each download, from its contents alone.
-import ./download { Layout, is_in_utf16, lines_in, lines_of }
+import parallel
+import ./archive { File }
+import ./download { Download, Layout, is_in_utf16, lines_in, lines_of, readings_in }
 
 // A layout with no marker would match every file, even one in UTF-16.
 pub type Markers = List<List<u8>> where it.size > 0
@@ -22,7 +24,7 @@ spec fn Named.matches(self, contents: [u8]) -> Bool {
 }
 
 // The first layout that matches reads a file, and the command line's does if none matches.
-pub spec fn Layouts.layout_for(self, contents: [u8]) -> Layout {
+spec fn Layouts.layout_for(self, contents: [u8]) -> Layout {
   if @named.find_where(each => each.matches(contents)) is some(index) {
     @named[index].layout
   } else {
@@ -30,8 +32,34 @@ pub spec fn Layouts.layout_for(self, contents: [u8]) -> Layout {
   }
 }
 
+pub spec fn Layouts.readings_of(self, contents: [u8]) -> List<List<u8>> {
+  opaque
+
+  claim if is_in_utf16(contents) { result.size == 0 }
+
+  readings_in(contents, @layout_for(contents))
+}
+
+// Reads each file by its own layout, and says what `choose` chose for each.
+pub fn Layouts.read_all(self, files: [File]) -> (List<Download>, List<Size?>) {
+  from files
+  claim result.0.size == files.size
+  claim every id, download in result.0 {
+    download.name == files[id].name
+      and download.readings == @readings_of(files[id].contents)
+      and download.format == @layout_for(files[id].contents).format
+  }
+
+  choices = parallel.map(files, file => @choose(file.contents))
+  downloads = parallel.filled_by(files.size, id => {
+    Download.parse(files[id].name, files[id].contents, @get(choices[id]))
+  })
+
+  (downloads, choices)
+}
+
 // The index of the layout that reads this file, or none if it's the command line's.
-pub fn Layouts.choose(self, contents: [u8]) -> Size? {
+fn Layouts.choose(self, contents: [u8]) -> Size? {
   claim result == @named.find_where(each => each.matches(contents))
   claim if is_in_utf16(contents) { result is none }
 
@@ -46,7 +74,7 @@ fn Named.is_marked_in(self, lines: [[u8]]) -> Bool {
 }
 
 // The layout that `choose` chose.
-pub fn Layouts.get(self, choice: Size?) -> read Layout {
+fn Layouts.get(self, choice: Size?) -> read Layout {
   if choice is some(index) { @named[index].layout } else { @fallback }
 }
 

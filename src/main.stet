@@ -3,10 +3,11 @@
 // Reads the downloads below a folder, and reports how they overlap.
 import cli
 import io
-import parallel
 import system
 import ./archive { Archive }
-import ./download { Download, Layout, MinOverlap }
+import ./download { Layout, MinOverlap }
+import ./layouts { Layouts }
+import ./layouts_file
 import ./listing { Which, first_lines_add_no_path, is_first_lines_of, listing, paths_in }
 import ./removal
 import ./report
@@ -16,16 +17,17 @@ import ./values
 // Finds which logger downloads are contained in others or continue them, and picks a small set
 // that holds every reading. It changes nothing.
 data Options {
-  archive: cli.File,              // a folder that holds a folder of downloads for each station
-  header_lines: Size = 0,         // ignore this many lines, or up to one like the first reading
+  archive: cli.File,  // a folder that holds a folder of downloads for each station
+  header_lines: Size = 0,  // ignore this many lines, or up to one like the first reading
   header_prefixes: List<Prefix>,  // then ignore lines that begin with this, until one doesn't
   footer_prefixes: List<Prefix>,  // ignore a file's last lines, if they begin with this
-  separator: values.Separator?,   // divide every reading at this alone
-  value_field: values.Field?,     // where the value is, if several fields aren't dates or times
-  min_overlap: MinOverlap = 32,   // readings that join two files, not counting repeats of a value
-  station_depth: Size = 1,        // how many folders make a station's name: 2 for COUNTRY/STATION
-  list: Which?,                   // print just the paths of these downloads
-  null: Bool,                     // end each path with a NUL byte, for xargs -0
+  separator: values.Separator?,  // divide every reading at this alone
+  value_field: values.Field?,  // where the value is, if several fields aren't dates or times
+  layouts: cli.File?,  // a file of layouts, which replace the five options above where they match
+  min_overlap: MinOverlap = 32,  // readings that join two files, not counting repeats of a value
+  station_depth: Size = 1,  // how many folders make a station's name: 2 for COUNTRY/STATION
+  list: Which?,  // print just the paths of these downloads
+  null: Bool,  // end each path with a NUL byte, for xargs -0
 } where list is not none or not null, "--null needs --list"
 
 type Prefix = Text where not it.is_empty(), "can't be empty"
@@ -37,6 +39,7 @@ Options is cli.Cli {
   footer_prefixes as "--footer-prefix TEXT",
   separator as "--separator",
   value_field as "--value-field N",
+  layouts as "--layouts FILE",
   min_overlap as "--min-overlap N",
   station_depth as "--station-depth N",
   list as "--list",
@@ -52,24 +55,37 @@ fn Options.layout(self) -> Layout {
   }
 }
 
+// Fails if the text of the layouts file has a mistake in it.
+fn Options.layouts_from(self, text: [u8]) -> Layouts {
+  Layouts { named: layouts_file.parse(text), fallback: @layout() }
+}
+
 fn Options.terminator(self) -> u8 {
   if @null { 0 } else { '\n' }
 }
 
 // What the tool prints for this archive. It fails if a list has a path that needs --null.
-fn Options.output(self, found: Archive) -> List<u8> {
-  claim if succeeds and @list is some(:redundant) { @is_safe_list(found, result) }
-  claim if succeeds and @list is some(:keep) { @is_full_list(found, result) }
+fn Options.output(self, found: Archive, layouts: Layouts) -> List<u8> {
+  claim if succeeds and @list is some(:redundant) { @is_safe_list(found, layouts, result) }
+  claim if succeeds and @list is some(:keep) { @is_full_list(found, layouts, result) }
 
-  layout = @layout()
-  downloads = parallel.map(found.files, file => Download.parse(file.name, file.contents, layout))
+  (downloads, choices) = layouts.read_all(found.files)
   survey = Survey.of(downloads, @min_overlap, @station_depth)
-  which = @list else return report.report(survey, found.skipped).into_bytes()
+  which = @list else {
+    layout_lines = if @layouts is none {
+      []
+    } else {
+      report.describe_layouts(survey, layouts.named, choices)
+    }
+
+    return report.report(survey, layout_lines, found.skipped).into_bytes()
+  }
+
   list = listing(survey, which, @archive.text(), @terminator())
   if which is :redundant {
     proof removal.redundant_paths_are_safe(
       found.files,
-      layout,
+      layouts,
       @archive.text(),
       survey,
       paths_in(list, @terminator()),
@@ -77,7 +93,7 @@ fn Options.output(self, found: Archive) -> List<u8> {
   } else {
     proof removal.kept_paths_are_enough(
       found.files,
-      layout,
+      layouts,
       @archive.text(),
       survey,
       paths_in(list, @terminator()),
@@ -87,12 +103,12 @@ fn Options.output(self, found: Archive) -> List<u8> {
   list
 }
 
-spec fn Options.is_safe_list(self, found: Archive, list: [u8]) -> Bool {
-  removal.is_safe(paths_in(list, @terminator()), found.files, @layout(), @archive.text())
+spec fn Options.is_safe_list(self, found: Archive, layouts: Layouts, list: [u8]) -> Bool {
+  removal.is_safe(paths_in(list, @terminator()), found.files, layouts, @archive.text())
 }
 
-spec fn Options.is_full_list(self, found: Archive, list: [u8]) -> Bool {
-  removal.is_enough(paths_in(list, @terminator()), found.files, @layout(), @archive.text())
+spec fn Options.is_full_list(self, found: Archive, layouts: Layouts, list: [u8]) -> Bool {
+  removal.is_enough(paths_in(list, @terminator()), found.files, layouts, @archive.text())
 }
 
 // A pipe takes a write of up to 4 KB whole or not at all. So if the survey is killed, the reader
@@ -125,7 +141,9 @@ fn main() -> u8 {
     every archive.read(path) returned found {
       path == options.archive.path()
         and if options.list is some(:redundant) {
-          io.printed() is some(out) and options.is_safe_list(found, out)
+          every Options.layouts_from(_, _) returned layouts {
+            io.printed() is some(out) and options.is_safe_list(found, layouts, out)
+          }
         }
     }
   }
@@ -134,17 +152,31 @@ fn main() -> u8 {
   claim every cli.read<Options>(_, _, _, _, _) returned options {
     every archive.read(_) returned found {
       if result == 0 and options.list is some(:keep) {
-        io.printed() is some(out) and options.is_full_list(found, out)
+        every Options.layouts_from(_, _) returned layouts {
+          io.printed() is some(out) and options.is_full_list(found, layouts, out)
+        }
       }
     }
   }
 
   // A survey that finishes has printed all of its output, and nothing else.
-  claim every Options.output(_, _) returned output {
+  claim every Options.output(_, _, _) returned output {
     result == exit_output_lost or io.printed() == output
   }
 
   options = cli.read<Options>("survey") catch e { return cli.report(e) }
+  given = archive.read_layouts_file(options.layouts?.path()) catch e {
+    return io.report(exit_refused, "survey: {e}")
+  }
+
+  layouts = options.layouts_from(given.contents) catch mistake {
+    file = options.layouts else panic("an empty text has no mistake")
+    return io.report(
+      exit_refused,
+      "survey: {system.unquoted_line(file.text())}:{mistake.line}: {mistake.problem.message}",
+    )
+  }
+
   found = archive.read(options.archive.path()) catch e {
     return io.report(exit_refused, "survey: {e}")
   }
@@ -156,7 +188,7 @@ fn main() -> u8 {
     }
   }
 
-  output = options.output(found) catch _ {
+  output = options.output(found, layouts) catch _ {
     return io.report(exit_refused, "survey: a path has a line break in it, so use --null")
   }
 

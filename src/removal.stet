@@ -1,7 +1,8 @@
 // Says when a list of paths is safe to remove, or enough to keep, from the files alone. Only claims
 // use this.
 import ./archive { File }
-import ./download { Layout, is_in_utf16, readings_in }
+import ./download { is_in_utf16 }
+import ./layouts { Layouts }
 import ./listing { path_of }
 import ./survey { Survey }
 import ./verdicts { keeps_the_empty, loses_no_reading }
@@ -9,7 +10,7 @@ import ./verdicts { keeps_the_empty, loses_no_reading }
 // Each path is that of a file that was read, and every reading of every file is in a file that
 // isn't on the list. Nor is any file in UTF-16 on it. The last two parts take for granted that
 // different files have different paths.
-pub spec fn is_safe(paths: [List<u8>], files: [File], layout: Layout, archive: Str) -> Bool {
+pub spec fn is_safe(paths: [List<u8>], files: [File], layouts: Layouts, archive: Str) -> Bool {
   are_known = every path in paths {
     any file in files { path == path_of(archive, file.name) }
   }
@@ -21,8 +22,8 @@ pub spec fn is_safe(paths: [List<u8>], files: [File], layout: Layout, archive: S
   are_known
     and if have_own_paths(files, archive) {
       spares_utf16 and every file in files {
-        every reading in readings_in(file.contents, layout) {
-          remains(reading, paths, files, layout, archive)
+        every reading in layouts.readings_of(file.contents) {
+          remains(reading, paths, files, layouts, archive)
         }
       }
     }
@@ -32,25 +33,25 @@ spec fn remains(
   reading: [u8],
   paths: [List<u8>],
   files: [File],
-  layout: Layout,
+  layouts: Layouts,
   archive: Str,
 ) -> Bool {
   opaque
 
   any file in files {
-    not paths.has(path_of(archive, file.name)) and readings_in(file.contents, layout).has(reading)
+    not paths.has(path_of(archive, file.name)) and layouts.readings_of(file.contents).has(reading)
   }
 }
 
 // Every reading of every file is in a file that's on the list, and so is every file in UTF-16.
-pub spec fn is_enough(paths: [List<u8>], files: [File], layout: Layout, archive: Str) -> Bool {
+pub spec fn is_enough(paths: [List<u8>], files: [File], layouts: Layouts, archive: Str) -> Bool {
   has_utf16 = every file in files {
     if is_in_utf16(file.contents) { paths.has(path_of(archive, file.name)) }
   }
 
   has_utf16 and every file in files {
-    every reading in readings_in(file.contents, layout) {
-      is_listed(reading, paths, files, layout, archive)
+    every reading in layouts.readings_of(file.contents) {
+      is_listed(reading, paths, files, layouts, archive)
     }
   }
 }
@@ -59,13 +60,13 @@ spec fn is_listed(
   reading: [u8],
   paths: [List<u8>],
   files: [File],
-  layout: Layout,
+  layouts: Layouts,
   archive: Str,
 ) -> Bool {
   opaque
 
   any file in files {
-    paths.has(path_of(archive, file.name)) and readings_in(file.contents, layout).has(reading)
+    paths.has(path_of(archive, file.name)) and layouts.readings_of(file.contents).has(reading)
   }
 }
 
@@ -79,7 +80,7 @@ spec fn have_own_paths(files: [File], archive: Str) -> Bool {
 
 pub proof fn redundant_paths_are_safe(
   files: [File],
-  layout: Layout,
+  layouts: Layouts,
   archive: Str,
   survey: Survey,
   paths: [List<u8>],
@@ -87,7 +88,7 @@ pub proof fn redundant_paths_are_safe(
   require survey.downloads.size == files.size, loses_no_reading(survey.downloads, survey.verdicts)
   require keeps_the_empty(survey.downloads, survey.verdicts)
   require every id, download in survey.downloads {
-    download.name == files[id].name and download.readings == readings_in(files[id].contents, layout)
+    download.name == files[id].name and download.readings == layouts.readings_of(files[id].contents)
   }
 
   require every path in paths {
@@ -96,22 +97,22 @@ pub proof fn redundant_paths_are_safe(
     }
   }
 
-  claim is_safe(paths, files, layout, archive)
+  claim is_safe(paths, files, layouts, archive)
 
   if have_own_paths(files, archive) {
     prove every id, file in files {
-      every reading in readings_in(file.contents, layout) {
-        remains(reading, paths, files, layout, archive)
+      every reading in layouts.readings_of(file.contents) {
+        remains(reading, paths, files, layouts, archive)
       }
     } by {
-      prove remains(reading, paths, files, layout, archive)
+      prove remains(reading, paths, files, layouts, archive)
     }
   }
 }
 
 pub proof fn kept_paths_are_enough(
   files: [File],
-  layout: Layout,
+  layouts: Layouts,
   archive: Str,
   survey: Survey,
   paths: [List<u8>],
@@ -119,12 +120,12 @@ pub proof fn kept_paths_are_enough(
   require survey.downloads.size == files.size, loses_no_reading(survey.downloads, survey.verdicts)
   require keeps_the_empty(survey.downloads, survey.verdicts)
   require every id, download in survey.downloads {
-    download.name == files[id].name and download.readings == readings_in(files[id].contents, layout)
+    download.name == files[id].name and download.readings == layouts.readings_of(files[id].contents)
   }
 
   require every id, download in survey.downloads {
     if survey.verdicts.get(id) is some(:keep) { paths.has(path_of(archive, download.name)) }
   }
 
-  claim is_enough(paths, files, layout, archive)
+  claim is_enough(paths, files, layouts, archive)
 }

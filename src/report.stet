@@ -5,11 +5,13 @@ import ./archive { Skipped }
 import ./breaks { Break }
 import ./divergences { Divergence }
 import ./download { Download, Place }
+import ./layouts { Named }
 import ./stations { Home }
 import ./survey { Survey }
 
-pub fn report(survey: Survey, skipped: [Skipped]) -> Text {
+pub fn report(survey: Survey, layout_lines: [Text], skipped: [Skipped]) -> Text {
   var out = summary(survey)
+  add_section(edit out, "Layouts", layout_lines)
   for index, chain in survey.chains {
     lines = chain.members.map(member => member_line(survey, member.id))
     add_section(edit out, "Chain {index + 1}: {home_name(survey.homes[index])}", lines)
@@ -39,6 +41,18 @@ fn summary(survey: Survey) -> Text {
     {kept.with_commas()} to keep, {(survey.verdicts.size - kept).with_commas()} redundant
 
     """
+}
+
+// `choices` has the index of each download's layout, if it has one.
+pub fn describe_layouts(survey: Survey, named: [Named], choices: [Size?]) -> List<Text> {
+  var groups = List.filled(named.size + 1, List<Size>())
+  for id, choice in choices { groups[choice else named.size].push(id) }
+
+  names = named.map(each => copy each.name) + ["no layout"]
+  List.filled_by(groups.size, index => {
+    line = "{names[index]}: {download_count(groups[index].size)}"
+    if groups[index].first() is some(id) { "{line}, first {name_of(survey, id)}" } else { line }
+  })
 }
 
 fn member_line(survey: Survey, id: Size) -> Text {
