@@ -1,12 +1,13 @@
 // Reads the files below a folder. Other people fill that folder, so nothing in it is trusted: no
 // link is followed, and only regular files are opened.
+import file_details
 import io
 import system
 
 // `name` is the file's path below the archive.
 pub data File { name: Text, contents: List<u8> }
 
-pub type Reason = hidden | link | special | same_file_as(Text) | unreadable(Text)
+pub type Reason = layouts_file | hidden | link | special | same_file_as(Text) | unreadable(Text)
 
 // A file or a folder that the survey leaves out.
 pub data Skipped { name: Text, reason: Reason }
@@ -19,16 +20,29 @@ pub fn Archive.is_fully_read(self) -> Bool {
 }
 
 // The file that --layouts names. With no such option, it's as if that were empty.
-pub data LayoutsFile { contents: List<u8> = [] }
+pub data LayoutsFile {
+  contents: List<u8> = [],
+  inodes: List<Inode> = [],  // the file's, and the link's if its path is a symbolic link
+}
+
+// A device and an inode on it, which identify a file by whatever path it's reached.
+pub type Inode = (Int, Int)
 
 pub fn read_layouts_file(given: Path?) -> LayoutsFile {
   path = given else return LayoutsFile {}
-  LayoutsFile { contents: io.read(path) }
+  file = io.open(path)
+  stat = file.stat()
+  var inodes: List<Inode> = [(stat.device, stat.inode)]
+  if file_details.metadata(path, follow: false) is some(own) {
+    inodes.push_unique((own.device, own.inode))
+  }
+
+  LayoutsFile { contents: file.read_all(), inodes }
 }
 
 // Fails only if the folder itself can't be read. A failure below it is recorded in `skipped`.
-pub fn read(path: Path) -> Archive {
-  var walk = Walk { top: io.Folder.open_to_read(path) }
+pub fn read(path: Path, layouts_inodes: [Inode]) -> Archive {
+  var walk = Walk { top: io.Folder.open_to_read(path), layouts_inodes }
   walk.enter("")
   while walk.waiting.pop() is some(name) {
     walk.visit(name) catch e { walk.skip(name, :unreadable(why_unreadable(e.reason))) }
@@ -47,8 +61,9 @@ fn why_unreadable(reason: system.FsError) -> Text {
 // mount. This loses only that entry.
 type Walk {
   top: io.Folder,
-  waiting: List<Text> = [],                       // the next to visit is last
-  names_by_inode: Map<(Int, Int), Text> = Map(),  // the key is a device and an inode
+  layouts_inodes: List<Inode>,
+  waiting: List<Text> = [],  // the next to visit is last
+  names_by_inode: Map<Inode, Text> = Map(),
   found: Archive = Archive {},
 }
 
@@ -60,15 +75,31 @@ fn Walk.enter(edit self, folder: Str) {
 
 fn Walk.visit(edit self, name: Str) {
   // A copy in a folder such as .Trash or .snapshot mustn't be the one that's kept.
-  if name.starts_with(".") or name.contains("/.") { return @skip(name, :hidden) }
+  if name.starts_with(".") or name.contains("/.") {
+    return @skip(name, @why_hidden_is_skipped(name))
+  }
 
   stat = @top.stat(name) else fail @top.error(name, :missing)
+  if @is_layouts_file(stat) { return @skip(name, :layouts_file) }
+
   match stat.kind {
     :folder => @enter(name)
     :file => @read_file(name)
     :link => @skip(name, :link)
     :pipe | :socket | :char_device | :block_device | :unknown => @skip(name, :special)
   }
+}
+
+// It's left out either way, so one that can't be looked up doesn't count as unreadable.
+fn Walk.why_hidden_is_skipped(self, name: Str) -> Reason {
+  if @layouts_inodes.is_empty() { return :hidden }
+
+  found = @top.stat(name) catch _ { return :hidden }
+  if found is some(stat) and @is_layouts_file(stat) { :layouts_file } else { :hidden }
+}
+
+fn Walk.is_layouts_file(self, stat: system.Stat) -> Bool {
+  @layouts_inodes.has((stat.device, stat.inode))
 }
 
 // A file that has two names, by a hard link or a bind mount, is read once. Otherwise it would make

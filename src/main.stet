@@ -17,17 +17,17 @@ import ./values
 // Finds which logger downloads are contained in others or continue them, and picks a small set
 // that holds every reading. It changes nothing.
 data Options {
-  archive: cli.File,  // a folder that holds a folder of downloads for each station
-  header_lines: Size = 0,  // ignore this many lines, or up to one like the first reading
+  archive: cli.File,              // a folder that holds a folder of downloads for each station
+  header_lines: Size = 0,         // ignore this many lines, or up to one like the first reading
   header_prefixes: List<Prefix>,  // then ignore lines that begin with this, until one doesn't
   footer_prefixes: List<Prefix>,  // ignore a file's last lines, if they begin with this
-  separator: values.Separator?,  // divide every reading at this alone
-  value_field: values.Field?,  // where the value is, if several fields aren't dates or times
-  layouts: cli.File?,  // a file of layouts, which replace the five options above where they match
-  min_overlap: MinOverlap = 32,  // readings that join two files, not counting repeats of a value
-  station_depth: Size = 1,  // how many folders make a station's name: 2 for COUNTRY/STATION
-  list: Which?,  // print just the paths of these downloads
-  null: Bool,  // end each path with a NUL byte, for xargs -0
+  separator: values.Separator?,   // divide every reading at this alone
+  value_field: values.Field?,     // where the value is, if several fields aren't dates or times
+  layouts: cli.File?,             // say how to read each make, in place of the options above
+  min_overlap: MinOverlap = 32,   // readings that join two files, not counting repeats of a value
+  station_depth: Size = 1,        // how many folders make a station's name: 2 for COUNTRY/STATION
+  list: Which?,                   // print just the paths of these downloads
+  null: Bool,                     // end each path with a NUL byte, for xargs -0
 } where list is not none or not null, "--null needs --list"
 
 type Prefix = Text where not it.is_empty(), "can't be empty"
@@ -138,7 +138,7 @@ fn main() -> u8 {
 
   // Removing the files that `--list redundant` prints loses no reading of the files that were read.
   claim every cli.read<Options>(_, _, _, _, _) returned options {
-    every archive.read(path) returned found {
+    every archive.read(path, _) returned found {
       path == options.archive.path()
         and if options.list is some(:redundant) {
           every Options.layouts_from(_, _) returned layouts {
@@ -150,7 +150,7 @@ fn main() -> u8 {
 
   // Nor does saving just the files that `--list keep` prints, if the survey reports success.
   claim every cli.read<Options>(_, _, _, _, _) returned options {
-    every archive.read(_) returned found {
+    every archive.read(_, _) returned found {
       if result == 0 and options.list is some(:keep) {
         every Options.layouts_from(_, _) returned layouts {
           io.printed() is some(out) and options.is_full_list(found, layouts, out)
@@ -177,7 +177,7 @@ fn main() -> u8 {
     )
   }
 
-  found = archive.read(options.archive.path()) catch e {
+  found = archive.read(options.archive.path(), given.inodes) catch e {
     return io.report(exit_refused, "survey: {e}")
   }
 

@@ -999,3 +999,73 @@ test "a layouts file that has a mistake, or can't be read, is refused" with scen
       == CommandResult { exit_code: 2, stderr: "survey: \"in/avon\": it's a folder\n" }
   })
 }
+
+test "the layouts file isn't a download, however its path is spelled" with scenarios {
+  with_tool(() => {
+    write_file("in/layouts.txt", "\u{feff}[agency]\r\nmarker Level export\r\nheader-prefix #\r\n")
+    write_file(
+      "in/avon/a.csv",
+      "# note\n\n".repeat(24) + "# note\n# Level export\n" + low_levels(0, 2),
+    )
+    write_file("in/avon/b.csv", "\n".repeat(50) + "Level export\n")
+    command = "in --min-overlap 3 --layouts {each("in/layouts.txt", "./in/avon/../layouts.txt")}"
+    expect run_command(command) == CommandResult {
+      stdout: """
+        2 downloads with 3 readings, in 0 chains
+        2 to keep, 0 redundant
+
+        Layouts
+          agency: 1 download, first avon/a.csv
+          no layout: 1 download, first avon/b.csv
+
+        Kept, but too short or too flat to place (see --min-overlap, --value-field)
+          avon/a.csv: 2 readings, 1 change of value
+          avon/b.csv: 1 reading, 0 changes of value, 1 with no known value
+
+        Not surveyed
+          layouts.txt: the layouts file
+
+        """,
+    }
+
+    expect run_command("{command} --list keep") == CommandResult {
+      stdout: "in/avon/a.csv\nin/avon/b.csv\n",
+      stderr: "survey: not surveyed: layouts.txt: the layouts file\n",
+    }
+  })
+}
+
+test "it's named as that even if it's hidden, and a copy of it is a download" with scenarios {
+  with_tool(() => {
+    for name in [".layouts", ".old", "copy"] { write_file("in/{name}", "[a]\nmarker x\n") }
+
+    expect run_command("in --layouts in/.layouts --list keep") == CommandResult {
+      stdout: "in/copy\n",
+      stderr: """
+        survey: not surveyed: .layouts: the layouts file
+        survey: not surveyed: .old: hidden
+
+        """,
+    }
+  })
+}
+
+test "whichever call to the disk fails, no download is read without its layout" with scenarios {
+  with_tool(() => {
+    write_file("in/layouts", "[agency]\nmarker Level\nvalue-field 2\n")
+    for name in ["a", "b"] {
+      write_file("in/{name}", "Level\n" + from_eight(0, 6, n => ",0.00,{n}"))
+    }
+
+    var codes = List<Int>()
+    for call in 0..40 {
+      main_host().edit_disk(disk => disk.failing_calls = [call])
+      result =
+        run_command("in --layouts in/layouts --min-overlap 3 --value-field 3 --list redundant")
+      expect result.stdout == ""
+      codes.push_unique(result.exit_code)
+    }
+
+    expect codes == [2, 1, 0]
+  })
+}

@@ -160,6 +160,7 @@ fn unplaced_line(download: Download) -> Text {
 
 pub fn skipped_line(skipped: Skipped) -> Text {
   reason: Text = match skipped.reason {
+    :layouts_file => "the layouts file"
     :hidden => "hidden"
     :link => "a symbolic link"
     :special => "not a regular file"

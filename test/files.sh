@@ -45,3 +45,27 @@ printf 'in/avon/b\na\0in/avon/caf\351\0' | cmp - out
 xargs -0 rm < out
 "$PROGRAM" in > out
 expect_line '1 to keep, 0 redundant'
+
+# The layouts file is known by what it is, whichever link leads to it.
+mkdir -p makes/avon
+printf '[latin-1]\nmarker H\366he\nheader-prefix H\366\n' > makes/layouts
+{ printf 'H\366he\n'; seq 1 40; } > makes/avon/a
+{ seq 1 40; printf 'Schlu\337\n'; } > makes/avon/b
+ln makes/layouts hard
+ln -s makes/layouts soft
+ln -s makes folder
+for file in hard soft folder/layouts "$PWD/makes//layouts"; do
+  "$PROGRAM" makes --layouts "$file" --footer-prefix "$(printf 'Schlu\337')" > out
+  expect_line '2 downloads with 80 readings, in 1 chain'
+  expect_line '  latin-1: 1 download, first avon/a'
+  expect_line '  layouts: the layouts file'
+done
+
+# It may be a link in the archive to a file outside, or a pipe.
+mv makes/layouts elsewhere
+ln -s ../elsewhere makes/layouts
+"$PROGRAM" makes --layouts makes/layouts > out
+expect_line '  layouts: the layouts file'
+cat elsewhere | "$PROGRAM" makes --layouts /dev/stdin > out
+expect_line '  latin-1: 1 download, first avon/a'
+expect_line '  layouts: a symbolic link'
