@@ -6,7 +6,8 @@ import ./overlaps { Overlap, Stretch }
 import ./verdicts { Piece, Verdict }
 
 // The download has `shared` in common with `other`. If the part of that which lies in the piece is
-// long for the download, it's long for the piece's holder and for the other too.
+// long for the download, it's long for the piece's holder and for the other too. If all three have
+// one format, that goes without saying.
 pub spec fn takes_over(
   downloads: [Download],
   id: Int,
@@ -22,10 +23,15 @@ pub spec fn takes_over(
   0 <= id < downloads.size
     and piece.holder < downloads.size
     and 0 <= other < downloads.size
-    and if downloads[id].is_long(start, end, min_overlap) {
-      downloads[piece.holder].is_long(start + to_holder, end + to_holder, min_overlap)
-        and downloads[other].is_long(start + to_other, end + to_other, min_overlap)
-    }
+    and if downloads[id].is_long(start, end, min_overlap)
+        and not have_one_format(downloads[id], downloads[piece.holder], downloads[other]) {
+          downloads[piece.holder].is_long(start + to_holder, end + to_holder, min_overlap)
+            and downloads[other].is_long(start + to_other, end + to_other, min_overlap)
+        }
+}
+
+spec fn have_one_format(a: Download, b: Download, c: Download) -> Bool {
+  a.format == b.format and a.format == c.format
 }
 
 // The holders take over each of the download's overlaps, and are joined to one another.
@@ -113,6 +119,8 @@ fn can_take_over(
   download = downloads[id]
   holder = downloads[piece.holder]
   neighbor = downloads[other]
+  if holder.format == download.format and neighbor.format == download.format { return true }
+
   held = piece.stretch
   (start, end) = (max(held.here, shared.here), min(held.end_here(), shared.end_here()))
   if not download.can_join_by(start, end, min_overlap) { return true }
