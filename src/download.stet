@@ -302,6 +302,15 @@ pub fn Download.long_end(self, start: Size, min_overlap: MinOverlap) -> Int {
   claim every end in 0..=@readings.size { @is_long(start, end, min_overlap) == (result <= end) }
 
   first = @changes.partition_point(change => change <= start)
+  proof runs.changes_up_to(@changes, @readings, @format, start + 1, first)
+  prove every end in 0..=@readings.size {
+    @is_long(start, end, min_overlap)
+      == (@changes[first..].get(min_overlap - 2) is some(change) and change < end)
+  } by {
+    runs.change_is_before(@changes, @readings, @format, first + min_overlap - 2, end)
+    runs.runs_in_part(@readings, @format, start, end)
+  }
+
   (@changes[first..].get(min_overlap - 2) else @readings.size) + 1
 }
 

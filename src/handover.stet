@@ -114,6 +114,8 @@ fn can_take_over(
   shared: Stretch,
   min_overlap: MinOverlap,
 ) -> Bool {
+  require piece.stretch.end_there() <= downloads[piece.holder].readings.size
+  require shared.end_there() <= downloads[other].readings.size
   claim if result { takes_over(downloads, id, piece, other, shared, min_overlap) }
 
   download = downloads[id]

@@ -1,7 +1,10 @@
 // Shows that the downloads that are kept hold each chain together. Only claims use this.
 import ./chains { Chain, cuts_no_overlap }
-import ./download { Download, MinOverlap }
-import ./overlaps { Overlap, Stretch, are_confirmed, share_long_stretch, sharing_is_mutual }
+import ./download { Download, MinOverlap, more_is_still_long }
+import ./handover { are_handed_over, hands_over, takes_over }
+import ./overlaps {
+  Overlap, Stretch, are_complete, are_confirmed, share_long_stretch, sharing_is_mutual,
+}
 import ./verdicts { Piece, Verdict, are_justified, covers, is_joined, is_kept_copy, reach }
 
 // The chain's kept downloads can't be divided into groups without parting two that share a long
@@ -56,6 +59,8 @@ pub proof fn chain_survives(
 ) {
   require are_confirmed(overlaps, downloads, min_overlap)
   require are_justified(downloads, verdicts, min_overlap), chain.is_connected(overlaps)
+  require are_complete(overlaps, downloads, min_overlap),
+    are_handed_over(downloads, overlaps, verdicts, min_overlap)
   claim survives(chain, downloads, verdicts, min_overlap)
 
   prove every groups: List<Int> {
@@ -96,6 +101,8 @@ proof fn no_overlap_is_cut(
   require are_confirmed(overlaps, downloads, min_overlap)
   require are_justified(downloads, verdicts, min_overlap),
     parts_no_kept_pair(groups, downloads, verdicts, min_overlap)
+  require are_complete(overlaps, downloads, min_overlap),
+    are_handed_over(downloads, overlaps, verdicts, min_overlap)
   claim cuts_no_overlap(with_redundant(groups, verdicts), overlaps)
 
   prove every id, own in overlaps {
@@ -104,12 +111,14 @@ proof fn no_overlap_is_cut(
     }
   } by {
     other = overlap.other
-    prove overlap.stretches[0].is_confirmed(downloads[id], downloads[other], min_overlap)
-    prove overlap.stretches[0].is_long_match(downloads[id], downloads[other], min_overlap)
-    a = kept_sharer(groups, downloads, verdicts, id, downloads[other], min_overlap)
-    sharing_is_mutual(downloads[a], downloads[other], min_overlap)
-    b = kept_sharer(groups, downloads, verdicts, other, downloads[a], min_overlap)
-    prove groups[b] == groups[a]
+    if other != id {
+      prove overlap.stretches[0].is_confirmed(downloads[id], downloads[other], min_overlap)
+      prove overlap.stretches[0].is_long_match(downloads[id], downloads[other], min_overlap)
+      a = kept_sharer(groups, downloads, overlaps, verdicts, id, other, min_overlap)
+      sharing_is_mutual(downloads[a], downloads[other], min_overlap)
+      b = kept_sharer(groups, downloads, overlaps, verdicts, other, a, min_overlap)
+      prove groups[b] == groups[a]
+    }
   }
 }
 
@@ -117,37 +126,52 @@ proof fn no_overlap_is_cut(
 spec fn kept_sharer(
   groups: [Int],
   downloads: [Download],
+  overlaps: [List<Overlap>],
   verdicts: [Verdict],
   id: Int,
-  other: Download,
+  other: Int,
   min_overlap: MinOverlap,
 ) -> Int {
-  require are_justified(downloads, verdicts, min_overlap)
+  require are_justified(downloads, verdicts, min_overlap),
+    are_confirmed(overlaps, downloads, min_overlap)
+  require are_complete(overlaps, downloads, min_overlap),
+    are_handed_over(downloads, overlaps, verdicts, min_overlap)
   require parts_no_kept_pair(groups, downloads, verdicts, min_overlap)
-  require 0 <= id < downloads.size, share_long_stretch(downloads[id], other, min_overlap)
+  require 0 <= id < downloads.size, 0 <= other < downloads.size
+  require id != other or is_kept(verdicts, id),
+    share_long_stretch(downloads[id], downloads[other], min_overlap)
   claim is_kept(verdicts, result) and groups.get(result) == groups.get(stand_in(verdicts, id))
-  claim share_long_stretch(downloads[result], other, min_overlap)
+  claim share_long_stretch(downloads[result], downloads[other], min_overlap)
 
   :redundant(cover) = verdicts[id] else return id
-  prove every stretch: Stretch {
-    if stretch.is_long_match(downloads[id], other, min_overlap) {
-      any piece in cover {
-        share_long_stretch(downloads[piece.holder], other, min_overlap)
-      }
+  prove every overlap in overlaps[id] {
+    any piece in cover {
+      share_long_stretch(downloads[piece.holder], downloads[overlap.other], min_overlap)
     }
   } by {
-    some_holder_shares(downloads, verdicts, id, cover, 0, other, stretch, min_overlap)
+    some_holder_shares(
+      downloads,
+      verdicts,
+      id,
+      cover,
+      0,
+      overlap.other,
+      overlap.stretches[0],
+      min_overlap,
+    )
   }
 
-  index = cover.find_where(piece => share_long_stretch(downloads[piece.holder], other, min_overlap))
-    else 0
-  holders_are_in_one_group(groups, downloads, verdicts, id, cover, index, min_overlap)
+  index = cover.find_where(
+    piece => share_long_stretch(downloads[piece.holder], downloads[other], min_overlap)
+  ) else 0
+  holders_are_in_one_group(groups, downloads, overlaps[id], verdicts, id, cover, index, min_overlap)
   cover[index].holder
 }
 
 proof fn holders_are_in_one_group(
   groups: [Int],
   downloads: [Download],
+  own: [Overlap],
   verdicts: [Verdict],
   id: Int,
   cover: [Piece],
@@ -158,18 +182,19 @@ proof fn holders_are_in_one_group(
   require 0 <= id < downloads.size,
     covers(downloads, verdicts, downloads[id], cover, min_overlap),
     0 <= index < cover.size
+  require hands_over(downloads, id, own, cover, min_overlap)
   decreases index
   claim groups.get(cover[index].holder) == groups.get(cover[0].holder)
 
   if index > 0 {
-    holders_are_in_one_group(groups, downloads, verdicts, id, cover, index - 1, min_overlap)
+    holders_are_in_one_group(groups, downloads, own, verdicts, id, cover, index - 1, min_overlap)
     piece = cover[index]
     holder_shares(
       downloads,
       verdicts,
       id,
       cover[index - 1],
-      downloads[piece.holder],
+      piece.holder,
       piece.stretch,
       piece.stretch.here,
       reach(cover, index),
@@ -186,17 +211,21 @@ proof fn some_holder_shares(
   id: Int,
   cover: [Piece],
   index: Int,
-  other: Download,
+  other: Int,
   stretch: Stretch,
   min_overlap: MinOverlap,
 ) {
-  require 0 <= id < downloads.size
+  require 0 <= id < downloads.size, 0 <= other < downloads.size
   require covers(downloads, verdicts, downloads[id], cover, min_overlap)
-  require stretch.is_long_match(downloads[id], other, min_overlap)
+  require every piece in cover {
+    takes_over(downloads, id, piece, other, stretch, min_overlap)
+  }
+
+  require stretch.is_long_match(downloads[id], downloads[other], min_overlap)
   require 0 <= index < cover.size, cover[index].stretch.here <= stretch.here
   decreases cover.size - index
   claim any piece in cover {
-    share_long_stretch(downloads[piece.holder], other, min_overlap)
+    share_long_stretch(downloads[piece.holder], downloads[other], min_overlap)
   }
 
   (end, reached) = (stretch.here + stretch.size, reach(cover, index + 1))
@@ -229,35 +258,39 @@ proof fn some_holder_shares(
   }
 }
 
-// The readings from `start` up to `end` are long, and are in both the piece and the stretch.
+// The readings from `start` up to `end` are long, and are in both the piece and the stretch. So all
+// that's in both is long too.
 proof fn holder_shares(
   downloads: [Download],
   verdicts: [Verdict],
   id: Int,
   piece: Piece,
-  other: Download,
+  other: Int,
   stretch: Stretch,
   start: Int,
   end: Int,
   min_overlap: MinOverlap,
 ) {
-  require 0 <= id < downloads.size
+  require takes_over(downloads, id, piece, other, stretch, min_overlap)
   require is_kept_copy(downloads, verdicts, downloads[id], piece)
-  require downloads[id].matches(stretch.here, other, stretch.there, stretch.size)
+  require downloads[id].matches(stretch.here, downloads[other], stretch.there, stretch.size)
   require downloads[id].is_long(start, end, min_overlap)
   require piece.stretch.here <= start and end <= piece.stretch.here + piece.stretch.size
   require stretch.here <= start and end <= stretch.here + stretch.size
-  claim share_long_stretch(downloads[piece.holder], other, min_overlap)
+  claim share_long_stretch(downloads[piece.holder], downloads[other], min_overlap)
 
+  wide_start = max(piece.stretch.here, stretch.here)
+  wide_end = min(piece.stretch.here + piece.stretch.size, stretch.here + stretch.size)
+  more_is_still_long(downloads[id], start, end, wide_start, wide_end, min_overlap)
   shared = Stretch {
-    here: start - piece.stretch.here + piece.stretch.there,
-    there: start - stretch.here + stretch.there,
-    size: end - start,
+    here: wide_start - piece.stretch.here + piece.stretch.there,
+    there: wide_start - stretch.here + stretch.there,
+    size: wide_end - wide_start,
   }
 
   prove downloads[piece.holder].readings[shared.here..shared.here + shared.size]
-    == downloads[id].readings[start..end]
-  prove other.readings[shared.there..shared.there + shared.size]
-    == downloads[id].readings[start..end]
-  prove shared.is_long_match(downloads[piece.holder], other, min_overlap)
+    == downloads[id].readings[wide_start..wide_end]
+  prove downloads[other].readings[shared.there..shared.there + shared.size]
+    == downloads[id].readings[wide_start..wide_end]
+  prove shared.is_long_match(downloads[piece.holder], downloads[other], min_overlap)
 }

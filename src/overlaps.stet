@@ -4,7 +4,9 @@ part proofs/overlaps
 import parallel
 import ./alignment { clean_start }
 import ./download { Download, MinOverlap, more_is_still_long }
-import ./seeds { Seeds, candidate_pairs, has_pair, shared_stretch_has_a_seed }
+import ./seeds {
+  Seeds, candidate_pairs, has_pair, shared_stretch_has_a_full_seed, shared_stretch_has_a_seed,
+}
 import ./values { Format }
 
 // `size` readings that two downloads have in common, from index `here` in one and `there` in the
@@ -171,15 +173,32 @@ fn pairs_to_compare(
   }
 
   var pairs = candidate_pairs(seeds)
+  prove every a, here in downloads {
+    every b, there in downloads {
+      if a != b and here.format == there.format and share_long_stretch(here, there, min_overlap) {
+        has_pair(pairs, a, b)
+      }
+    }
+  } by {
+    sharing_shows_in_seeds(here, seeds[a], there, seeds[b], min_overlap)
+  }
+
   formats = Set.of(downloads.map(download => download.format)).keys()
   if formats.size <= 1 { return pairs }
 
+  prove every download in downloads { formats.has(download.format) }
   for index in 1..formats.size {
-    pairs.append(mixed_pairs(downloads, formats[index], formats[..index], min_overlap))
+    invariant are_paired_within(formats[..index], pairs, downloads, min_overlap)
+
+    mixed = mixed_pairs(downloads, formats[index], formats[..index], min_overlap)
+    proof one_more_format(formats, index, pairs, mixed, downloads, min_overlap)
+    pairs.extend(mixed)
   }
 
+  spec unsorted = pairs
   pairs.sort()
   pairs.dedup()
+  prove every pair in unsorted { pairs.has(pair) }
   pairs
 }
 
@@ -192,22 +211,38 @@ fn mixed_pairs(
   others: [Format],
   min_overlap: MinOverlap,
 ) -> List<(Size, Size)> {
-  claim every a, here in downloads {
-    every b, there in downloads {
-      if here.format == format
-          and there.format != format
-          and others.has(there.format)
-          and share_long_stretch(here, there, min_overlap) {
-        has_pair(result, a, b)
-      }
-    }
-  }
+  claim are_paired_across(format, others, result, downloads, min_overlap)
 
   seeds = parallel.map(downloads, download => {
     if download.format != format and not others.has(download.format) { return Seeds.empty() }
 
     Seeds.of(download.read_as(format), min_overlap)
   })
+
+  prove every a, here in downloads {
+    every b, there in downloads {
+      if here.format == format
+          and others.has(there.format)
+          and share_long_stretch(here, there, min_overlap) {
+        any seed in seeds[a].in_order { seeds[b].has_hash(seed.hash) }
+      }
+    }
+  } by {
+    sharing_holds_in_one_format(
+      here,
+      there,
+      here.read_as(format),
+      there.read_as(format),
+      min_overlap,
+    )
+    sharing_shows_in_seeds(
+      here.read_as(format),
+      seeds[a],
+      there.read_as(format),
+      seeds[b],
+      min_overlap,
+    )
+  }
 
   candidate_pairs(seeds)
     .filter(((a, b)) => (downloads[a].format == format) != (downloads[b].format == format))
@@ -273,6 +308,7 @@ fn compare(
   if is_mixed or here_seeds.twin_count(there_seeds) > here.readings.size + there.readings.size {
     full_here = Seeds.full(here, there.format, min_overlap)
     full_there = Seeds.full(there, here.format, min_overlap)
+    proof sharing_shows_in_full_seeds(here, full_here, there, full_there, min_overlap)
     return stretches_in_order(here, full_here, there, full_there, min_overlap)
   }
 

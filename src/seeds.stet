@@ -124,6 +124,20 @@ pub fn Seeds.full(download: Download, other_format: Format, min_overlap: MinOver
   var in_order = List<Seed>()
   var end = max(download.long_end(0, min_overlap), reread.long_end(0, min_overlap))
   for start in 0..hashes.size {
+    invariant every at in 0..=hashes.size {
+      is_long_in_both(download, other_format, start, at, min_overlap) == (end <= at)
+    }
+
+    invariant every done in 0..start {
+      every at in done..hashes.size + 1 {
+        if is_just_long(download, other_format, done, at, min_overlap) {
+          any seed in in_order {
+            seed.at == done + 1 and seed.hash == hash_between(download, done, at)
+          }
+        }
+      }
+    }
+
     next_end =
       max(download.long_end(start + 1, min_overlap), reread.long_end(start + 1, min_overlap))
     if end < next_end {

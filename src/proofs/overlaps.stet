@@ -102,6 +102,126 @@ proof fn sharing_shows_in_seeds(
   }
 }
 
+proof fn sharing_shows_in_full_seeds(
+  here: Download,
+  here_seeds: Seeds,
+  there: Download,
+  there_seeds: Seeds,
+  min_overlap: MinOverlap,
+) {
+  require here_seeds.are_full(here, there.format, min_overlap),
+    there_seeds.are_full(there, here.format, min_overlap)
+  claim if share_long_stretch(here, there, min_overlap) {
+    have_useful_seed(here, here_seeds, there, there_seeds, min_overlap)
+  }
+
+  prove every stretch: Stretch {
+    if stretch.is_long_match(here, there, min_overlap) {
+      have_useful_seed(here, here_seeds, there, there_seeds, min_overlap)
+    }
+  } by {
+    shared_stretch_has_a_full_seed(
+      here, here_seeds, stretch.here, there, there_seeds, stretch.there, stretch.size, min_overlap,
+    )
+  }
+}
+
+// Whether `reread` is the download, with its values picked out in this format.
+spec fn is_read_as(reread: Download, download: Download, format: Format) -> Bool {
+  reread.readings == download.readings and reread.format == format
+}
+
+// A stretch that's long for two downloads is long for both in the first one's format.
+proof fn sharing_holds_in_one_format(
+  here: Download,
+  there: Download,
+  here_reread: Download,
+  there_reread: Download,
+  min_overlap: Int,
+) {
+  require is_read_as(here_reread, here, here.format), is_read_as(there_reread, there, here.format)
+  claim if share_long_stretch(here, there, min_overlap) {
+    share_long_stretch(here_reread, there_reread, min_overlap)
+  }
+
+  prove every stretch: Stretch {
+    if stretch.is_long_match(here, there, min_overlap) {
+      share_long_stretch(here_reread, there_reread, min_overlap)
+    }
+  } by {
+    prove stretch.is_long_match(here_reread, there_reread, min_overlap)
+  }
+}
+
+// Whether `pairs` has every two downloads that share a long stretch, if they have one format or
+// both of theirs are listed.
+spec fn are_paired_within(
+  formats: [Format],
+  pairs: [(Size, Size)],
+  downloads: [Download],
+  min_overlap: Int,
+) -> Bool {
+  every a, here in downloads {
+    every b, there in downloads {
+      if a != b
+          and share_long_stretch(here, there, min_overlap)
+          and (here.format == there.format
+            or (formats.has(here.format) and formats.has(there.format))) {
+        has_pair(pairs, a, b)
+      }
+    }
+  }
+}
+
+// Whether it has every such two where one has this format, and the other a different one of
+// `others`.
+spec fn are_paired_across(
+  format: Format,
+  others: [Format],
+  pairs: [(Size, Size)],
+  downloads: [Download],
+  min_overlap: Int,
+) -> Bool {
+  every a, here in downloads {
+    every b, there in downloads {
+      if here.format == format
+          and there.format != format
+          and others.has(there.format)
+          and share_long_stretch(here, there, min_overlap) {
+        has_pair(pairs, a, b)
+      }
+    }
+  }
+}
+
+proof fn one_more_format(
+  formats: [Format],
+  index: Int,
+  pairs: [(Size, Size)],
+  mixed: [(Size, Size)],
+  downloads: [Download],
+  min_overlap: Int,
+) {
+  require 0 <= index < formats.size,
+    are_paired_within(formats[..index], pairs, downloads, min_overlap)
+  require are_paired_across(formats[index], formats[..index], mixed, downloads, min_overlap)
+  claim are_paired_within(formats[..index + 1], pairs + mixed, downloads, min_overlap)
+
+  prove every a, here in downloads {
+    every b, there in downloads {
+      if a != b
+          and share_long_stretch(here, there, min_overlap)
+          and (here.format == there.format
+            or (formats[..index + 1].has(here.format) and formats[..index + 1].has(there.format))) {
+        has_pair(pairs + mixed, a, b)
+      }
+    }
+  } by {
+    sharing_is_mutual(here, there, min_overlap)
+    prove has_pair(pairs, a, b) or has_pair(mixed, a, b) or has_pair(mixed, b, a)
+  }
+}
+
 // `back` is the number of readings just before the two places on which the downloads agree.
 proof fn match_reaches_back(
   here: Download,
@@ -129,6 +249,8 @@ proof fn match_reaches_back(
     end = stretch.here + stretch.size
     prove at_here - back <= stretch.here
     more_is_still_long(here, stretch.here, end, at_here - back, end, min_overlap)
+    end_there = stretch.there + stretch.size
+    more_is_still_long(there, stretch.there, end_there, at_there - back, end_there, min_overlap)
     wider = Stretch { here: at_here - back, there: at_there - back, size: end - (at_here - back) }
     prove wider.is_long_match(here, there, min_overlap)
   }
@@ -148,6 +270,7 @@ proof fn longest_match_is_long(
     or here.readings.get(start_here + size) != there.readings.get(start_there + size)
   claim if starts_long_match(here, start_here, there, start_there, min_overlap) {
     here.is_long(start_here, start_here + size, min_overlap)
+      and there.is_long(start_there, start_there + size, min_overlap)
   }
 
   // No match from there is longer than `size`, and adding readings never takes runs away.
@@ -156,6 +279,7 @@ proof fn longest_match_is_long(
         and stretch.there == start_there
         and stretch.is_long_match(here, there, min_overlap) {
       here.is_long(start_here, start_here + size, min_overlap)
+        and there.is_long(start_there, start_there + size, min_overlap)
     }
   }
 }

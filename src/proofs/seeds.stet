@@ -55,6 +55,63 @@ pub proof fn shared_stretch_has_a_seed(
   }
 }
 
+// So do their full seeds, whatever their formats. Take readings off either end of the stretch until
+// it's only just long.
+pub proof fn shared_stretch_has_a_full_seed(
+  here: Download,
+  here_seeds: Seeds,
+  start_here: Int,
+  there: Download,
+  there_seeds: Seeds,
+  start_there: Int,
+  size: Int,
+  min_overlap: MinOverlap,
+) {
+  require here_seeds.are_full(here, there.format, min_overlap),
+    there_seeds.are_full(there, here.format, min_overlap)
+  require here.matches(start_here, there, start_there, size)
+  require here.is_long(start_here, start_here + size, min_overlap),
+    there.is_long(start_there, start_there + size, min_overlap)
+  decreases size
+  claim any seed in here_seeds.in_order {
+    start_here <= seed.at < start_here + size and any twin in there_seeds.in_order {
+      twin.hash == seed.hash and twin.at - start_there == seed.at - start_here
+    }
+  }
+
+  (end_here, end_there) = (start_here + size, start_there + size)
+  prove size >= 2
+  prove here.readings[start_here + 1..end_here] == there.readings[start_there + 1..end_there]
+  prove here.readings[start_here..end_here - 1] == there.readings[start_there..end_there - 1]
+  if is_long_in_both(here, there.format, start_here + 1, end_here, min_overlap) {
+    shared_stretch_has_a_full_seed(
+      here,
+      here_seeds,
+      start_here + 1,
+      there,
+      there_seeds,
+      start_there + 1,
+      size - 1,
+      min_overlap,
+    )
+  } else if is_long_in_both(here, there.format, start_here, end_here - 1, min_overlap) {
+    shared_stretch_has_a_full_seed(
+      here,
+      here_seeds,
+      start_here,
+      there,
+      there_seeds,
+      start_there,
+      size - 1,
+      min_overlap,
+    )
+  } else {
+    prove is_just_long(here, there.format, start_here, end_here, min_overlap)
+    prove is_just_long(there, here.format, start_there, end_there, min_overlap)
+    prove hash_between(here, start_here, end_here) == hash_between(there, start_there, end_there)
+  }
+}
+
 spec fn is_long_in_both(
   download: Download,
   other_format: Format,
