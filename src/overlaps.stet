@@ -116,34 +116,15 @@ pub fn find_overlaps(downloads: [Download], min_overlap: MinOverlap) -> List<Lis
 
   var overlaps = List.filled(downloads.size, List<Overlap>())
   for index, stretches in shared {
-    invariant are_confirmed(overlaps, downloads, min_overlap) and are_mutual(overlaps)
     invariant every done, pair in pairs[..index] {
       shared[done].is_empty()
         or (is_linked(overlaps, pair.0, pair.1) and is_linked(overlaps, pair.1, pair.0))
     }
 
     (a, b) = pairs[index]
-    prove stretches == compare(downloads[a], seeds[a], downloads[b], seeds[b], min_overlap)
-    prove every stretch in stretches {
-      stretch.is_confirmed(downloads[a], downloads[b], min_overlap)
-    }
-
     if not stretches.is_empty() {
       record(edit overlaps, downloads, min_overlap, a, Overlap { other: b, stretches })
     }
-  }
-
-  prove every id, own in seeds { own.are_of(downloads[id], min_overlap) }
-
-  prove every index, pair in pairs {
-    if pair.0 < downloads.size
-        and pair.1 < downloads.size
-        and share_long_stretch(downloads[pair.0], downloads[pair.1], min_overlap) {
-      not shared[index].is_empty()
-    }
-  } by {
-    prove shared[index]
-      == compare(downloads[pair.0], seeds[pair.0], downloads[pair.1], seeds[pair.1], min_overlap)
   }
 
   prove every a, here in downloads {
@@ -333,6 +314,8 @@ fn stretches_in_order(
   var stretches = List<Stretch>(), done_here = 0, done_there = 0
   for index, seed in here_seeds.in_order {
     invariant not stretches.is_empty() or (done_here == 0 and done_there == 0)
+
+    // Until a stretch is found, no seed that's been tried lies in one.
     invariant not stretches.is_empty() or every tried in here_seeds.in_order[..index] {
       every twin in there_seeds.in_order {
         twin.hash != tried.hash or not is_in_long_match(here, tried.at, there, twin.at, min_overlap)

@@ -143,14 +143,6 @@ proof fn sharing_holds_in_one_format(
   claim if share_long_stretch(here, there, min_overlap) {
     share_long_stretch(here_reread, there_reread, min_overlap)
   }
-
-  prove every stretch: Stretch {
-    if stretch.is_long_match(here, there, min_overlap) {
-      share_long_stretch(here_reread, there_reread, min_overlap)
-    }
-  } by {
-    prove stretch.is_long_match(here_reread, there_reread, min_overlap)
-  }
 }
 
 // Whether `pairs` has every two downloads that share a long stretch, if they have one format or
@@ -218,7 +210,6 @@ proof fn one_more_format(
     }
   } by {
     sharing_is_mutual(here, there, min_overlap)
-    prove has_pair(pairs, a, b) or has_pair(mixed, a, b) or has_pair(mixed, b, a)
   }
 }
 

@@ -80,9 +80,6 @@ pub proof fn shared_stretch_has_a_full_seed(
   }
 
   (end_here, end_there) = (start_here + size, start_there + size)
-  prove size >= 2
-  prove here.readings[start_here + 1..end_here] == there.readings[start_there + 1..end_there]
-  prove here.readings[start_here..end_here - 1] == there.readings[start_there..end_there - 1]
   if is_long_in_both(here, there.format, start_here + 1, end_here, min_overlap) {
     shared_stretch_has_a_full_seed(
       here,
