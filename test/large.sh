@@ -21,7 +21,7 @@ awk -v gauges="$gauges" 'BEGIN {
     }
     for (visit = 0; visit < 40; visit++) {
       file = "big/" gauge "/" (visit * 7 % 40) ".csv"
-      print "# visit " visit > file
+      print "# visit " visit ", make " visit % 4 > file
       for (i = visit * 2000; i < visit * 2000 + 5000; i++) print line[i] > file
       close(file)
     }
@@ -38,6 +38,23 @@ test "$(grep -cE '^(Breaks|Shelved|Copies|Kept)' out)" = 0
 "$PROGRAM" big --header-prefix '#' --list keep > paths
 grep '^big/0/' paths | xargs cat | grep -v '^#' | sort -u > kept
 cat big/0/* | grep -v '^#' | sort -u | cmp - kept
+
+# Each gauge's downloads take turns among four layouts, which pick the same values in different ways.
+cat > layouts <<'END'
+[plain]
+marker make 0
+header-lines 1
+[by-field]
+marker make 1
+header-lines 1
+value-field 2
+[by-comma]
+marker make 2
+header-prefix #
+separator comma
+END
+"$PROGRAM" big --layouts layouts --header-lines 1 --separator comma --value-field 2 > mixed
+sed '/^Layouts$/,/^$/d' mixed | cmp - out
 
 # A sensor that flickers between two values can be lined up with itself in a great many ways.
 flicker() { awk -v n="$1" 'BEGIN { for (i = 0; i < n; i++) print i % 2 }'; }
@@ -58,6 +75,13 @@ mkdir -p dry/a dry/b
 expect_line '  b/1: 500,000 readings, 0 changes of value, 500,000 with no known value'
 "$PROGRAM" dry --header-lines 500000 --separator space --value-field 2 > out
 expect_line '  b/1: 500,000 readings, 0 changes of value'
+
+# One copy's layout takes the record number for the value, and the other's is dry until it differs.
+printf '[counter]\nmarker Records\nheader-lines 1\nfooter-prefix END\nseparator space\nvalue-field 3\n' > layouts
+{ echo Records; seq -f '08:15 0,00 %.0f' 1 500000; yes END | head -n 500000; } > dry/a/1
+{ seq -f '08:15 0,00 %.0f' 1 499999; seq -f '08:15 %.0f,00 0' 1 100; } > dry/b/1
+timeout 60 "$PROGRAM" dry --layouts layouts --separator space --value-field 2 > out
+expect_line '2 downloads with 1,000,099 readings, in 2 chains'
 
 # Every two of these overlap.
 mkdir -p copies/a

@@ -28,3 +28,21 @@ for minimum in 32 8 1000; do
   try "$minimum" "$minimum" $((minimum + 1)) 1
   try "$minimum" $((2 * minimum - 1)) "$minimum" 1
 done
+
+# Two sensors take turns to flicker, and each download's layout takes its value from a different
+# one. Takes the line between the turns.
+turns() {
+  awk -v between="$1" 'BEGIN {
+    for (i = 0; i < 500000; i++) print i % 2 ",0"
+    print between
+    for (i = 0; i < 500000; i++) print "0," i % 2
+  }'
+}
+
+printf '[second]\nmarker Sensor 2\nheader-lines 1\nvalue-field 2\n' > layouts
+turns 7,7 > in/a/one
+for case in '8,8 2' '7,7 1'; do
+  { echo 'Sensor 2'; echo 9,9; turns "${case% *}"; echo 9,9; } > in/a/other
+  timeout 60 "$PROGRAM" in --layouts layouts --value-field 1 > out || { echo "too slow"; exit 1; }
+  grep -q ", in ${case#* } chain" out || { echo "wrong for $case:"; head out; exit 1; }
+done
