@@ -43,8 +43,10 @@ That prints:
 
 | Option | What it does |
 |-|-|
-| `--header-lines N` | Ignores the first N lines of every file. But if any of them look like the first reading after the header, the readings begin at the earliest. Two lines *look alike* if they're the same once each run of digits is replaced by `0`. |
+| `--header-lines N` | Ignores the first N lines of a file. But if any of them look like the first reading after the header, the readings begin at the earliest. Two lines *look alike* if they're the same once each run of digits is replaced by `0`. |
 | `--header-prefix TEXT` | Then ignores lines that begin with TEXT, up to the first reading. It can be repeated. |
+| `--footer-prefix TEXT` | Before the header is looked for, takes lines that begin with TEXT off the end of a file, passing over blank ones, until one doesn't. It can be repeated. |
+| `--layouts FILE` | Reads each make of logger in its own way, as shown below. |
 | `--min-overlap N` | Joins two downloads only if they share N readings in a row, 32 by default. A stretch counts for one more than its changes of value, and a change is between two neighboring readings whose values are known and differ. |
 | `--separator NAME` | Divides every reading at `tab`, `semicolon`, `comma` or `space` alone. By default each line is divided at the first of those four that it has, so set this if lines have spaces and a decimal comma. |
 | `--value-field N` | Says which field is the value, counting from 1. By default it's the one that isn't a date or a time. A reading with several of those, counting empty ones, has *no known value*. So set this if lines also have a station, a flag, a record number or a battery voltage, or their files will be kept as too flat to place. |
@@ -53,9 +55,66 @@ That prints:
 
     survey archive --header-prefix '#' --list redundant -0 | xargs -0 -r ls -l
 
-The exit code is 0 for a finished survey, whatever it found, and 1 if part of the archive couldn't be read. It's 2 if nothing was printed because of the options, the archive's folder or a path that needs `-0`, 3 if the output couldn't be written, and 141 if its reader went away.
+The exit code is 0 for a finished survey, whatever it found, and 1 if part of the archive couldn't be read. It's 2 if nothing was printed because of the options, the layouts file, the archive's folder or a path that needs `-0`, 3 if the output couldn't be written, and 141 if its reader went away.
 
 The archive is held in memory, and needs about three times its size, or more if its lines are very short. On four cores, 8,000 files with 40 million readings (660 MB, already cached) took 2 seconds and 2 GB. Every two downloads that overlap are compared, so 1,000 files of 8,000 readings that all overlap took 5 to 10 seconds, and twice as many of twice the size took ten times as long. The findings describe the files as they were read, so don't act on them if the archive has changed since. NOTES.md has the finer rules.
+
+## Several makes of logger
+
+A layouts file says how to tell each make's downloads, and how to read them.
+
+    mkdir -p makes/avon makes/rhein
+    toa5() { printf '"TOA5","avon"\n"RECORD","Level"\n'; seq "$1" "$2" | sed 's/.*/&,0.&/'; }
+    pegel() { printf 'Pegel Rhein\nDatum;Zeit;Wert;Status\n'; seq -f '31.01.2026;08:00;%g;G' "$1" "$2"; echo ENDE; }
+    toa5 100 199 > makes/avon/a.dat
+    toa5 160 259 > makes/avon/b.dat
+    pegel 100 199 > makes/rhein/a.txt
+    pegel 130 229 > makes/avon/stray.txt
+    pegel 160 259 > makes/rhein/c.txt
+    cat > layouts.txt <<'END'
+    [campbell]
+    marker "TOA5"
+    header-lines 2
+    value-field 2
+
+    # Our German loggers
+    [pegel]
+    marker Datum;Zeit
+    header-lines 2
+    footer-prefix ENDE
+    value-field 3
+    END
+    survey makes --layouts layouts.txt
+
+That prints:
+
+    5 downloads with 500 readings, in 2 chains
+    4 to keep, 1 redundant
+
+    Layouts
+      campbell: 2 downloads, first avon/a.dat
+      pegel: 3 downloads, first avon/stray.txt
+      no layout: 0 downloads
+
+    Chain 1: avon
+      keep       avon/a.dat: 100 readings
+      keep       avon/b.dat: 100 readings, continues avon/a.dat (40 shared)
+
+    Chain 2: rhein
+      keep       rhein/a.txt: 100 readings
+      redundant  avon/stray.txt: 100 readings, contained in rhein/a.txt + rhein/c.txt
+      keep       rhein/c.txt: 100 readings, continues rhein/a.txt (40 shared)
+
+    Shelved under the wrong station
+      avon/stray.txt belongs under rhein, which has 2 of the 3 downloads in chain 2
+
+`[NAME]` begins a layout, and a name has ASCII letters, digits and hyphens. A setting is a word, one space, and then its value, which is exactly the rest of the line. The words are `marker`, `header-lines`, `header-prefix`, `footer-prefix`, `separator` and `value-field`. All but `marker` mean what the options do. Markers and prefixes can be repeated, and each layout needs a marker. Blank lines, and lines that begin with `#`, are ignored. A mistake is refused, with its file and line.
+
+A layout matches a download if each of its markers appears, exactly, within one of the download's first 50 lines, counting blank ones. The first match in the file reads it, and settings that it leaves out have their defaults, whatever the command line says. With no match, the command line's options apply. `--min-overlap` and `--station-depth` serve the whole archive. The layouts file may be in the archive, and then it isn't surveyed.
+
+Downloads with different layouts are compared like any others, since a copy may have lost its header. But what they share has to be long as each of the two is read. Where layouts pick different values from the same readings, an extra file may be kept.
+
+Each different choice of separator and value field takes another pass over the archive, so with four, the 8,000 files above took 4 to 5 seconds. Two copies that diverge take about ten times as long to compare if they differ in that choice.
 
 ## Limits
 
@@ -69,6 +128,14 @@ No rule can tell every line's meaning. These can still join two dry gauges, and 
 - A file that ends within the count has no readings, and is kept.
 - A counted header line that looks like a reading is taken for one, and so are the lines after it. That can keep a file that isn't needed, and show a false divergence, as a header that isn't declared can.
 
+Markers and footers go by text alone:
+- A marker is plain text, in the download's own encoding, and case and spaces count. It can't span two lines, isn't seen after line 50, and never matches UTF-16.
+- It matches anywhere in those lines, even in a reading or a note, so a short one can claim another make's files. Put the most particular layout first, and check the counts under `Layouts`. A file that's read by the wrong layout can have readings ignored as a header or a footer, and be called redundant without them.
+- A copy that has lost its markers is read by the command line's options. If those give it no known value, it's kept and is in no chain.
+- A footer ends at the last line that has none of its prefixes, so every line of it needs one. Otherwise that line and those above it are readings, which can keep a file that isn't needed and show a false divergence. So can a footer in the middle of a file, or one that was cut off within its prefix.
+- A file's last readings are ignored if they begin with a footer's prefix, and the file may then be called redundant without them. Choose a prefix that no reading can have.
+- `--header-prefix` matches only UTF-8 text. For other bytes, use a layout's `header-prefix`.
+
 And in the report:
 - UTF-16 with no byte order mark is read as bytes, and can show false divergences. A file whose lines end in CR alone is one reading, and is kept.
 - Where readings repeat, a short clean overlap outweighs a longer one with a difference in it, and hides that divergence.
@@ -77,21 +144,23 @@ And in the report:
 
 ## What's proved, and what isn't
 
-A stretch is *long* if it counts for `--min-overlap` readings or more. The proofs are about a run that finishes, and take Stet's own libraries as given.
+A stretch is *long* if it counts for `--min-overlap` readings or more. One that two downloads share has to be long as each of them is read. The proofs are about a run that finishes, and take Stet's own libraries as given.
 
 Proved:
-- A file's readings are exactly its lines after the header, apart from blank lines, in order. A file in UTF-16 has none. Only declared lines and blank ones are in the header, and the count never ignores a line that looks like the first reading.
-- Every overlap that's found is the same readings in both downloads, byte for byte. It's long, and isn't one repeated value. Without `--value-field`, that holds whichever field is really the value, so long as it isn't taken for a date or a time. Dividing a line into fields and telling dates and times are only tested.
-- Two downloads that share a long stretch are always in one chain. Only overlaps hold a chain together, and no download is in two.
+- A file is read by the first layout whose markers are all in its first 50 lines, or else by the command line's. Its name plays no part, and adding a layout that doesn't match it changes nothing about how it's read.
+- A file's readings are exactly its lines between the header and the footer, apart from blank lines, in order. A file in UTF-16 has none. Only blank lines and those that its own layout declares are in the header or the footer, and the count never ignores a line that looks like the first reading.
+- Every overlap that's found is the same readings in both downloads, byte for byte. It's long, and isn't one repeated value, as each of the two is read. Where no value field is named, that holds whichever field is really the value, so long as it isn't taken for a date or a time. Dividing a line into fields and telling dates and times are only tested.
+- Two downloads that share a long stretch are always in one chain, whatever their layouts. Only overlaps hold a chain together, and no download is in two.
 - Each `--list` has exactly the paths of the downloads with its verdict. It's refused if a path would be taken for two, and only then.
 - The program writes no file, apart from its standard output and error.
 
 Checked on every run, before any finding is printed. The check is proved, and the program would crash if it failed:
 - All the readings of a redundant download appear, in order, in downloads that are kept.
 - Each of those agrees with it wherever both have a reading, as they're lined up, and shares a long stretch with the next.
+- Whatever long stretch of it one of those holds, and it's been found to share with another download, is long for both of them too.
 
 Proved to follow from that check:
-- Removing the redundant files breaks no chain.
+- Removing the redundant files breaks no chain, whatever their layouts.
 - Every path that `--list redundant` prints is that of a file that was read, and every reading of every file that was read is in a file that isn't on that list. This goes from the bytes that were read to the bytes that are printed. It takes for granted that different files have different paths. It holds too for the whole paths that were printed before the output failed.
 - Every reading of every file that was read is in a file that `--list keep` prints, if the exit code is 0. Files that weren't surveyed, such as hidden ones, are on neither list.
 - A file in UTF-16 is never on `--list redundant`, and is on `--list keep`, on the same terms.
@@ -99,10 +168,10 @@ Proved to follow from that check:
 Only tested:
 - Reading the archive: that each file is read whole and once, and that one that isn't surveyed is named and never relied on. That's tried with each call to the disk failing in turn.
 - That a pipe gets only whole paths, of up to 4 KB, if the survey is killed. A file on a full disk can still end with part of a path, so check the exit code before you act on a saved list.
-- Reading the options, spelling a file's path, and wording the report, with its count of unknown values.
+- Reading the options and the layouts file, and telling that file from a download. Spelling a file's path, and wording the report, with its counts of layouts and of unknown values.
 - How a line is divided into fields, which of them are dates or times, and that the value is then the right one. All that's said above about long stretches rests on that.
 - That the check passes, and that anything is found redundant at all.
-- That no smaller set would do, where all copies agree and lines don't repeat. That's compared with trying every set.
-- The order of a chain, which way repeating readings are lined up, and breaks, stations and divergences. That removing the redundant files hides no disagreement is tested only on lines that don't repeat.
+- That no smaller set would do, where all copies agree, lines don't repeat and layouts pick the same values. That's compared with trying every set.
+- The order of a chain, which way repeating readings are lined up, and breaks, stations and divergences. That removing the redundant files hides no disagreement is tested only on lines that don't repeat, in one layout.
 
-Overlaps, a whole archive's chains and what's kept are also compared with slow models, on readings with times, unknown values, dry spells and damage, at small minimums and at 32. All of the test data is made up.
+Overlaps, a whole archive's chains and what's kept are also compared with slow models, on readings with times, unknown values, dry spells, damage and different value fields, at small minimums and at 32. All of the test data is made up.
