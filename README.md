@@ -157,7 +157,7 @@ Proved:
 Checked on every run, before any finding is printed. The check is proved, and the program would crash if it failed:
 - All the readings of a redundant download appear, in order, in downloads that are kept.
 - Each of those agrees with it wherever both have a reading, as they're lined up, and shares a long stretch with the next.
-- Whatever long stretch of it one of those holds, and it's been found to share with another download, is long for both of them too.
+- Where one of those holds part of its overlap with another download, and that part is long as it's read, the part is long as the holder and the other are read too.
 
 Proved to follow from that check:
 - Removing the redundant files breaks no chain, whatever their layouts.
