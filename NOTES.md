@@ -1,7 +1,7 @@
 # Notes
 
 ## Open questions about the spec
-None.
+- Should `--output` be able to save inside the archive? Its ticket replaces any FILE, but rule 6 says that the archive never changes, and a saved report would be read as a download next time. So such a FILE is refused, as in `survey . --output report.txt`.
 
 ## Rules that must always hold
 1. A file is called redundant only when all its readings appear, in order, in files being kept.
@@ -14,6 +14,7 @@ None.
 8. A header count never ignores a line that looks like the first reading after it.
 9. A download is read by one layout alone, chosen by its contents. Moving or renaming it, or adding a layout that doesn't match it, never changes its readings or their values.
 10. A line that isn't blank is ignored only if that download's own layout, or the command line where it has none, declares it.
+11. The file that `--output` names has either the whole output of the run or just what it had before, even if the survey is killed or the disk fills.
 
 ## Other rules
 - The user declares headers and footers, and with no declaration no line is ignored. If a counted line is the first reading, every later line up to the footer that isn't blank is a reading too, even one that's counted or has a prefix. A file with nothing between its declared header and its footer has no readings.
@@ -37,3 +38,6 @@ None.
 - Wherever a download is the first by name, names are compared folder by folder, so `a/z` comes before `a-b/a`.
 - The layouts file is known by what it is and not by its path, so a hard link to it is `the layouts file` too. That reason comes before any other, but a hidden folder is still named only as a whole.
 - Hidden names, symbolic links, special files and a file's second name (a hard link or a bind mount) aren't surveyed. They're named in the report, or on standard error with `--list`, and are on neither list.
+- `--output` follows a symbolic link, even one that leads to nothing yet, and the link stays. It's where the link leads that has to be outside the archive. A file's other hard links keep the old contents. A layouts file that's outside the archive is replaced like any other.
+- A pipe, a device or a name such as /dev/stdout can't be replaced whole, so `--output` refuses it. It also refuses a file that the user may not write, or one in a folder that they may not write. A file that's replaced keeps its permissions.
+- If the options, the layouts file or the archive's folder are refused, that's reported in place of a fault in `--output`.
