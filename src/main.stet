@@ -9,13 +9,14 @@ import ./download { Layout, MinOverlap }
 import ./layouts { Layouts }
 import ./layouts_file
 import ./listing { Which, first_lines_add_no_path, is_first_lines_of, listing, paths_in }
+import ./output_file
 import ./removal
 import ./report
 import ./survey { Survey }
 import ./values
 
 // Finds which logger downloads are contained in others or continue them, and picks a small set
-// that holds every reading. It changes nothing.
+// that holds every reading. It never changes the archive.
 data Options {
   archive: cli.File,              // a folder that holds a folder of downloads for each station
   header_lines: Size = 0,         // ignore this many lines, or up to one like the first reading
@@ -28,6 +29,7 @@ data Options {
   station_depth: Size = 1,        // how many folders make a station's name: 2 for COUNTRY/STATION
   list: Which?,                   // print just the paths of these downloads
   null: Bool,                     // end each path with a NUL byte, for xargs -0
+  output_file: cli.File?,         // save the report or the list here, whole or not at all
 } where list is not none or not null, "--null needs --list"
 
 type Prefix = Text where not it.is_empty(), "can't be empty"
@@ -43,7 +45,8 @@ Options is cli.Cli {
   min_overlap as "--min-overlap N",
   station_depth as "--station-depth N",
   list as "--list",
-  null as "-0 --null"
+  null as "-0 --null",
+  output_file as "--output FILE"
 }
 
 fn Options.layout(self) -> Layout {
@@ -132,9 +135,13 @@ const exit_partly_read: u8 = 1
 const exit_refused: u8 = 2
 const exit_output_lost: u8 = 3
 
+fn refuse_output(file: cli.File, why: LogLine) -> u8 {
+  io.report(exit_refused, "survey: can't save the output as {file}: {why}")
+}
+
 fn main() -> u8 {
-  // The survey never changes the archive, or any other file.
-  claim never uses files except [files.read]
+  // The survey changes no file, except by saving its output.
+  claim never uses files except [files.read, output_file.save]
 
   // Removing the files that `--list redundant` prints loses no reading of the files that were read.
   claim every cli.read<Options>(_, _, _, _, _) returned options {
@@ -181,6 +188,15 @@ fn main() -> u8 {
     return io.report(exit_refused, "survey: {e}")
   }
 
+  if options.output_file is some(file) {
+    output_file.check(file.path(), options.archive.path()) catch e {
+      return match e {
+        output_file.InArchive(_) => refuse_output(file, "it's in the archive, which never changes")
+        io.Error(problem) => refuse_output(file, "{problem.reason}")
+      }
+    }
+  }
+
   // A list is of surveyed files only, so the user has to hear of the others.
   if options.list is not none {
     for skipped in found.skipped {
@@ -192,9 +208,16 @@ fn main() -> u8 {
     return io.report(exit_refused, "survey: a path has a line break in it, so use --null")
   }
 
-  print_by_line(output, options.terminator()) catch e {
-    proof first_lines_add_no_path(io.printed() else [], output, options.terminator())
-    return io.report(exit_output_lost, "survey: the output is incomplete: {e}")
+  if options.output_file is some(file) {
+    output_file.save(file.path(), output) catch e {
+      if output_file.is_unusable(e.reason) { return refuse_output(file, "{e.reason}") }
+      return io.report(exit_output_lost, "survey: writing the output failed: {e}")
+    }
+  } else {
+    print_by_line(output, options.terminator()) catch e {
+      proof first_lines_add_no_path(io.printed() else [], output, options.terminator())
+      return io.report(exit_output_lost, "survey: the output is incomplete: {e}")
+    }
   }
 
   if not found.is_fully_read() {

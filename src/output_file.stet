@@ -1,0 +1,34 @@
+// Saves the output in the file that --output names. No other module changes a file.
+import file_details
+import io
+import system
+
+// Saving the file would change the archive.
+pub data InArchive {}
+
+// Fails if `path` is plainly no place for the output. It changes nothing, so `save` can still find
+// that the file can't be used.
+pub fn check(path: Path, archive: Path) {
+  claim never uses files except [files.read]
+
+  match io.stat(path)?.kind else :file {
+    :file => {}
+    :folder => fail io.error(path, :is_folder)
+    else => fail io.error(path, :not_file)
+  }
+
+  // A save follows a link that leads to nothing yet, and `is_within` doesn't.
+  target = file_details.resolve_link(path)
+  if io.is_within(target, archive) { fail InArchive {} }
+}
+
+// The file gets all of the output, or stays as it was. `io.save` wouldn't do, since it writes in
+// place to a name such as /dev/fd/3, which this refuses.
+pub fn save(path: Path, output: [u8]) { io.save_with(path, add => add(output)) }
+
+// Whether a save failed because of the file that was named, and not because the writing did.
+pub table is_unusable(reason: system.FsError) -> Bool {
+  :missing or :not_folder or :is_folder or :not_file or :invalid => true
+  :denied or :read_only or :busy => true
+  else                           => false
+}
