@@ -12,8 +12,12 @@ pub type Reason = layouts_file | hidden | link | special | same_file_as(Text) | 
 // A file or a folder that the survey leaves out.
 pub data Skipped { name: Text, reason: Reason }
 
-// Both lists are in order of name, folder by folder.
-pub data Archive { files: List<File> = [], skipped: List<Skipped> = [] }
+// The lists are in order of name, folder by folder.
+pub data Archive {
+  files: List<File> = [],
+  skipped: List<Skipped> = [],
+  folders: List<Inode> = [],  // the top one too, but none that's hidden
+}
 
 pub fn Archive.is_fully_read(self) -> Bool {
   not @skipped.any(each => each.reason is :unreadable(_))
@@ -43,6 +47,8 @@ pub fn read_layouts_file(given: Path?) -> LayoutsFile {
 // Fails only if the folder itself can't be read. A failure below it is recorded in `skipped`.
 pub fn read(path: Path, layouts_inodes: [Inode]) -> Archive {
   var walk = Walk { top: io.Folder.open_to_read(path), layouts_inodes }
+  top = file_details.metadata_of(walk.top)
+  walk.found.folders.push((top.device, top.inode))
   walk.enter("")
   while walk.waiting.pop() is some(name) {
     walk.visit(name) catch e { walk.skip(name, :unreadable(why_unreadable(e.reason))) }
@@ -83,7 +89,10 @@ fn Walk.visit(edit self, name: Str) {
   if @is_layouts_file(stat) { return @skip(name, :layouts_file) }
 
   match stat.kind {
-    :folder => @enter(name)
+    :folder => {
+      @found.folders.push((stat.device, stat.inode))
+      @enter(name)
+    }
     :file => @read_file(name)
     :link => @skip(name, :link)
     :pipe | :socket | :char_device | :block_device | :unknown => @skip(name, :special)

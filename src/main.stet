@@ -189,7 +189,7 @@ fn main() -> u8 {
   }
 
   if options.output_file is some(file) {
-    output_file.check(file.path(), options.archive.path()) catch e {
+    output_file.check(file.path(), options.archive.path(), found.folders) catch e {
       return match e {
         output_file.InArchive(_) => refuse_output(file, "it's in the archive, which never changes")
         io.Error(problem) => refuse_output(file, "{problem.reason}")

@@ -2,13 +2,15 @@
 import file_details
 import io
 import system
+import unix { FileInfo }
+import ./archive { Inode }
 
 // Saving the file would change the archive.
 pub data InArchive {}
 
 // Fails if `path` is plainly no place for the output. It changes nothing, so `save` can still find
 // that the file can't be used.
-pub fn check(path: Path, archive: Path) {
+pub fn check(path: Path, archive: Path, archive_folders: [Inode]) {
   claim never uses files except [files.read]
 
   match io.stat(path)?.kind else :file {
@@ -20,6 +22,19 @@ pub fn check(path: Path, archive: Path) {
   // A save follows a link that leads to nothing yet, and `is_within` doesn't.
   target = file_details.resolve_link(path)
   if io.is_within(target, archive) { fail InArchive {} }
+
+  // A bind mount gives a folder of the archive a second path, which isn't below the first.
+  if archive_folders.has(folder_holding(target)) { fail InArchive {} }
+}
+
+// The limits list the file and not its folder, so that can't be looked up by its own path.
+fn folder_holding(path: Path) -> Inode {
+  folder = match FileInfo.open_parent(path, :read) {
+    :ok(handle) => file_details.metadata_of(handle)
+    :failed(reason) => fail io.error(path, reason)
+  }
+
+  (folder.device, folder.inode)
 }
 
 // The file gets all of the output, or stays as it was. `io.save` wouldn't do, since it writes in
