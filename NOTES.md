@@ -41,3 +41,4 @@
 - `--output` follows a symbolic link, even one that leads to nothing yet, and the link stays. It's where the link leads that has to be outside the archive. A file's other hard links keep the old contents. A layouts file that's outside the archive is replaced like any other.
 - A pipe, a device or a name such as /dev/stdout can't be replaced whole, so `--output` refuses it. It also refuses a file that the user may not write, or one in a folder that they may not write. A file that's replaced keeps its permissions.
 - If the options, the layouts file or the archive's folder are refused, that's reported in place of a fault in `--output`.
+- If the disk fails only once the file has been replaced, it counts as saved. The exit code is the usual one, and standard error warns that a power cut could undo the save.

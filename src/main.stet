@@ -209,9 +209,13 @@ fn main() -> u8 {
   }
 
   if options.output_file is some(file) {
-    output_file.save(file.path(), output) catch e {
+    saved = output_file.save(file.path(), output) catch e {
       if output_file.is_unusable(e.reason) { return refuse_output(file, "{e.reason}") }
       return io.report(exit_output_lost, "survey: writing the output failed: {e}")
+    }
+
+    if saved is :unsynced {
+      io.print_error("survey: {file} was saved, but the disk failed, so a power cut could undo it")
     }
   } else {
     print_by_line(output, options.terminator()) catch e {

@@ -2,7 +2,8 @@
 import file_details
 import sim
 import server/scenarios {
-  CommandResult, main_host, read_file, remove_file, run_command, start_command, write_file,
+  CommandResult, check_all_or_nothing, check_concurrent, main_host, read_file, remove_file,
+  run_command, start_command, write_file,
 }
 import ./samples { Stamps, draw_archive, file_of, rising }
 
@@ -1246,5 +1247,73 @@ test "a full disk is reported, and leaves no part of a list" with scenarios {
     }
 
     expect whole_disk() == before
+  })
+}
+
+test "whichever call to the disk fails, the file has that run's whole list or stays as it was"
+    with scenarios {
+  new_list = "archive/avon/a.csv\narchive/avon/c.csv\n"
+  before = each(none, some(copy old_list), some(copy new_list))
+  with_tool(() => {
+    write_small_archive()
+    var outcomes = Set<(Int, Text?)>(), warnings = Set<Text>()
+    for call in 0..90 {
+      if before is some(list) { write_file("keep.txt", list) } else { remove_file("keep.txt") }
+      main_host().edit_disk(disk => disk.failing_calls = [call])
+      result = run_command("{small_survey} --list keep --output keep.txt")
+      main_host().edit_disk(disk => disk.failing_calls = [])
+
+      after = read_file("keep.txt")
+      expect result.stderr.contains("writing the output failed") == (result.exit_code == 3)
+      expect whole_disk().0.size == 3 + Int(after is not none)
+      outcomes.add((result.exit_code, after))
+      if result.exit_code == 0 { warnings.add(result.stderr) }
+    }
+
+    // With exit code 1, the list leaves out the folder or the download that couldn't be read.
+    expect outcomes == Set.of([
+      (0, some(copy new_list)),
+      (1, ""),
+      (1, "archive/avon/b.csv\narchive/avon/c.csv\n"),
+      (1, new_list),
+      (1, "archive/avon/a.csv\n"),
+      (2, before),
+      (3, before),
+    ])
+    expect warnings.keys()
+      == ["", "survey: keep.txt was saved, but the disk failed, so a power cut could undo it\n"]
+  })
+}
+
+test "whichever call to the disk fails, a file in the archive is still refused" with scenarios {
+  with_tool(() => {
+    write_small_archive()
+    make_link("to-nothing", to: "archive/avon/new")
+    file = each("archive/avon/a.csv", "to-nothing")
+    for call in 0..60 {
+      main_host().edit_disk(disk => disk.failing_calls = [call])
+      _ = refusal_of("{small_survey} --output {file}")
+    }
+  })
+}
+
+test "a kill or a power cut leaves the old list or the new one" with scenarios {
+  with_tool(() => {
+    write_small_archive()
+    if each(false, true) { write_file("keep.txt", old_list) }
+
+    // A download that can't be read rightly changes the list. Such errors are tried above.
+    check_all_or_nothing("{small_survey} --list keep --output keep.txt", except: [:error])
+  })
+}
+
+test "two surveys that save the same file at once leave one whole output" with scenarios {
+  with_tool(() => {
+    write_small_archive()
+    write_file("out.txt", old_list)
+    check_concurrent(
+      "{small_survey} --output out.txt",
+      "{small_survey} --list keep --output out.txt",
+    )
   })
 }

@@ -37,9 +37,36 @@ fn folder_holding(path: Path) -> Inode {
   (folder.device, folder.inode)
 }
 
-// The file gets all of the output, or stays as it was. `io.save` wouldn't do, since it writes in
-// place to a name such as /dev/fd/3, which this refuses.
-pub fn save(path: Path, output: [u8]) { io.save_with(path, add => add(output)) }
+// `unsynced` means that the file has the output, but that a power cut could undo that.
+pub type Saved = durable | unsynced
+
+// The file gets all of the output, or this fails and it stays as it was. `io.save` wouldn't do,
+// since it writes in place to a name such as /dev/fd/3, which this refuses.
+pub fn save(path: Path, output: [u8]) -> Saved {
+  before = io.stat(path)
+  io.save_with(path, add => add(output)) catch e {
+    // The last step syncs the folder, so it can fail when the file has already been replaced.
+    is_done = is_replaced(path, before, output) catch _ { false }
+    if is_done { return :unsynced }
+
+    remove_draft(path)
+    fail e
+  }
+
+  :durable
+}
+
+fn is_replaced(path: Path, before: io.Stat?, output: [u8]) -> Bool {
+  now = io.stat(path) else return false
+  if before is some(was) and was.is_same_file(now) { return false }
+  io.read(path) == output
+}
+
+// A save that fails just after it has made its hidden draft leaves that behind, and the next save
+// of the file removes it. So this begins one, and gives it up.
+fn remove_draft(path: Path) {
+  io.save_with(path, _ => fail io.error(path, :canceled)) catch _ {}
+}
 
 // Whether a save failed because of the file that was named, and not because the writing did.
 pub table is_unusable(reason: system.FsError) -> Bool {
