@@ -33,6 +33,8 @@ test "$(grep -c '^Chain' out)" = "$gauges"
 test "$(grep -c '^  keep' out)" = $((gauges * 21))
 test "$(grep -c '^  redundant' out)" = $((gauges * 19))
 test "$(grep -cE '^(Breaks|Shelved|Copies|Kept)' out)" = 0
+"$PROGRAM" big --header-prefix '#' --output saved
+cmp out saved
 
 # What's kept holds every line, as other tools see it.
 "$PROGRAM" big --header-prefix '#' --list keep > paths
