@@ -158,7 +158,7 @@ fn main() -> u8 {
   // Nor does saving just the files that `--list keep` prints, if the survey reports success.
   claim every cli.read<Options>(_, _, _, _, _) returned options {
     every archive.read(_, _) returned found {
-      if result == 0 and options.list is some(:keep) {
+      if result == 0 and options.list is some(:keep) and options.output_file is none {
         every Options.layouts_from(_, _) returned layouts {
           io.printed() is some(out) and options.is_full_list(found, layouts, out)
         }
@@ -166,9 +166,41 @@ fn main() -> u8 {
     }
   }
 
-  // A survey that finishes has printed all of its output, and nothing else.
-  claim every Options.output(_, _, _) returned output {
-    result == exit_output_lost or io.printed() == output
+  // Both hold for a list that's saved.
+  claim before output_file.save(_, list) {
+    every cli.read<Options>(_, _, _, _, _) returned options {
+      every archive.read(_, _) returned found {
+        every Options.layouts_from(_, _) returned layouts {
+          (if options.list is some(:redundant) { options.is_safe_list(found, layouts, list) })
+            and if options.list is some(:keep) { options.is_full_list(found, layouts, list) }
+        }
+      }
+    }
+  }
+
+  // A survey that finishes has printed all of its output, and nothing else, unless it's to be
+  // saved.
+  claim every Options.output(options, _, _) returned output {
+    if options.output_file is none { result == exit_output_lost or io.printed() == output }
+  }
+
+  // In that case nothing is printed, and the exit code says whether it was saved.
+  claim every cli.read<Options>(_, _, _, _, _) returned options {
+    if options.output_file is not none {
+      io.printed() == [] and (result <= exit_partly_read) == (output_file.save returned _)
+    }
+  }
+
+  // Only the whole output is saved, and only in the file that was named, once that's been checked.
+  claim before output_file.save(path, contents) {
+    any cli.read<Options>(_, _, _, _, _) returned options {
+      options.output_file is some(file)
+        and path == file.path()
+        and Options.output(options) returned contents
+        and any archive.read(top, _) returned found {
+          output_file.check(path, top, found.folders) returned _
+        }
+    }
   }
 
   options = cli.read<Options>("survey") catch e { return cli.report(e) }
