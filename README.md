@@ -1,6 +1,6 @@
 # survey
 
-Finds which river gauge downloads are contained in others or continue them, and picks a small set that holds every reading. It goes by the files' contents, and not by their names or headers. It also reports breaks in a station's record, files shelved under the wrong station, and places where two copies agree and then diverge. It only reads.
+Finds which river gauge downloads are contained in others or continue them, and picks a small set that holds every reading. It goes by the files' contents, and not by their names or headers. It also reports breaks in a station's record, files shelved under the wrong station, and places where two copies agree and then diverge. It never changes the archive.
 
 ## Running it
 
@@ -52,12 +52,23 @@ That prints:
 | `--value-field N` | Says which field is the value, counting from 1. By default it's the one that isn't a date or a time. A reading with several of those, counting empty ones, has *no known value*. So set this if lines also have a station, a flag, a record number or a battery voltage, or their files will be kept as too flat to place. |
 | `--station-depth N` | Says how many folders make a station's name: 1 by default, 2 for COUNTRY/STATION, or 0 if the archive is one station. |
 | `--list keep`, `--list redundant` | Prints just those paths. With `-0`, each ends with a NUL byte. |
+| `--output FILE` | Saves the report or the list in FILE, in place of printing it, as shown below. |
 
     survey archive --header-prefix '#' --list redundant -0 | xargs -0 -r ls -l
 
-The exit code is 0 for a finished survey, whatever it found, and 1 if part of the archive couldn't be read. It's 2 if nothing was printed because of the options, the layouts file, the archive's folder or a path that needs `-0`, 3 if the output couldn't be written, and 141 if its reader went away.
+The exit code is 0 for a finished survey, whatever it found, and 1 if part of the archive couldn't be read. It's 2 if nothing was printed or saved because of the options, the layouts file, the archive's folder, the output file or a path that needs `-0`, 3 if the output couldn't be written, and 141 if its reader went away.
 
 The archive is held in memory, and needs about three times its size, or more if its lines are very short. On four cores, 8,000 files with 40 million readings (660 MB, already cached) took 2 seconds and 2 GB. Every two downloads that overlap are compared, so 1,000 files of 8,000 readings that all overlap took 5 to 10 seconds, and twice as many of twice the size took ten times as long. The findings describe the files as they were read, so don't act on them if the archive has changed since. NOTES.md has the finer rules.
+
+## Saving the output
+
+    survey archive --header-prefix '#' --list redundant -0 --output gone.txt
+
+FILE gets exactly what would have been printed, and one that's already there is replaced without asking. Standard error and the exit code are the usual ones, so it's also written if part of the archive couldn't be read. With exit code 2 or 3, it stays as it was, or isn't created. Even if the survey is killed or the disk fills, FILE never has just a part of the output.
+
+FILE is refused if it's a folder, a pipe or a device, if its folder doesn't exist, or if you may not write it or its folder. It's also refused if it's inside the archive, so from there, write `survey . --output ../report.txt`.
+
+The output first goes to a hidden draft beside FILE, so the disk needs room for both. A survey that's killed, or a disk that keeps failing, can leave that draft behind. The next save of FILE removes it.
 
 ## Several makes of logger
 
@@ -152,7 +163,7 @@ Proved:
 - Every overlap that's found is the same readings in both downloads, byte for byte. It's long, and isn't one repeated value, as each of the two is read. Where no value field is named, that holds whichever field is really the value, so long as it isn't taken for a date or a time. Dividing a line into fields and telling dates and times are only tested.
 - Two downloads that share a long stretch are always in one chain, whatever their layouts. Only overlaps hold a chain together, and no download is in two.
 - Each `--list` has exactly the paths of the downloads with its verdict. It's refused if a path would be taken for two, and only then.
-- The program writes no file, apart from its standard output and error.
+- Without `--output`, the program writes no file, apart from its standard output and error. With it, nothing goes to standard output, and the only thing that's handed over to be saved is the whole output, for FILE, once that has passed the check for being in the archive. The exit code is 0 or 1 just when the save reports success. That check and the save itself are only tested.
 
 Checked on every run, before any finding is printed. The check is proved, and the program would crash if it failed:
 - All the readings of a redundant download appear, in order, in downloads that are kept.
@@ -164,10 +175,13 @@ Proved to follow from that check:
 - Every path that `--list redundant` prints is that of a file that was read, and every reading of every file that was read is in a file that isn't on that list. This goes from the bytes that were read to the bytes that are printed. It takes for granted that different files have different paths. It holds too for the whole paths that were printed before the output failed.
 - Every reading of every file that was read is in a file that `--list keep` prints, if the exit code is 0. Files that weren't surveyed, such as hidden ones, are on neither list.
 - A file in UTF-16 is never on `--list redundant`, and is on `--list keep`, on the same terms.
+- What's said here of the two lists holds too for a list that's handed over to be saved by `--output`. If part of the archive couldn't be read, it covers just the files that were.
 
 Only tested:
 - Reading the archive: that each file is read whole and once, and that one that isn't surveyed is named and never relied on. That's tried with each call to the disk failing in turn.
-- That a pipe gets only whole paths, of up to 4 KB, if the survey is killed. A file on a full disk can still end with part of a path, so check the exit code before you act on a saved list.
+- That a pipe gets only whole paths, of up to 4 KB, if the survey is killed. Output that's redirected to a file on a full disk can still end with part of a path, so save a list by `--output`.
+- That `--output` leaves FILE whole or as it was. That's tried with a kill, a power cut and a failure at each call to the disk, with a full disk, and with two surveys at once.
+- That a FILE in the archive is refused, whichever links lead there. A bind mount is only imitated, and one of a single file, or of a hidden folder in the archive, isn't noticed.
 - Reading the options and the layouts file, and telling that file from a download. Spelling a file's path, and wording the report, with its counts of layouts and of unknown values.
 - How a line is divided into fields, which of them are dates or times, and that the value is then the right one. All that's said above about long stretches rests on that.
 - That the check passes, and that anything is found redundant at all.
