@@ -155,34 +155,38 @@ And in the report:
 
 ## What's proved, and what isn't
 
-A stretch is *long* if it counts for `--min-overlap` readings or more. One that two downloads share has to be long as each of them is read. The proofs are about a run that finishes, and take Stet's own libraries as given.
+A stretch is *long* if it counts for `--min-overlap` readings or more. One that two downloads share has to be long as each of them is read.
+
+The proofs are about a run that finishes, and take Stet's own libraries as given. They cover the files that were read, and the lines that were taken for readings. So they don't protect a measurement that's taken for a header or a footer, or a dry gauge whose clock or counter is taken for its value. Limits, above, says when those happen. The two lists are covered, but the report is only tested.
 
 Proved:
-- A file is read by the first layout whose markers are all in its first 50 lines, or else by the command line's. Its name plays no part, and adding a layout that doesn't match it changes nothing about how it's read.
-- A file's readings are exactly its lines between the header and the footer, apart from blank lines, in order. A file in UTF-16 has none. Only blank lines and those that its own layout declares are in the header or the footer, and the count never ignores a line that looks like the first reading.
-- Every overlap that's found is the same readings in both downloads, byte for byte. It's long, and isn't one repeated value, as each of the two is read. Where no value field is named, that holds whichever field is really the value, so long as it isn't taken for a date or a time. Dividing a line into fields and telling dates and times are only tested.
+- A file is read by the first layout whose markers are all in its first 50 lines, or else by the command line's. Its name plays no part, and nor does a layout that doesn't match it.
+- A file's readings are exactly its lines between the header and the footer, apart from blank lines, in order. A file that's marked as UTF-16 has none.
+- Only blank lines, and those that a file's own layout declares, are in its header or footer. `--header-lines` never ignores a line that looks like the first reading.
+- Every overlap that's found is the same readings in both downloads, byte for byte. It's long, and isn't one repeated value. With no value field named, that's so whichever field is really the value, unless that field is taken for a date or a time.
 - Two downloads that share a long stretch are always in one chain, whatever their layouts. Only overlaps hold a chain together, and no download is in two.
-- Each `--list` has exactly the paths of the downloads with its verdict. It's refused if a path would be taken for two, and only then.
-- Without `--output`, the program writes no file, apart from its standard output and error. With it, nothing goes to standard output, and the only thing that's handed over to be saved is the whole output, for FILE, once that has passed the check for being in the archive. The exit code is 0 or 1 just when the save reports success. That check and the save itself are only tested.
+- Each `--list` has exactly the paths of the downloads with its verdict, one to a line, or with a NUL after each under `-0`. Without `-0`, a list is refused if a path has a line break in it. Spaces are let through, and plain `xargs` splits a path at them, so use `-0` and `xargs -0`.
+- Without `--output`, the program writes no file, apart from its standard output and error.
+- With `--output`, nothing goes to standard output. The program tries to save only the whole output, only in FILE, and only after checking that FILE is outside the archive. The exit code is 0 or 1 just when the save reports success. That check and the save itself are only tested.
 
 Checked on every run, before any finding is printed. The check is proved, and the program would crash if it failed:
 - All the readings of a redundant download appear, in order, in downloads that are kept.
-- Each of those agrees with it wherever both have a reading, as they're lined up, and shares a long stretch with the next.
-- Where one of those holds part of its overlap with another download, and that part is long as it's read, the part is long as the holder and the other are read too.
+- Each of those, once lined up with it, agrees with it wherever both have a reading, and shares a long stretch with the next.
+- Where a kept download takes its place in a long part of an overlap, that part is long by the layouts of the two downloads that now share it.
 
-Proved to follow from that check:
+Proved to follow from that check, whether a list is printed or handed over to be saved:
 - Removing the redundant files breaks no chain, whatever their layouts.
-- Every path that `--list redundant` prints is that of a file that was read, and every reading of every file that was read is in a file that isn't on that list. This goes from the bytes that were read to the bytes that are printed. It takes for granted that different files have different paths. It holds too for the whole paths that were printed before the output failed.
-- Every reading of every file that was read is in a file that `--list keep` prints, if the exit code is 0. Files that weren't surveyed, such as hidden ones, are on neither list.
-- A file in UTF-16 is never on `--list redundant`, and is on `--list keep`, on the same terms.
-- What's said here of the two lists holds too for a list that's handed over to be saved by `--output`. If part of the archive couldn't be read, it covers just the files that were.
+- Removing the files that `--list redundant` names loses no reading, and it names only files that were read. If the printing fails partway, that holds for the whole paths that were printed. It takes for granted that different files have different paths.
+- The files that `--list keep` names hold every reading, if the exit code is 0. Files that weren't surveyed, such as hidden ones and those behind a symbolic link, are on neither list.
+- On the same terms, a file that's marked as UTF-16 is always on `--list keep`, and never on `--list redundant`.
 
 Only tested:
 - Reading the archive: that each file is read whole and once, and that one that isn't surveyed is named and never relied on. That's tried with each call to the disk failing in turn.
 - That a pipe gets only whole paths, of up to 4 KB, if the survey is killed. Output that's redirected to a file on a full disk can still end with part of a path, so save a list by `--output`.
 - That `--output` leaves FILE whole or as it was. That's tried with a kill, a power cut and a failure at each call to the disk, with a full disk, and with two surveys at once.
 - That a FILE in the archive is refused, whichever links lead there. A bind mount is only imitated, and one of a single file, or of a hidden folder in the archive, isn't noticed.
-- Reading the options and the layouts file, and telling that file from a download. Spelling a file's path, and wording the report, with its counts of layouts and of unknown values.
+- Reading the options and the layouts file, passing them on to the survey, and telling that file from a download.
+- Spelling a file's path, and all of the report: that it shows the chains and verdicts that were found, and its counts.
 - How a line is divided into fields, which of them are dates or times, and that the value is then the right one. All that's said above about long stretches rests on that.
 - That the check passes, and that anything is found redundant at all.
 - That no smaller set would do, where all copies agree, lines don't repeat and layouts pick the same values. That's compared with trying every set.
