@@ -369,6 +369,51 @@ test "no change is counted beside a reading with no known value, or across it" w
   })
 }
 
+test "two dry gauges aren't joined if each day's date has a line of its own" with scenarios {
+  with_tool(() => {
+    days = [1, 2, 3].map(day => "2026-01-0{day}\n00:00,0.000\n12:00,0.000\n").join("")
+    for station in ["avon", "wye"] { write_file("in/{station}/a.csv", days) }
+
+    expect run_command("in --min-overlap 3 --separator comma --value-field 2") == CommandResult {
+      stdout: """
+        2 downloads with 18 readings, in 0 chains
+        2 to keep, 0 redundant
+
+        Kept, but too short or too flat to place (see --min-overlap, --value-field)
+          avon/a.csv: 9 readings, 0 changes of value, 3 with no known value
+          wye/a.csv: 9 readings, 0 changes of value, 3 with no known value
+
+        """,
+    }
+  })
+}
+
+test "nor by a level that's left blank, though a gauge that varies is still joined" with scenarios {
+  with_tool(() => {
+    dry = "2026-01-01\n00:00,0.000\n06:00,\n12:00,0.000\n18:00,0.000\n2026-01-02\n00:00,0.000\n"
+    for station in ["avon", "wye"] { write_file("in/{station}/a.csv", dry) }
+
+    wet = "2026-01-01\n00:00,0.51\n12:00,0.52\n2026-01-02\n00:00,0.53\n12:00,0.54\n"
+    write_file("in/dee/a.csv", "{wet}2026-01-03\n00:00,0.55\n")
+    write_file("in/dee/b.csv", wet)
+    expect run_command("in --min-overlap 3") == CommandResult {
+      stdout: """
+        4 downloads with 28 readings, in 1 chain
+        3 to keep, 1 redundant
+
+        Chain 1: dee
+          keep       dee/a.csv: 8 readings
+          redundant  dee/b.csv: 6 readings, contained in dee/a.csv
+
+        Kept, but too short or too flat to place (see --min-overlap, --value-field)
+          avon/a.csv: 7 readings, 0 changes of value, 3 with no known value
+          wye/a.csv: 7 readings, 0 changes of value, 3 with no known value
+
+        """,
+    }
+  })
+}
+
 test "a large count of readings with no known value has commas, like the others" with scenarios {
   with_tool(() => {
     write_file("in/avon/a", "avon,1\n".repeat(1000))
