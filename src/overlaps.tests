@@ -1,4 +1,6 @@
 import random
+import ./download { Layout }
+import ./values { Separator }
 import ./samples {
   Level, Reading, Row, Sensed, Sensor, Stamps, around, draw_levels, draw_rows, draw_sensed_archive,
   file_of, parsed, parsed_by_sensor, rising, run_count, sensed, share_enough, stamped,
@@ -76,6 +78,38 @@ test "nor are they whatever other columns each line has" (
   }
 
   expect shared_by(dry, dry, 2).is_empty()
+}
+
+// The ways in which a line can have no value.
+type Lack = blank | spaces | no_field | date_alone | date_and_time
+
+// A gauge's lines, each with its level or without one.
+fn lacking(lines: [(Level, Lack?)], separator: Str) -> List<Reading> {
+  List.filled_by(lines.size, n => {
+    (level, lack) = lines[n]
+    line = match lack else return Reading { line: "{n}:15{separator}{level}", level } {
+      :blank => "{n}:15{separator}"
+      :spaces => "{n}:15{separator}  "
+      :no_field => "{n}:15"
+      :date_alone => "2026-01-31"
+      :date_and_time => "2026-01-31T{n}:15"
+    }
+
+    Reading { line, level: none }
+  })
+}
+
+test "only neighboring lines that both have a value help to join two downloads" (
+  lines: List<(Level, Lack?)>,
+  separator: Separator,
+  min_overlap: SmallMinimum,
+) {
+  readings = lacking(lines, "{Char(separator.byte)}")
+  contents = file_of(readings)
+  format = Format { separator: each(none, some(separator)), value_field: each(none, some(2)) }
+  downloads = List.filled_by(2, _ => Download.parse("file", contents, Layout { format }))
+  expect downloads[0].unknown_count == lines.count(line => line.1 is not none)
+  expect find_overlaps(downloads, min_overlap)[0].is_empty() == (run_count(readings) < min_overlap)
 }
 
 // Checks what's found for two downloads against the slow model.

@@ -18,6 +18,9 @@ pub data Format { separator: Separator? = none, value_field: Field? = none }
 // there's no such field. If there are several, the value isn't known, since any of them could be a
 // counter that makes a dry gauge look varied.
 pub fn value_of(reading: [u8], format: Format) -> [u8]? {
+  // Nothing would differ from every level, so a dry gauge would seem to vary.
+  claim if result is some(value) { not value.is_empty() }
+
   fields = fields_of(reading, format.separator)
   if format.value_field is some(number) { return (fields.get(number - 1) else []).trim() }
 
