@@ -2,11 +2,12 @@
 
 ## Open questions about the spec
 - Should `--output` be able to save inside the archive? Its ticket replaces any FILE, but rule 6 says that the archive never changes, and a saved report would be read as a download next time. So such a FILE is refused, as in `survey . --output report.txt`.
+- Should a date be taken for the value if it's in the field that `--value-field` names? It is, because a real value such as `-99999999` can look like one, and the ticket changes only values that were empty. So if the level comes first and each day's date has a line of its own, `--value-field 1` can still join two dry gauges, against rule 3. With no `--value-field`, they aren't joined.
 
 ## Rules that must always hold
 1. A file is called redundant only when all its readings appear, in order, in files being kept.
 2. Every overlap is confirmed byte for byte.
-3. A stretch of one repeated value is never enough to join two downloads. Two gauges that each show one repeated value are never joined because the survey picked among several fields, or when the options rightly name the separator and the value.
+3. A stretch of one repeated value is never enough to join two downloads. Two gauges that each show one repeated value are never joined because the survey picked among several fields, or when the options rightly name the separator and the value. A line with no value never helps to join two downloads.
 4. Two downloads that share a long stretch are always put in the same chain, whatever they're called and whatever their layouts. A shared stretch is long only if it's long as each of the two is read.
 5. Removing the redundant files loses no reading and breaks no chain, whatever their layouts, and never leaves damaged copies in place of a good one.
 6. The survey never changes the archive.
@@ -23,7 +24,6 @@
 - Line endings (LF or CR LF), blank lines and a leading byte order mark aren't part of any reading. All other bytes are, so `1.20` and `1.2` differ. CR alone ends no line.
 - Without `--separator`, fields are separated by tabs if the line has any, or else by semicolons, or else by commas, or else by spaces. With it or without, spaces in a row are one separator, and a separator inside double quotes doesn't count, unless the whole line is quoted.
 - A field is a date or a time if it has a colon, a digit and then `-` or `/`, two dots, or eight digits before any dot. So is AM or PM by itself, and any field with two numbers in it, such as 8h15 or 31 Jan 2026. Decimals, thousands, an exponent and a unit such as m3 don't make a second number.
-- A reading's value is empty if all of its fields are dates or times, or if it lacks the field that `--value-field` names. That counts as a known value.
 - A download that's empty, or too short or too flat to make an overlap, is kept and is in no chain, even if it has an exact copy.
 - Several kept files may hold a redundant one between them, but each has to agree with it wherever they overlap, and to overlap the next by enough to be joined.
 - Where layouts pick different values, a download is kept if part of an overlap is long as it's read, but wouldn't be as the file that takes over that part is read, or as the other download is. Other holders aren't then tried.

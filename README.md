@@ -49,7 +49,7 @@ That prints:
 | `--layouts FILE` | Reads each make of logger in its own way, as shown below. |
 | `--min-overlap N` | Joins two downloads only if they share N readings in a row, 32 by default. A stretch counts for one more than its changes of value, and a change is between two neighboring readings whose values are known and differ. |
 | `--separator NAME` | Divides every reading at `tab`, `semicolon`, `comma` or `space` alone. By default each line is divided at the first of those four that it has, so set this if lines have spaces and a decimal comma. |
-| `--value-field N` | Says which field is the value, counting from 1. By default it's the one that isn't a date or a time. A reading with several of those, counting empty ones, has *no known value*. So set this if lines also have a station, a flag, a record number or a battery voltage, or their files will be kept as too flat to place. |
+| `--value-field N` | Says which field is the value, counting from 1. By default it's the one that isn't a date or a time. A reading has *no known value* if that field is blank or missing, or if it has several that could be the value, counting empty ones. So set this if lines also have a station, a flag, a record number or a battery voltage, or their files will be kept as too flat to place. |
 | `--station-depth N` | Says how many folders make a station's name: 1 by default, 2 for COUNTRY/STATION, or 0 if the archive is one station. |
 | `--list keep`, `--list redundant` | Prints just those paths. With `-0`, each ends with a NUL byte. |
 | `--output FILE` | Saves the report or the list in FILE, in place of printing it, as shown below. |
@@ -132,7 +132,10 @@ Each different choice of separator and value field takes another pass over the a
 No rule can tell every line's meaning. These can still join two dry gauges, and then one may be called redundant:
 - A line's only plain field is taken for its value, even if it's a bare time, as in `2026-01-31,0815`. So is a record number beside a value that looks like a date or a time, such as `-99999999` or `0A3F`. Give `--value-field`.
 - A line that's divided in the wrong place gives the wrong value. Without `--separator space`, that of `2026-01-31T08:15 0,00 134` is `00 134`. Naming a separator that a line doesn't have makes it one field. If a whole line is quoted, quotes inside it hide no separator.
-- An empty value is a known one, so a level that's missing from some lines counts as changing. Where spaces divide a line, a missing field moves the later ones up, so `--value-field` can land on a record number.
+- A mark such as `NaN`, `-` or `""` is a value, so a level that it replaces in some lines counts as changing. So does a date or a time in the field that `--value-field` names, as with `--value-field 1` where each day's date has a line of its own.
+- Where spaces divide a line, a missing field moves the later ones up, so `--value-field` can land on a record number.
+
+No change is counted beside a reading with no known value, or across it. So a gauge whose level is missing from every other line is kept as too flat to place.
 
 `--header-lines` can still be too large for a file:
 - A counted reading is ignored if neither it nor an earlier line looks like the first one after the header. That can happen with a minus sign, a `NaN` or an extra field. The file may then be called redundant without it, so use prefixes if headers differ in length.
@@ -164,6 +167,7 @@ Proved:
 - A file's readings are exactly its lines between the header and the footer, apart from blank lines, in order. A file that's marked as UTF-16 has none.
 - Only blank lines, and those that a file's own layout declares, are in its header or footer. `--header-lines` never ignores a line that looks like the first reading.
 - Every overlap that's found is the same readings in both downloads, byte for byte. It's long, and isn't one repeated value. With no value field named, that's so whichever field is really the value, unless that field is taken for a date or a time.
+- A value is never empty, and only two neighboring readings that both have one make a change. So a line with no known value adds nothing to what a stretch counts for.
 - Two downloads that share a long stretch are always in one chain, whatever their layouts. Only overlaps hold a chain together, and no download is in two.
 - Each `--list` has exactly the paths of the downloads with its verdict, one to a line, or with a NUL after each under `-0`. Without `-0`, a list is refused if a path has a line break in it. Spaces are let through, and plain `xargs` splits a path at them, so use `-0` and `xargs -0`.
 - Without `--output`, the program writes no file, apart from its standard output and error.

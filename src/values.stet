@@ -14,18 +14,23 @@ pub table Separator | byte: u8 {
 // What the user has said about the fields of every reading.
 pub data Format { separator: Separator? = none, value_field: Field? = none }
 
-// Returns the chosen field, or else the one that isn't a date or a time. The result is empty if
-// there's no such field. If there are several, the value isn't known, since any of them could be a
+// Returns the chosen field, or else the one that isn't a date or a time. The value isn't known if
+// that field is blank or missing. Nor is it if there are several, since any of them could be a
 // counter that makes a dry gauge look varied.
 pub fn value_of(reading: [u8], format: Format) -> [u8]? {
-  // Nothing would differ from every level, so a dry gauge would seem to vary.
+  // An empty value would differ from every level, so a dry gauge would seem to vary.
   claim if result is some(value) { not value.is_empty() }
 
   fields = fields_of(reading, format.separator)
-  if format.value_field is some(number) { return (fields.get(number - 1) else []).trim() }
+  if format.value_field is some(number) { return value_in(try fields.get(number - 1)) }
 
-  at = fields.find_where(each => not is_date_or_time(each)) else return some([])
-  if fields[at + 1..].all(each => is_date_or_time(each)) { fields[at].trim() } else { none }
+  at = try fields.find_where(each => not is_date_or_time(each))
+  if fields[at + 1..].all(each => is_date_or_time(each)) { value_in(fields[at]) } else { none }
+}
+
+fn value_in(field: [u8]) -> [u8]? {
+  value = field.trim()
+  if value.is_empty() { none } else { value }
 }
 
 // Whether nobody has said which field is the value, and the two readings have the same thing in

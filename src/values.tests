@@ -14,8 +14,8 @@ test "the value is the one field that isn't a date or a time" {
 }
 
 test "a clock is never taken for a missing value" {
-  expect value("2026-01-31 08:15") == ""
-  expect value("08:15,") == ""
+  expect value("2026-01-31 08:15") is none
+  expect value("08:15,") is none
   expect value("08:15,NaN") == "NaN"
 }
 
@@ -34,7 +34,13 @@ test "the value isn't known if several fields could be it, even empty or equal o
 
 test "the user can choose the field" {
   expect value("2026-01-31 08:15,1.25,good", 2) == "1.25"
-  expect value("2026-01-31 08:15,1.25,good", 4) == ""
+  expect value("2026-01-31 08:15,1.25,good", 4) is none
+}
+
+test "a mark is a value, and so is whatever the chosen field holds" {
+  mark = each("NaN", "-", "\"\"")
+  expect value("08:15,{mark}", each(none, some(2))) == mark
+  expect value("08:15,-99999999", 2) == "-99999999"
 }
 
 // The ways in which loggers write the same reading.
@@ -57,9 +63,10 @@ fn lines_at(day: Int, hour: Int, level: Str) -> List<Text> {
 
 test "the value is the same at any time, even if it's missing" {
   level = each("0.00", "-1.5", "NaN", "", "1234.5678", "2026", "E9999")
+  expected: Text? = if level == "" { none } else { level }
   for day in 1..=31 {
     for hour in 0..24 {
-      for line in lines_at(day, hour, level) { expect value(line) == level }
+      for line in lines_at(day, hour, level) { expect value(line) == expected }
     }
   }
 }
@@ -160,7 +167,7 @@ test "a named separator is the only one, whether or not the field is chosen" {
   expect value_at(:space, "2026-01-31T08:15 0,25 34") is none
   expect value_at(:space, "a\tb;c 0,25", 2) == "0,25"
   expect value_at(:comma, "08:15;a\tb, 0.25") == "0.25"
-  expect value_at(:semicolon, "08:15,0.25 ok", 2) == ""
+  expect value_at(:semicolon, "08:15,0.25 ok", 2) is none
   expect value_at(:tab, "1 234,5") == "1 234,5"
 }
 
@@ -173,7 +180,7 @@ test "spaces in a row are one separator, and others in a row have empty fields b
 
 test "quotes hide a named separator, unless they're around the whole line" {
   expect value_at(:comma, "\"Jan 31, 2026\",0.25", 2) == "0.25"
-  expect value_at(:comma, "08:15 \"0,25\"", 2) == ""
+  expect value_at(:comma, "08:15 \"0,25\"", 2) is none
   expect value_at(:space, "\"08:15  0,25 34\"", 2) == "0,25"
   expect value_at(:comma, "12\",0.25,3\"", 2) == "0.25"
 }
