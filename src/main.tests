@@ -772,6 +772,76 @@ test "files in UTF-16 are named in their own section, and change no other findin
   })
 }
 
+test "a backup of the downloads makes none of them redundant, and hides no break" with scenarios {
+  with_tool(() => {
+    files: List<(Text, Text)> = [
+      ("avon/a.csv", "# Avon\n" + low_levels(0, 3)),
+      ("avon/b.csv", "# Avon\n" + from_eight(0, 3, n => ",0.{61 + n}").replace("01-31", "03-01")),
+      ("wye/a.csv", "# Wye\n" + from_eight(0, 3, n => ",1.{11 + n}")),
+    ]
+    for (name, contents) in files { write_file("in/{name}", contents) }
+
+    nuls = "\u{0}".repeat(8)
+    write_file("in/backup.tar", files.map(file => "{file.0}{nuls}{file.1}").join("") + nuls)
+    expect run_command("in --min-overlap 3 --header-prefix '#'") == CommandResult {
+      stdout: """
+        4 downloads with 9 readings, in 3 chains
+        4 to keep, 0 redundant
+
+        Chain 1: avon
+          keep       avon/a.csv: 3 readings
+
+        Chain 2: avon
+          keep       avon/b.csv: 3 readings
+
+        Chain 3: wye
+          keep       wye/a.csv: 3 readings
+
+        Breaks
+          avon: nothing joins chain 1 to chain 2
+            ends    avon/a.csv:4: 2026-01-31 08:30,0.53
+            begins  avon/b.csv:2: 2026-03-01 08:00,0.61
+
+        Kept, but not text, so not read
+          backup.tar
+
+        """,
+    }
+  })
+}
+
+test "a NUL counts only among the first 512 bytes, and then the file has no layout" with scenarios {
+  with_tool(() => {
+    header = "# Logger X\n".pad_end(511, '#')
+    write_file("layouts.txt", "[x]\nmarker Logger X\nheader-prefix #\n")
+    write_file("in/avon/a.csv", "{header}\u{0}\n{low_levels(0, 5)}")
+    write_file("in/avon/b.csv", "{header}#\u{0}\n{low_levels(0, 4)}")
+    write_file("in/avon/c.csv", low_levels(1, 4))
+    write_file("in/avon/.old.csv", "0.51\n")
+    expect run_command("in --min-overlap 3 --layouts layouts.txt") == CommandResult {
+      stdout: """
+        3 downloads with 7 readings, in 1 chain
+        2 to keep, 1 redundant
+
+        Layouts
+          x: 1 download, first avon/b.csv
+          no layout: 2 downloads, first avon/a.csv
+
+        Chain 1: avon
+          keep       avon/b.csv: 4 readings
+          redundant  avon/c.csv: 3 readings, contained in avon/b.csv
+
+        Kept, but not text, so not read
+          avon/a.csv
+
+        Not surveyed
+          avon/.old.csv: hidden
+
+        """,
+    }
+  })
+}
+
 test "a download that looks flat is listed, until the right field is chosen" with scenarios {
   with_tool(() => {
     write_file("in/avon/a", "08:00,1.1,ok\n08:15,1.2,ok\n08:30,1.3,ok\n")
