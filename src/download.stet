@@ -67,7 +67,13 @@ pub data Place { id: Size, at: Size }
 const byte_order_mark = "\u{feff}"
 
 // Whether the file begins with UTF-16's byte order mark, in either order.
-pub spec fn is_in_utf16(contents: [u8]) -> Bool { contents is [0xff, 0xfe, ..] | [0xfe, 0xff, ..] }
+spec fn is_in_utf16(contents: [u8]) -> Bool { contents is [0xff, 0xfe, ..] | [0xfe, 0xff, ..] }
+
+// Whether the file is text that can be read: it isn't in UTF-16, and has no NUL among its first 512
+// bytes.
+pub spec fn is_text(contents: [u8]) -> Bool {
+  not is_in_utf16(contents) and every at, byte in contents { at >= 512 or byte != 0 }
+}
 
 // A file in UTF-16 isn't read, so it has none.
 pub spec fn lines_in(contents: [u8]) -> List<List<u8>> {
@@ -150,7 +156,7 @@ spec fn header_size(lines: [List<u8>], layout: Layout) -> Int {
 pub spec fn readings_in(contents: [u8], layout: Layout) -> List<List<u8>> {
   opaque
 
-  claim if is_in_utf16(contents) { result.size == 0 }
+  claim if not is_text(contents) { result.size == 0 }
 
   lines = lines_in(contents)[..footer_start(lines_in(contents), layout)]
   lines[header_size(lines, layout)..].filter(line => not is_blank(line))

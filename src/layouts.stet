@@ -1,7 +1,7 @@
 // Chooses how to read each download, from its contents alone.
 import parallel
 import ./archive { File }
-import ./download { Download, Layout, is_in_utf16, lines_in, lines_of, readings_in }
+import ./download { Download, Layout, is_text, lines_in, lines_of, readings_in }
 
 // A layout with no marker would match every file, even one in UTF-16.
 pub type Markers = List<List<u8>> where it.size > 0
@@ -35,7 +35,7 @@ spec fn Layouts.layout_for(self, contents: [u8]) -> Layout {
 pub spec fn Layouts.readings_of(self, contents: [u8]) -> List<List<u8>> {
   opaque
 
-  claim if is_in_utf16(contents) { result.size == 0 }
+  claim if not is_text(contents) { result.size == 0 }
 
   readings_in(contents, @layout_for(contents))
 }
@@ -61,7 +61,7 @@ pub fn Layouts.read_all(self, files: [File]) -> (List<Download>, List<Size?>) {
 // The index of the layout that reads this file, or none if it's the command line's.
 fn Layouts.choose(self, contents: [u8]) -> Size? {
   claim result == @named.find_where(each => each.matches(contents))
-  claim if is_in_utf16(contents) { result is none }
+  claim if not is_text(contents) { result is none }
 
   if @named.is_empty() { return none }
 

@@ -772,6 +772,37 @@ test "files in UTF-16 are named in their own section, and change no other findin
   })
 }
 
+type EarlyByte = Int where 0 <= it < 512
+
+test "so are files with a NUL near the start, whichever downloads they have in them" (
+  seed: u64,
+  stamps: Stamps,
+  nuls: [EarlyByte?; 9],
+) with scenarios {
+  files = draw_archive(seed, stamps, 4).map(file_of)
+  with_tool(() => {
+    write_file("in/.hidden", "")
+    write_file("in/wye/marked", utf16("1\n", :little))
+    for id, contents in files { write_file("in/avon/{id}", contents) }
+
+    without = run_command("in --min-overlap 4").stdout
+    redundant = run_command("in --min-overlap 4 --list redundant")
+    var section = ""
+    for id, nul in nuls {
+      name = "#".repeat(nul else continue)
+      write_file("in/avon/{id}.tar", "{name}\u{0}\n{files[id..].join("")}")
+      section.add("  avon/{id}.tar\n")
+    }
+
+    if section != "" { section = "\nKept, but not text, so not read\n{section}" }
+
+    expected = without.replace("\nNot surveyed\n", "{section}\nNot surveyed\n")
+    result = run_command("in --min-overlap 4")
+    expect result.exit_code == 0 and result.stdout.lines()[2..] == expected.lines()[2..]
+    expect run_command("in --min-overlap 4 --list redundant") == redundant
+  })
+}
+
 test "a backup of the downloads makes none of them redundant, and hides no break" with scenarios {
   with_tool(() => {
     files: List<(Text, Text)> = [

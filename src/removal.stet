@@ -1,27 +1,27 @@
 // Says when a list of paths is safe to remove, or enough to keep, from the files alone. Only claims
 // use this.
 import ./archive { File }
-import ./download { is_in_utf16 }
+import ./download { is_text }
 import ./layouts { Layouts }
 import ./listing { path_of }
 import ./survey { Survey }
 import ./verdicts { keeps_the_empty, loses_no_reading }
 
-// Each path is that of a file that was read, and every reading of every file is in a file that
-// isn't on the list. Nor is any file in UTF-16 on it. The last two parts take for granted that
+// Each path is that of a file that was read, and every reading of every file is in a text file
+// that isn't on the list. Only text files are on it. The last two parts take for granted that
 // different files have different paths.
 pub spec fn is_safe(paths: [List<u8>], files: [File], layouts: Layouts, archive: Str) -> Bool {
   are_known = every path in paths {
     any file in files { path == path_of(archive, file.name) }
   }
 
-  spares_utf16 = every file in files {
-    if is_in_utf16(file.contents) { not paths.has(path_of(archive, file.name)) }
+  spares_unread = every file in files {
+    if not is_text(file.contents) { not paths.has(path_of(archive, file.name)) }
   }
 
   are_known
     and if have_own_paths(files, archive) {
-      spares_utf16 and every file in files {
+      spares_unread and every file in files {
         every reading in layouts.readings_of(file.contents) {
           remains(reading, paths, files, layouts, archive)
         }
@@ -39,17 +39,20 @@ spec fn remains(
   opaque
 
   any file in files {
-    not paths.has(path_of(archive, file.name)) and layouts.readings_of(file.contents).has(reading)
+    is_text(file.contents)
+      and not paths.has(path_of(archive, file.name))
+      and layouts.readings_of(file.contents).has(reading)
   }
 }
 
-// Every reading of every file is in a file that's on the list, and so is every file in UTF-16.
+// Every reading of every file is in a text file that's on the list, and every file that isn't text
+// is on it too.
 pub spec fn is_enough(paths: [List<u8>], files: [File], layouts: Layouts, archive: Str) -> Bool {
-  has_utf16 = every file in files {
-    if is_in_utf16(file.contents) { paths.has(path_of(archive, file.name)) }
+  has_unread = every file in files {
+    if not is_text(file.contents) { paths.has(path_of(archive, file.name)) }
   }
 
-  has_utf16 and every file in files {
+  has_unread and every file in files {
     every reading in layouts.readings_of(file.contents) {
       is_listed(reading, paths, files, layouts, archive)
     }
@@ -66,7 +69,9 @@ spec fn is_listed(
   opaque
 
   any file in files {
-    paths.has(path_of(archive, file.name)) and layouts.readings_of(file.contents).has(reading)
+    is_text(file.contents)
+      and paths.has(path_of(archive, file.name))
+      and layouts.readings_of(file.contents).has(reading)
   }
 }
 
