@@ -3,6 +3,7 @@
 ## Open questions about the spec
 - Should `--output` be able to save inside the archive? Its ticket replaces any FILE, but rule 6 says that the archive never changes, and a saved report would be read as a download next time. So such a FILE is refused, as in `survey . --output report.txt`.
 - Should a date be taken for the value if it's in the field that `--value-field` names? It is, because a real value such as `-99999999` can look like one, and the ticket changes only values that were empty. So if the level comes first and each day's date has a line of its own, `--value-field 1` can still join two dry gauges, against rule 3. With no `--value-field`, they aren't joined.
+- Does the rule about a NUL cover the layouts file? It's taken to be about downloads alone. So a NUL in a layouts file is an ordinary byte, though one that's marked as UTF-16 is refused.
 
 ## Rules that must always hold
 1. A file is called redundant only when all its readings appear, in order, in files being kept.
@@ -11,7 +12,7 @@
 4. Two downloads that share a long stretch are always put in the same chain, whatever they're called and whatever their layouts. A shared stretch is long only if it's long as each of the two is read.
 5. Removing the redundant files loses no reading and breaks no chain, whatever their layouts, and never leaves damaged copies in place of a good one.
 6. The survey never changes the archive.
-7. A file that wasn't surveyed is named, and is never relied on to hold a reading.
+7. A file that wasn't surveyed is named, and is never relied on to hold a reading. Nor is one that has a NUL among its first 512 bytes.
 8. A header count never ignores a line that looks like the first reading after it.
 9. A download is read by one layout alone, chosen by its contents. Moving or renaming it, or adding a layout that doesn't match it, never changes its readings or their values.
 10. A line that isn't blank is ignored only if that download's own layout, or the command line where it has none, declares it.
@@ -19,7 +20,7 @@
 
 ## Other rules
 - The user declares headers and footers, and with no declaration no line is ignored. If a counted line is the first reading, every later line up to the footer that isn't blank is a reading too, even one that's counted or has a prefix. A file with nothing between its declared header and its footer has no readings.
-- A layout's markers may be on different lines, and in any order. They're looked for before any header or footer is taken off. A file in UTF-16 is counted under `no layout`.
+- A layout's markers may be on different lines, and in any order. They're looked for before any header or footer is taken off. A file that's in UTF-16 or isn't text is counted under `no layout`.
 - The layouts file needn't be UTF-8: its markers and prefixes are compared byte for byte, and so is `--footer-prefix`. Names that differ in case are different. One in UTF-16 is refused, and one with no layouts in it is accepted. Only the first mistake that's met is reported, and a missing marker is met at the end of its layout.
 - Line endings (LF or CR LF), blank lines and a leading byte order mark aren't part of any reading. All other bytes are, so `1.20` and `1.2` differ. CR alone ends no line.
 - Without `--separator`, fields are separated by tabs if the line has any, or else by semicolons, or else by commas, or else by spaces. With it or without, spaces in a row are one separator, and a separator inside double quotes doesn't count, unless the whole line is quoted.

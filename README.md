@@ -4,7 +4,7 @@ Finds which river gauge downloads are contained in others or continue them, and 
 
 ## Running it
 
-Build it with `stet build`, which writes tmp/main, and copy that to a folder on your PATH as `survey`. An archive has a folder for each station. Each download is a text file with a reading on each line, oldest first. A file that begins with the bytes FF FE or FE FF is in UTF-16, which isn't read. It counts as a download with no readings, is always kept, and is named in a section of its own.
+Build it with `stet build`, which writes tmp/main, and copy that to a folder on your PATH as `survey`. An archive has a folder for each station. Each download is a text file with a reading on each line, oldest first. A file that begins with the bytes FF FE or FE FF is in UTF-16, which isn't read. It counts as a download with no readings, is always kept, and is named in a section of its own. Any other file with a NUL among its first 512 bytes, such as a tar file or a photo, *isn't text*. It's treated in the same way, and named in the next section.
 
     mkdir -p archive/avon archive/wye
     { echo '# Avon, spring'; seq 1 100; } > archive/avon/spring.csv
@@ -143,15 +143,19 @@ No change is counted beside a reading with no known value, or across it. So a ga
 - A counted header line that looks like a reading is taken for one, and so are the lines after it. That can keep a file that isn't needed, and show a false divergence, as a header that isn't declared can.
 
 Markers and footers go by text alone:
-- A marker is plain text, in the download's own encoding, and case and spaces count. It can't span two lines, isn't seen after line 50, and never matches UTF-16.
+- A marker is plain text, in the download's own encoding, and case and spaces count. It can't span two lines, isn't seen after line 50, and never matches a file that's in UTF-16 or isn't text.
 - It matches anywhere in those lines, even in a reading or a note, so a short one can claim another make's files. Put the most particular layout first, and check the counts under `Layouts`. A file that's read by the wrong layout can have readings ignored as a header or a footer, and be called redundant without them.
 - A copy that has lost its markers is read by the command line's options. If those give it no known value, it's kept and is in no chain.
 - A footer ends at the last line that has none of its prefixes, so every line of it needs one. Otherwise that line and those above it are readings, which can keep a file that isn't needed and show a false divergence. So can a footer in the middle of a file, or one that was cut off within its prefix.
 - A file's last readings are ignored if they begin with a footer's prefix, and the file may then be called redundant without them. Choose a prefix that no reading can have.
 - `--header-prefix` matches only UTF-8 text. For other bytes, use a layout's `header-prefix`.
 
+A backup is told only by a NUL:
+- A later NUL is an ordinary byte. So a backup with none in its first 512 bytes, such as downloads joined by `cat`, is read as a download. It can make the others redundant, and join their gauges.
+- A real download with such a NUL isn't read, even if that's only in its header, or it's in UTF-16 with no byte order mark. It's kept, but a break may be shown where it belongs.
+
 And in the report:
-- UTF-16 with no byte order mark is read as bytes, and can show false divergences. A file whose lines end in CR alone is one reading, and is kept.
+- A file whose lines end in CR alone is one reading, and is kept.
 - Where readings repeat, a short clean overlap outweighs a longer one with a difference in it, and hides that divergence.
 - Downloads that share less than `--min-overlap` aren't joined, so a break may be shown where no reading is missing.
 - A file's station is only its folder, so a chain that's mostly misfiled is given to the wrong one.
@@ -164,7 +168,7 @@ The proofs are about a run that finishes, and take Stet's own libraries as given
 
 Proved:
 - A file is read by the first layout whose markers are all in its first 50 lines, or else by the command line's. Its name plays no part, and nor does a layout that doesn't match it.
-- A file's readings are exactly its lines between the header and the footer, apart from blank lines, in order. A file that's marked as UTF-16 has none.
+- A file's readings are exactly its lines between the header and the footer, apart from blank lines, in order. A file that's marked as UTF-16, or isn't text, has none.
 - Only blank lines, and those that a file's own layout declares, are in its header or footer. `--header-lines` never ignores a line that looks like the first reading.
 - Every overlap that's found is the same readings in both downloads, byte for byte. It's long, and isn't one repeated value. With no value field named, that's so whichever field is really the value, unless that field is taken for a date or a time.
 - A value is never empty, and only two neighboring readings that both have one make a change. So a line with no known value adds nothing to what a stretch counts for.
@@ -182,7 +186,7 @@ Proved to follow from that check, whether a list is printed or handed over to be
 - Removing the redundant files breaks no chain, whatever their layouts.
 - Removing the files that `--list redundant` names loses no reading, and it names only files that were read. If the printing fails partway, that holds for the whole paths that were printed. It takes for granted that different files have different paths.
 - The files that `--list keep` names hold every reading, if the exit code is 0. Files that weren't surveyed, such as hidden ones and those behind a symbolic link, are on neither list.
-- On the same terms, a file that's marked as UTF-16 is always on `--list keep`, and never on `--list redundant`.
+- On the same terms, a file that's marked as UTF-16, or isn't text, is always on `--list keep`, and never on `--list redundant`. It's never relied on to hold a reading.
 
 Only tested:
 - Reading the archive: that each file is read whole and once, and that one that isn't surveyed is named and never relied on. That's tried with each call to the disk failing in turn.

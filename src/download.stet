@@ -15,10 +15,14 @@ pub data Layout {
 // The fewest readings that join two downloads, where a stretch of one value counts as one reading.
 pub type MinOverlap = Int where it >= 2
 
+// What a file's first bytes show it to be. Only text is read. Any other file may be a backup, which
+// would seem to hold the downloads that are in it.
+pub type Kind = text | utf16 | binary
+
 // A reading is a line without its line ending. It borrows the file's bytes.
 pub type Download {
   pub readonly name: Str,
-  pub readonly is_utf16: Bool,
+  pub readonly kind: Kind,
   pub readonly readings: List<[u8]>,
   // The index of each reading whose value is known to differ from the last one's, in rising order.
   pub readonly changes: List<Size>,
@@ -75,9 +79,9 @@ pub spec fn is_text(contents: [u8]) -> Bool {
   not is_in_utf16(contents) and every at, byte in contents { at >= 512 or byte != 0 }
 }
 
-// A file in UTF-16 isn't read, so it has none.
+// A file that isn't text isn't read, so it has none.
 pub spec fn lines_in(contents: [u8]) -> List<List<u8>> {
-  if is_in_utf16(contents) { return [] }
+  if not is_text(contents) { return [] }
 
   (contents.strip_prefix(byte_order_mark.bytes) else contents).line_list()
 }
@@ -165,7 +169,7 @@ pub spec fn readings_in(contents: [u8], layout: Layout) -> List<List<u8>> {
 pub fn Download.parse(name: Str, contents: [u8], layout: Layout) -> Download {
   from name, contents
   claim result.name == name and result.format == layout.format
-  claim result.is_utf16 == is_in_utf16(contents)
+  claim result.kind == kind_of(contents)
   claim result.readings == readings_in(contents, layout)
 
   // The harm to rule out is that a line is ignored, though nobody asked for that.
@@ -206,7 +210,7 @@ pub fn Download.parse(name: Str, contents: [u8], layout: Layout) -> Download {
   (changes, unknown_count) = find_changes(readings, layout.format)
   Download {
     name,
-    is_utf16: has_utf16_mark(contents),
+    kind: kind_of(contents),
     readings,
     changes,
     unknown_count,
@@ -215,13 +219,22 @@ pub fn Download.parse(name: Str, contents: [u8], layout: Layout) -> Download {
   }
 }
 
-pub fn has_utf16_mark(contents: [u8]) -> Bool { contents is [0xff, 0xfe, ..] | [0xfe, 0xff, ..] }
+const bytes_checked_for_nul = 512
+
+pub fn kind_of(contents: [u8]) -> Kind {
+  claim (result is :text) == is_text(contents) and (result is :utf16) == is_in_utf16(contents)
+
+  if contents is [0xff, 0xfe, ..] | [0xfe, 0xff, ..] { return :utf16 }
+  if contents.first_items(bytes_checked_for_nul).has(0) { :binary } else { :text }
+}
 
 pub fn lines_of(contents: [u8]) -> List<[u8]> {
   claim result == lines_in(contents)
 
-  if has_utf16_mark(contents) { return [] }
+  if kind_of(contents) is :text { split_lines(contents) } else { [] }
+}
 
+pub fn split_lines(contents: [u8]) -> List<[u8]> {
   (contents.strip_prefix(byte_order_mark) else contents).lines()
 }
 

@@ -3,7 +3,7 @@ import parallel
 import ./archive { File }
 import ./download { Download, Layout, is_text, lines_in, lines_of, readings_in }
 
-// A layout with no marker would match every file, even one in UTF-16.
+// A layout with no marker would match every file, even one that isn't text.
 pub type Markers = List<List<u8>> where it.size > 0
 
 // A layout from the user's file, and the markers that a download has to have to be read by it.

@@ -1,6 +1,6 @@
 // Reads the text that --layouts names. It's taken as bytes, so that a marker or a prefix can be in
 // whatever encoding its logger writes.
-import ./download { Layout, has_utf16_mark, lines_of }
+import ./download { Layout, kind_of, split_lines }
 import ./layouts { Named }
 import ./values { Field, Separator }
 
@@ -32,10 +32,10 @@ table Setting   | word: Str       | can_repeat: Bool {
 
 // Returns the layouts in order, or fails with the first mistake that it meets.
 pub fn parse(contents: [u8]) -> List<Named> {
-  if has_utf16_mark(contents) { fail Mistake { line: 1, problem: :in_utf16 } }
+  if kind_of(contents) is :utf16 { fail Mistake { line: 1, problem: :in_utf16 } }
 
   var named = List<Named>(), names = Set<Text>(), draft: Draft? = none
-  for index, line in lines_of(contents) {
+  for index, line in split_lines(contents) {
     if line.trim().is_empty() or line.starts_with("#") { continue }
 
     number = index + 1

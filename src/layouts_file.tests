@@ -102,6 +102,10 @@ test "a file in UTF-16 is refused, and isn't taken for an empty one" {
   expect parse(contents) fails Mistake { line: 1, problem: :in_utf16 }
 }
 
+test "a NUL is an ordinary byte here, though a download with one isn't read" {
+  expect parse("#\u{0}\n[a]\nmarker x\u{0}\n")[0].markers == ["x\u{0}".bytes]
+}
+
 test "any bytes are either read, or refused at one of their lines" (contents: List<u8>) {
   _ = parse(contents) catch mistake {
     expect 1 <= mistake.line <= contents.lines().size

@@ -4,7 +4,7 @@ import system
 import ./archive { Skipped }
 import ./breaks { Break }
 import ./divergences { Divergence }
-import ./download { Download, Place }
+import ./download { Download, Kind, Place }
 import ./layouts { Named }
 import ./stations { Home }
 import ./survey { Survey }
@@ -23,11 +23,11 @@ pub fn report(survey: Survey, layout_lines: [Text], skipped: [Skipped]) -> Text 
   divergences = survey.divergences().flat_map(each => divergence_lines(survey, each))
   add_section(edit out, "Copies that diverge", divergences)
 
-  unplaced = survey.unplaced.filter(id => not survey.downloads[id].is_utf16)
+  unplaced = survey.unplaced.filter(id => survey.downloads[id].kind is :text)
   add_section(edit out, unplaced_title, unplaced.map(id => unplaced_line(survey.downloads[id])))
 
-  unread = survey.unplaced.filter(id => survey.downloads[id].is_utf16)
-  add_section(edit out, utf16_title, unread.map(id => name_of(survey, id)))
+  add_section(edit out, "Kept, but in UTF-16, which isn't read", unread_names(survey, :utf16))
+  add_section(edit out, "Kept, but not text, so not read", unread_names(survey, :binary))
   add_section(edit out, "Not surveyed", skipped.map(skipped_line))
   out
 }
@@ -148,7 +148,6 @@ fn add_section(edit out: Text, title: Str, lines: [Text]) {
 }
 
 const unplaced_title = "Kept, but too short or too flat to place (see --min-overlap, --value-field)"
-const utf16_title = "Kept, but in UTF-16, which isn't read"
 
 fn unplaced_line(download: Download) -> Text {
   changes = download.changes.size.with_noun("change", "changes")
@@ -156,6 +155,10 @@ fn unplaced_line(download: Download) -> Text {
   if download.unknown_count == 0 { return line }
 
   "{line}, {download.unknown_count.with_commas()} with no known value"
+}
+
+fn unread_names(survey: Survey, kind: Kind) -> List<Text> {
+  survey.unplaced.filter(id => survey.downloads[id].kind == kind).map(id => name_of(survey, id))
 }
 
 pub fn skipped_line(skipped: Skipped) -> Text {
