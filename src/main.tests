@@ -194,6 +194,37 @@ test "a hidden copy makes no other redundant, and is on neither list" with scena
   })
 }
 
+test "a download is kept, though a recycle bin has a copy of it" with scenarios {
+  with_tool(() => {
+    write_file("in/$Recycle.Bin/S-1/a.csv", low_levels(0, 5))
+    for folder in ["avon", "avon/#recycle", "avon/@Recycle"] {
+      write_file("in/{folder}/a.csv", low_levels(0, 4))
+    }
+
+    write_file("in/avon/#recycled/b.csv", low_levels(1, 4))
+    write_file("in/wye/#recycle", from_eight(0, 3, n => ",1.{11 + n}"))
+    expect run_command("in --min-overlap 3") == CommandResult {
+      stdout: """
+        3 downloads with 10 readings, in 2 chains
+        2 to keep, 1 redundant
+
+        Chain 1: avon
+          keep       avon/a.csv: 4 readings
+          redundant  avon/#recycled/b.csv: 3 readings, contained in avon/a.csv
+
+        Chain 2: wye
+          keep       wye/#recycle: 3 readings
+
+        Not surveyed
+          $Recycle.Bin: a recycle bin
+          avon/#recycle: a recycle bin
+          avon/@Recycle: a recycle bin
+
+        """,
+    }
+  })
+}
+
 // What `--list redundant` gives if this is the one name that can't be read, and no file is listed.
 fn missed(name: Str, why: Str = "the system reported an error") -> CommandResult {
   stderr = """
