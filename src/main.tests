@@ -225,6 +225,45 @@ test "a download is kept, though a recycle bin has a copy of it" with scenarios 
   })
 }
 
+const bin_names: List<Text> = ["#recycle", "@Recycle", "$RECYCLE.BIN"]
+const bin_parents: List<Text> = ["", "avon/", "avon/2026/"]
+
+type Choice = Int where 0 <= it < 3
+
+test "whatever a recycle bin holds, the findings are those of the archive without it" (
+  seed: u64,
+  name: Choice,
+  is_upper: [Bool; 12],
+  parent: Choice,
+  is_binned: [Bool; 9],
+) with scenarios {
+  files = draw_archive(seed, :dated, 4).map(file_of)
+  var bin = copy bin_parents[parent]
+  for at in 0..bin_names[name].size {
+    letter = bin_names[name][at..at + 1]
+    bin.add(if is_upper[at] { letter.upper_ascii() } else { letter.lower_ascii() })
+  }
+
+  with_tool(() => {
+    write_file("in/wye/empty", "")
+    for id, contents in files {
+      if not is_binned[id] { write_file("in/avon/{id}", contents) }
+    }
+
+    command = "in --min-overlap 4"
+    report = run_command(command).stdout
+    lists = ["keep", "redundant"].map(which => (which, run_command("{command} --list {which}")))
+    for id, contents in files { write_file("in/{bin}/{"old/".repeat(id % 3)}{id}", contents) }
+
+    line = "{bin}: a recycle bin\n"
+    expect run_command(command) == CommandResult { stdout: "{report}\nNot surveyed\n  {line}" }
+    for (which, list) in lists {
+      expect run_command("{command} --list {which}")
+        == CommandResult { ..list, stderr: "survey: not surveyed: {line}" }
+    }
+  })
+}
+
 // What `--list redundant` gives if this is the one name that can't be read, and no file is listed.
 fn missed(name: Str, why: Str = "the system reported an error") -> CommandResult {
   stderr = """
