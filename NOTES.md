@@ -12,7 +12,7 @@
 4. Two downloads that share a long stretch are always put in the same chain, whatever they're called and whatever their layouts. A shared stretch is long only if it's long as each of the two is read.
 5. Removing the redundant files loses no reading and breaks no chain, whatever their layouts, and never leaves damaged copies in place of a good one.
 6. The survey never changes the archive.
-7. A file that wasn't surveyed is named, and is never relied on to hold a reading. Nor is one that has a NUL among its first 512 bytes.
+7. A file that wasn't surveyed, such as one in a recycle bin, is named or is in a folder that is, and is never relied on to hold a reading. Nor is one that has a NUL among its first 512 bytes.
 8. A header count never ignores a line that looks like the first reading after it.
 9. A download is read by one layout alone, chosen by its contents. Moving or renaming it, or adding a layout that doesn't match it, never changes its readings or their values.
 10. A line that isn't blank is ignored only if that download's own layout, or the command line where it has none, declares it.
@@ -37,8 +37,8 @@
 - A chain is listed in the order that its downloads start, counted in readings. Beyond a download that lacks a block of readings, that order can be off by the size of the block.
 - Breaks are in order of date if readings begin with one such as 2026-01-31, 2026/01/31 or 31.01.2026, and then of the time that follows it. Time zones are ignored. With no such date, the report says that the order isn't known.
 - Wherever a download is the first by name, names are compared folder by folder, so `a/z` comes before `a-b/a`.
-- The layouts file is known by what it is and not by its path, so a hard link to it is `the layouts file` too. That reason comes before any other, but a hidden folder is still named only as a whole.
-- Hidden names, symbolic links, special files and a file's second name (a hard link or a bind mount) aren't surveyed. They're named in the report, or on standard error with `--list`, and are on neither list.
+- The layouts file is known by what it is and not by its path, so a hard link to it is `the layouts file` too. That reason comes before any other, but a hidden folder or a recycle bin is still named only as a whole.
+- Hidden names, recycle bins, symbolic links, special files and a file's second name (a hard link or a bind mount) aren't surveyed. They're named in the report, or on standard error with `--list`, and are on neither list.
 - `--output` follows a symbolic link, even one that leads to nothing yet, and the link stays. It's where the link leads that has to be outside the archive. A file's other hard links keep the old contents. A layouts file that's outside the archive is replaced like any other.
 - A pipe, a device or a name such as /dev/stdout can't be replaced whole, so `--output` refuses it. It also refuses a file that the user may not write, or one in a folder that they may not write. A file that's replaced keeps its permissions.
 - If the options, the layouts file or the archive's folder are refused, that's reported in place of a fault in `--output`.

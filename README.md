@@ -6,6 +6,8 @@ Finds which river gauge downloads are contained in others or continue them, and 
 
 Build it with `stet build`, which writes tmp/main, and copy that to a folder on your PATH as `survey`. An archive has a folder for each station. Each download is a text file with a reading on each line, oldest first. A file that begins with the bytes FF FE or FE FF is in UTF-16, which isn't read. It counts as a download with no readings, is always kept, and is named in a section of its own. Any other file with a NUL among its first 512 bytes, such as a tar file or a photo, *isn't text*. It's treated in the same way, and named in the next section.
 
+Hidden files and folders aren't surveyed, and nor is a *recycle bin*, which is a folder inside the archive that's named `#recycle`, `@Recycle` or `$RECYCLE.BIN`, in any letter case. They're named under `Not surveyed`.
+
     mkdir -p archive/avon archive/wye
     { echo '# Avon, spring'; seq 1 100; } > archive/avon/spring.csv
     { echo '# AVON'; seq 30 130; } > archive/wye/summer.csv
@@ -154,6 +156,10 @@ A backup is told only by a NUL:
 - A later NUL is an ordinary byte. So a backup with none in its first 512 bytes, such as downloads joined by `cat`, is read as a download. It can make the others redundant, and join their gauges.
 - A real download with such a NUL isn't read, even if that's only in its header, or it's in UTF-16 with no byte order mark. It's kept, but a break may be shown where it belongs.
 
+A recycle bin is told only by its name:
+- One with another name, such as `RECYCLER` or `Trash`, is surveyed, and its copy may be the one that's kept. So is a bin that's given as the archive, or that the archive is in.
+- A download whose only copy is in a bin is on neither list, and a break may be shown where it belongs.
+
 And in the report:
 - A file whose lines end in CR alone is one reading, and is kept.
 - Where readings repeat, a short clean overlap outweighs a longer one with a difference in it, and hides that divergence.
@@ -185,14 +191,15 @@ Checked on every run, before any finding is printed. The check is proved, and th
 Proved to follow from that check, whether a list is printed or handed over to be saved:
 - Removing the redundant files breaks no chain, whatever their layouts.
 - Removing the files that `--list redundant` names loses no reading, and it names only files that were read. If the printing fails partway, that holds for the whole paths that were printed. It takes for granted that different files have different paths.
-- The files that `--list keep` names hold every reading, if the exit code is 0. Files that weren't surveyed, such as hidden ones and those behind a symbolic link, are on neither list.
+- The files that `--list keep` names hold every reading, if the exit code is 0. Files that weren't surveyed, such as hidden ones and those in a recycle bin or behind a symbolic link, are on neither list.
 - On the same terms, a file that's marked as UTF-16, or isn't text, is always on `--list keep`, and never on `--list redundant`. It's never relied on to hold a reading.
 
 Only tested:
 - Reading the archive: that each file is read whole and once, and that one that isn't surveyed is named and never relied on. That's tried with each call to the disk failing in turn.
+- That nothing in a recycle bin is read.
 - That a pipe gets only whole paths, of up to 4 KB, if the survey is killed. Output that's redirected to a file on a full disk can still end with part of a path, so save a list by `--output`.
 - That `--output` leaves FILE whole or as it was. That's tried with a kill, a power cut and a failure at each call to the disk, with a full disk, and with two surveys at once.
-- That a FILE in the archive is refused, whichever links lead there. A bind mount is only imitated, and one of a single file, or of a hidden folder in the archive, isn't noticed.
+- That a FILE in the archive is refused, whichever links lead there. A bind mount is only imitated, and one of a single file, of a hidden folder in the archive or of a folder inside a recycle bin, isn't noticed.
 - Reading the options and the layouts file, passing them on to the survey, and telling that file from a download.
 - Spelling a file's path, and all of the report: that it shows the chains and verdicts that were found, and its counts.
 - How a line is divided into fields, which of them are dates or times, and that the value is then the right one. All that's said above about long stretches rests on that.

@@ -7,7 +7,14 @@ import system
 // `name` is the file's path below the archive.
 pub data File { name: Text, contents: List<u8> }
 
-pub type Reason = layouts_file | hidden | link | special | same_file_as(Text) | unreadable(Text)
+pub type Reason =
+  | layouts_file
+  | hidden
+  | recycle_bin
+  | link
+  | special
+  | same_file_as(Text)
+  | unreadable(Text)
 
 // A file or a folder that the survey leaves out.
 pub data Skipped { name: Text, reason: Reason }
@@ -16,7 +23,7 @@ pub data Skipped { name: Text, reason: Reason }
 pub data Archive {
   files: List<File> = [],
   skipped: List<Skipped> = [],
-  folders: List<Inode> = [],  // the top one too, but none that's hidden
+  folders: List<Inode> = [],  // the top one too, but none that's hidden or is inside a recycle bin
 }
 
 pub fn Archive.is_fully_read(self) -> Bool {
@@ -91,12 +98,20 @@ fn Walk.visit(edit self, name: Str) {
   match stat.kind {
     :folder => {
       @found.folders.push((stat.device, stat.inode))
-      @enter(name)
+      if is_recycle_bin(name) { @skip(name, :recycle_bin) } else { @enter(name) }
     }
     :file => @read_file(name)
     :link => @skip(name, :link)
     :pipe | :socket | :char_device | :block_device | :unknown => @skip(name, :special)
   }
+}
+
+const recycle_bins: List<Text> = ["#recycle", "@Recycle", "$RECYCLE.BIN"]
+
+// A bin will be emptied, so a copy in it mustn't be the one that's kept.
+fn is_recycle_bin(folder: Str) -> Bool {
+  (parent, last) = folder.cut_last('/')
+  recycle_bins.any(bin => bin.equals_no_case_ascii(last else parent))
 }
 
 // It's left out either way, so one that can't be looked up doesn't count as unreadable.

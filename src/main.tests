@@ -264,6 +264,15 @@ test "whatever a recycle bin holds, the findings are those of the archive withou
   })
 }
 
+test "a folder whose name is only like a bin's is surveyed, and so is an archive that's a bin"
+    with scenarios {
+  with_tool(() => {
+    folder = each("recycle", "old#recycle", "#recycle 2", "$RECYCLE")
+    write_file("@Recycle/{folder}/a", rising(0, 100))
+    expect run_command("@Recycle --list keep") == CommandResult { stdout: "@Recycle/{folder}/a\n" }
+  })
+}
+
 // What `--list redundant` gives if this is the one name that can't be read, and no file is listed.
 fn missed(name: Str, why: Str = "the system reported an error") -> CommandResult {
   stderr = """
@@ -1410,6 +1419,7 @@ test "a file in the archive is refused, however its path leads there" with scena
     "archive/avon/a.csv",
     "archive/report.txt",
     "archive/.hidden/report.txt",
+    "archive/@Recycle/2026/report.txt",
     "saved/../archive/new",
     "/here/archive/new",
     "to-station/new",
@@ -1421,6 +1431,7 @@ test "a file in the archive is refused, however its path leads there" with scena
   with_tool(() => {
     write_small_archive()
     write_file("archive/.hidden/old", "")
+    write_file("archive/@Recycle/2026/old", "")
     write_file("saved/keep.txt", old_list)
     make_link("to-archive", to: "archive")
     make_link("to-station", to: "archive/avon")

@@ -165,6 +165,7 @@ pub fn skipped_line(skipped: Skipped) -> Text {
   reason: Text = match skipped.reason {
     :layouts_file => "the layouts file"
     :hidden => "hidden"
+    :recycle_bin => "a recycle bin"
     :link => "a symbolic link"
     :special => "not a regular file"
     :same_file_as(name) => "another name for {shown_name(name)}"

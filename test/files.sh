@@ -6,10 +6,11 @@ expect_line() {
   grep -qxF -- "$1" out || { echo "expected the line '$1', but got:"; cat out; exit 1; }
 }
 
-mkdir -p in/avon in/.Trash
+mkdir -p in/avon in/.Trash 'in/#recycle'
 seq 1 100 > in/avon/a
 seq 1 200 > outside
 cp outside in/.Trash/old
+ln in/avon/a 'in/#recycle/a'
 ln in/avon/a in/avon/hard
 ln -s ../../outside in/avon/soft
 ln -s .. in/avon/loop
@@ -17,6 +18,7 @@ mkfifo in/avon/pipe "in/avon/$(printf 'two\nlines\033')"
 
 "$PROGRAM" in > out
 grep -q '^1 download' out
+expect_line '  #recycle: a recycle bin'
 expect_line '  .Trash: hidden'
 expect_line '  avon/hard: another name for avon/a'
 expect_line '  avon/loop: a symbolic link'
