@@ -96,6 +96,86 @@ test "a break starts where the chain ends, though a download in it lacks many re
   })
 }
 
+// Three readings from 08:00 on this day, whose levels rise from `first` hundredths.
+fn morning(date: Str, first: Int) -> Text {
+  from_eight(0, 3, n => ",{(first + n) / 100}.{(first + n) % 100}").replace("2026-01-31", date)
+}
+
+test "a chain whose first or last line was cut off is dated by the next one" with scenarios {
+  with_tool(() => {
+    write_file("in/avon/jan.csv", morning("2026-01-15", 51))
+    write_file("in/avon/feb.csv", morning("2026-02-15", 61) + "2026-02-")
+    write_file("in/avon/mar.csv", "-15 07:45,0.70\n" + morning("2026-03-15", 71))
+    expect run_command("in --min-overlap 3") == CommandResult {
+      stdout: """
+        3 downloads with 11 readings, in 3 chains
+        3 to keep, 0 redundant
+
+        Chain 1: avon
+          keep       avon/feb.csv: 4 readings
+
+        Chain 2: avon
+          keep       avon/jan.csv: 3 readings
+
+        Chain 3: avon
+          keep       avon/mar.csv: 4 readings
+
+        Breaks
+          avon: nothing joins chain 2 to chain 1
+            ends    avon/jan.csv:3: 2026-01-15 08:30,0.53
+            begins  avon/feb.csv:1: 2026-02-15 08:00,0.61
+          avon: nothing joins chain 1 to chain 3
+            ends    avon/feb.csv:3: 2026-02-15 08:30,0.63
+            begins  avon/mar.csv:2: 2026-03-15 08:00,0.71
+
+        """,
+    }
+  })
+}
+
+test "a break has a remark if its own station has an undated chain" with scenarios {
+  with_tool(() => {
+    write_file("in/avon/10.csv", morning("2026/10/10", 51))
+    write_file("in/avon/11.csv", morning("2026/11/1", 61))
+    write_file("in/avon/12.csv", morning("2026/12/10", 71))
+    write_file("in/wye/10.csv", morning("2026/10/10", 111))
+    write_file("in/wye/12.csv", morning("2026/12/10", 121))
+    expect run_command("in --min-overlap 3") == CommandResult {
+      stdout: """
+        5 downloads with 15 readings, in 5 chains
+        5 to keep, 0 redundant
+
+        Chain 1: avon
+          keep       avon/10.csv: 3 readings
+
+        Chain 2: avon
+          keep       avon/11.csv: 3 readings
+
+        Chain 3: avon
+          keep       avon/12.csv: 3 readings
+
+        Chain 4: wye
+          keep       wye/10.csv: 3 readings
+
+        Chain 5: wye
+          keep       wye/12.csv: 3 readings
+
+        Breaks
+          avon: nothing joins chain 1 to chain 3, and an undated chain may lie between them
+            ends    avon/10.csv:3: 2026/10/10 08:30,0.53
+            begins  avon/12.csv:1: 2026/12/10 08:00,0.71
+          avon: nothing joins chain 3 to chain 2, and their order isn't known
+            ends    avon/12.csv:3: 2026/12/10 08:30,0.73
+            begins  avon/11.csv:1: 2026/11/1 08:00,0.61
+          wye: nothing joins chain 4 to chain 5
+            ends    wye/10.csv:3: 2026/10/10 08:30,1.13
+            begins  wye/12.csv:1: 2026/12/10 08:00,1.21
+
+        """,
+    }
+  })
+}
+
 test "a divergence is shown by both lines, with anything unprintable escaped" with scenarios {
   with_tool(() => {
     write_file("in/avon/a", "# Avon\n" + rising(0, 120))
