@@ -14,6 +14,13 @@ pub data Break { before: Size, after: Size, kind: Kind }
 
 // Takes the chains of one station, and returns a break for each but the first.
 pub fn find_breaks(spans: [Span]) -> List<Break> {
+  // The harm to rule out is a break with no remark, which an undated chain might fill.
+  claim if result.any(each => each.kind is :gap) {
+    every span in spans {
+      stamp_of(span.first) is not none and stamp_of(span.last) is not none
+    }
+  }
+
   var dated = List<Dated>(), undated = List<Size>()
   for span in spans {
     if stamp_of(span.first) is some(start) and stamp_of(span.last) is some(end) {

@@ -87,6 +87,40 @@ test "no download goes on past either end of its chain, whatever blocks the down
   }
 }
 
+// The number of lines with no date at one end of a download.
+type Dateless = Int where 0 <= it <= 2
+
+// The first reading of a month's download is on the 10th, and its last is on the 12th.
+fn dated_line(month: Int, day: Int) -> Text { "2026-0{month}-{day},{month}.{day}" }
+
+test "breaks run from month to month, and have a remark if a month can't be placed" (
+  seed: u64,
+  ends: [(Dateless, Dateless); 4],
+) {
+  var rng = random.new(seed), months: List<Int> = [1, 2, 3, 4]
+  rng.shuffle(edit months)
+  cut = each("2026-0", "15,0.7", "2026/1/1,0.7")
+  files = months.map(month => {
+    (before, after) = ends[month - 1]
+    lines = [10, 11, 12].map(day => "{dated_line(month, day)}\n").join("")
+    "{cut}\n".repeat(before) + lines + "{cut}\n".repeat(after)
+  })
+
+  downloads = parsed(files)
+  survey = Survey.of(downloads, 3, station_depth: 0)
+  found = survey.breaks()
+  expect found.size == 3
+
+  dated = [1, 2, 3, 4].filter(month => ends[month - 1].0 < 2 and ends[month - 1].1 < 2)
+  expect found.all(each => (each.kind is :gap) == (dated.size == 4))
+  for index in 1..dated.size {
+    between = found[index - 1]
+    expect survey.reading_at(survey.ends_of(between.before).1)
+      == dated_line(dated[index - 1], 12).bytes
+    expect survey.reading_at(survey.ends_of(between.after).0) == dated_line(dated[index], 10).bytes
+  }
+}
+
 fn kept_of(files: [Text], min_overlap: MinOverlap = 32) -> List<Int> {
   var kept = List<Int>()
   for id, verdict in Survey.of(parsed(files), min_overlap).verdicts {
