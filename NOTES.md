@@ -17,6 +17,7 @@
 9. A download is read by one layout alone, chosen by its contents. Moving or renaming it, or adding a layout that doesn't match it, never changes its readings or their values.
 10. A line that isn't blank is ignored only if that download's own layout, or the command line where it has none, declares it.
 11. The file that `--output` names has either the whole output of the run or just what it had before, even if the survey is killed or the disk fills.
+12. A break that an undated chain of its station might fill always has a remark.
 
 ## Other rules
 - The user declares headers and footers, and with no declaration no line is ignored. If a counted line is the first reading, every later line up to the footer that isn't blank is a reading too, even one that's counted or has a prefix. A file with nothing between its declared header and its footer has no readings.
@@ -35,7 +36,7 @@
 - A file's station is its folder. A chain belongs to the station that holds most of its downloads, and the rest are misfiled, including any that are under no station. A tie is reported as a tie. So a logger that's moved with its memory intact shows as misfiled.
 - A break lies between two chains of one station, even if they touch or share a little. A tied chain, or one under no station, has no breaks.
 - A chain is listed in the order that its downloads start, counted in readings. Beyond a download that lacks a block of readings, that order can be off by the size of the block.
-- Breaks are in order of date if readings begin with one such as 2026-01-31, 2026/01/31 or 31.01.2026, and then of the time that follows it. Time zones are ignored. With no such date, the report says that the order isn't known.
+- Breaks are in order of date if readings begin with one such as 2026-01-31, 2026/01/31 or 31.01.2026, and then of the time that follows it. Time zones are ignored. A station's undated chains come after its dated ones, in the order of their numbers, and the report says that the order isn't known.
 - Wherever a download is the first by name, names are compared folder by folder, so `a/z` comes before `a-b/a`.
 - The layouts file is known by what it is and not by its path, so a hard link to it is `the layouts file` too. That reason comes before any other, but a hidden folder or a recycle bin is still named only as a whole.
 - Hidden names, recycle bins, symbolic links, special files and a file's second name (a hard link or a bind mount) aren't surveyed. They're named in the report, or on standard error with `--list`, and are on neither list.

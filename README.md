@@ -163,6 +163,8 @@ A recycle bin is told only by its name:
 And in the report:
 - A file whose lines end in CR alone is one reading, and is kept.
 - Where readings repeat, a short clean overlap outweighs a longer one with a difference in it, and hides that divergence.
+- If a chain's first or last reading has no date, as when it was cut off, the one next to it in that download dates that end if it can, and is quoted in the breaks. No other reading is tried, and a date such as `2026/11/1` or `01/02/2026` isn't read. A chain with no date at one end is *undated*, and is put last.
+- If a station has an undated chain, each of its breaks that has no other remark ends with `, and an undated chain may lie between them`, wherever that chain really belongs. A chain that's tied or under no station, or a download that's in no chain, gives no such warning.
 - Downloads that share less than `--min-overlap` aren't joined, so a break may be shown where no reading is missing.
 - A file's station is only its folder, so a chain that's mostly misfiled is given to the wrong one.
 
@@ -179,6 +181,7 @@ Proved:
 - Every overlap that's found is the same readings in both downloads, byte for byte. It's long, and isn't one repeated value. With no value field named, that's so whichever field is really the value, unless that field is taken for a date or a time.
 - A value is never empty, and only two neighboring readings that both have one make a change. So a line with no known value adds nothing to what a stretch counts for.
 - Two downloads that share a long stretch are always in one chain, whatever their layouts. Only overlaps hold a chain together, and no download is in two.
+- Among the chains that are given for a station, a break is found to need no remark only if the readings given for both ends of every one have dates. Picking those chains and readings, reading a date and printing the remark are only tested.
 - Each `--list` has exactly the paths of the downloads with its verdict, one to a line, or with a NUL after each under `-0`. Without `-0`, a list is refused if a path has a line break in it. Spaces are let through, and plain `xargs` splits a path at them, so use `-0` and `xargs -0`.
 - Without `--output`, the program writes no file, apart from its standard output and error.
 - With `--output`, nothing goes to standard output. The program tries to save only the whole output, only in FILE, and only after checking that FILE is outside the archive. The exit code is 0 or 1 just when the save reports success. That check and the save itself are only tested.

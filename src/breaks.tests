@@ -49,6 +49,15 @@ test "chains with no dates come last, and their order isn't guessed" {
     == [(1, 0, :undated), (0, 2, :undated)]
 }
 
+test "beside an undated chain, a gap isn't sure, and other breaks keep their remarks" {
+  expect breaks_of([
+    ("2026-01-01", "2026-03-01"),
+    ("2026-02-01", "2026-04-01"),
+    ("2026-05-01", "5"),
+    ("2026-07-01", "2026-08-01"),
+  ]) == [(0, 1, :same_dates), (1, 3, :unsure_gap), (3, 2, :undated)]
+}
+
 type Spelling = padded | unpadded | twelve_hour | compact
 
 // The line that a logger writes, this many half hours into 2026.

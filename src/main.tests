@@ -133,6 +133,20 @@ test "a chain whose first or last line was cut off is dated by the next one" wit
   })
 }
 
+test "that reading is quoted even if the chain's other end has no date" with scenarios {
+  with_tool(() => {
+    write_file("in/avon/jan.csv", morning("2026-01-15", 51))
+    write_file("in/avon/feb.csv", "0.60\n" + morning("2026-02-15", 61) + "END\nEND\n")
+    expect run_command("in --min-overlap 3").stdout.ends_with("""
+      Breaks
+        avon: nothing joins chain 2 to chain 1, and their order isn't known
+          ends    avon/jan.csv:3: 2026-01-15 08:30,0.53
+          begins  avon/feb.csv:2: 2026-02-15 08:00,0.61
+
+      """)
+  })
+}
+
 test "a break has a remark if its own station has an undated chain" with scenarios {
   with_tool(() => {
     write_file("in/avon/10.csv", morning("2026/10/10", 51))

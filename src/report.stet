@@ -78,6 +78,7 @@ fn home_name(home: Home) -> Text {
 fn break_lines(survey: Survey, found: Break) -> List<Text> {
   remark = match found.kind {
     :gap => ""
+    :unsure_gap => ", and an undated chain may lie between them"
     :same_dates => ", though they cover some of the same days"
     :undated => ", and their order isn't known"
   }

@@ -1,5 +1,5 @@
 // Runs each stage of the survey on the downloads, which it refers to by their indexes.
-import ./breaks { Break, Span, find_breaks }
+import ./breaks { Break, Span, find_breaks, has_date }
 import ./chains { Chain, are_apart, find_chains }
 import ./divergences { Divergence, find_divergences }
 import ./download { Download, MinOverlap, Place }
@@ -123,7 +123,7 @@ pub fn Survey.breaks(self) -> List<Break> {
     .flat_map(entry => find_breaks(entry.value))
 }
 
-// Where the first and last readings of a chain are, in downloads that are kept. A download that
+// Where the readings at the two ends of a chain are, in downloads that are kept. A download that
 // lacks some readings shifts the `start` and `end` of those beyond it, so the overlaps come first.
 pub fn Survey.ends_of(self, chain: Size) -> (Place, Place) {
   kept = @chains[chain].members.filter(member => @is_kept(member.id))
@@ -131,7 +131,18 @@ pub fn Survey.ends_of(self, chain: Size) -> (Place, Place) {
     else panic("a chain keeps at least one download")
   last = kept.max_by(member => (not @is_outlasted(member.id), member.end))
     else panic("a chain keeps at least one download")
-  (Place { id: first.id, at: 0 }, Place { id: last.id, at: @downloads[last.id].readings.size - 1 })
+  size = @downloads[last.id].readings.size
+  (@dated_end(first.id, 0, next: 1), @dated_end(last.id, size - 1, next: size - 2))
+}
+
+// A line that was cut may have lost its date, and then the reading next to it dates that end. A
+// download that's in a chain has at least two readings.
+fn Survey.dated_end(self, id: Size, end: Size, next: Size) -> Place {
+  readings = @downloads[id].readings
+  Place {
+    id,
+    at: if not has_date(readings[end]) and has_date(readings[next]) { next } else { end },
+  }
 }
 
 // A download's first or last line may have been cut, and then no other has it.
