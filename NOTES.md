@@ -1,7 +1,6 @@
 # Notes
 
 ## Open questions about the spec
-- Should `--output` be able to save inside the archive? Its ticket replaces any FILE, but rule 6 says that the archive never changes, and a saved report would be read as a download next time. So such a FILE is refused, as in `survey . --output report.txt`.
 - Should a date be taken for the value if it's in the field that `--value-field` names? It is, because a real value such as `-99999999` can look like one, and the ticket changes only values that were empty. So if the level comes first and each day's date has a line of its own, `--value-field 1` can still join two dry gauges, against rule 3. With no `--value-field`, they aren't joined.
 - Does the rule about a NUL cover the layouts file? It's taken to be about downloads alone. So a NUL in a layouts file is an ordinary byte, though one that's marked as UTF-16 is refused.
 
@@ -11,7 +10,7 @@
 3. A stretch of one repeated value is never enough to join two downloads. Two gauges that each show one repeated value are never joined because the survey picked among several fields, or when the options rightly name the separator and the value. A line with no value never helps to join two downloads.
 4. Two downloads that share a long stretch are always put in the same chain, whatever they're called and whatever their layouts. A shared stretch is long only if it's long as each of the two is read.
 5. Removing the redundant files loses no reading and breaks no chain, whatever their layouts, and never leaves damaged copies in place of a good one.
-6. The survey never changes the archive.
+6. The survey never changes the archive, so an `--output` FILE inside it is refused.
 7. A file that wasn't surveyed, such as one in a recycle bin, is named or is in a folder that is, and is never relied on to hold a reading. Nor is one that has a NUL among its first 512 bytes.
 8. A header count never ignores a line that looks like the first reading after it.
 9. A download is read by one layout alone, chosen by its contents. Moving or renaming it, or adding a layout that doesn't match it, never changes its readings or their values.
