@@ -257,3 +257,78 @@ test "each overlap of an archive with several formats is listed once, in order" 
     )
   }
 }
+
+// A slow model of which stretches two downloads are found to share. It tries every start, and then
+// every two seeds.
+fn model_stretches(here: Download, there: Download, min_overlap: MinOverlap) -> List<Stretch> {
+  starts = List.filled_by(here.readings.size, at => (at, 0))
+    + List.filled_by(there.readings.size, at => (0, at))
+  clean = starts
+    .filter_map(((i, j)) => model_stretch(here, i, there, j, min_overlap))
+    .filter(stretch => stretch.is_clean(here, there))
+  if clean.max_by(stretch => stretch.size) is some(longest) { return [longest] }
+
+  var ours = Seeds.of(here, min_overlap).in_order, theirs = Seeds.of(there, min_overlap).in_order
+  twins = ours.sum(seed => theirs.count(twin => twin.hash == seed.hash))
+  if here.format != there.format or twins > here.readings.size + there.readings.size {
+    ours = Seeds.full(here, there.format, min_overlap).in_order
+    theirs = Seeds.full(there, here.format, min_overlap).in_order
+  }
+
+  var stretches = List<Stretch>(), done_here = 0, done_there = 0
+  for seed in ours {
+    for twin in theirs {
+      if twin.hash != seed.hash or seed.at <= done_here or twin.at < done_there { continue }
+
+      var i = seed.at, j = twin.at
+      while i > done_here and j > done_there and here.readings[i - 1] == there.readings[j - 1] {
+        (i, j) = (i - 1, j - 1)
+      }
+
+      stretch = model_stretch(here, i, there, j, min_overlap) else continue
+      stretches.push(stretch)
+      (done_here, done_there) = (stretch.end_here(), stretch.end_there())
+    }
+  }
+
+  stretches
+}
+
+// All that agrees from these two readings on, if that's long.
+fn model_stretch(here: Download, i: Size, there: Download, j: Size, least: MinOverlap) -> Stretch? {
+  size = here.readings[i..].common_prefix(there.readings[j..]).size
+  is_long = here.can_join_by(i, i + size, least) and there.can_join_by(j, j + size, least)
+  if is_long { Stretch { here: i, there: j, size } } else { none }
+}
+
+test "a record shares with each of its many short downloads what the model finds" (
+  seed: u64,
+  has_times: Bool,
+  sensors: [Sensor; 2],
+) {
+  var rng = random.new(seed)
+  min_overlap = each(3, 8)
+  series = draw_rows(edit rng, 100 * min_overlap, min_overlap)
+
+  // Some downloads begin before the record or end after it, and it has corrections.
+  var files = List.filled_by(24, _ => {
+    start = rng.between(-50, series.size + 50).clamp(0, series.size - 4 * min_overlap)
+    rows = series[start..start + rng.between(2 * min_overlap, 4 * min_overlap)]
+    sensed(rows, sensors[Int(rng.chance(0.7))], if has_times { start } else { none })
+  })
+
+  var rows = series[min_overlap..series.size - min_overlap].list()
+  for _ in 0..rng.below(40) { rows[rng.below(rows.size)] = [:mid; 3] }
+  record = rng.between(0, files.size)
+  files.insert(record, sensed(rows, sensors[0], if has_times { min_overlap } else { none }))
+
+  downloads = parsed_by_sensor(files)
+  overlaps = find_overlaps(downloads, min_overlap)
+  for id in 0..files.size {
+    if id == record { continue }
+
+    (a, b) = (min(id, record), max(id, record))
+    expect overlaps[a].filter(overlap => overlap.other == b).flat_map(overlap => overlap.stretches)
+      == model_stretches(downloads[a], downloads[b], min_overlap)
+  }
+}

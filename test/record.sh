@@ -61,3 +61,14 @@ try all.csv --header-prefix Logger
 make_downloads 3640 2000
 make_record 1500
 try all.csv --layouts layouts
+
+# The record may be first by name, in the middle or last. It may be corrected or not, and be read as
+# its downloads are or in another way.
+make_downloads 10950 300
+for every in 0 250; do
+  make_record "$every"
+  for record_name in all.csv d5x.csv whole.csv; do
+    try "$record_name" --header-prefix Logger --min-overlap 8
+    try "$record_name" --layouts layouts --min-overlap 8
+  done
+done
