@@ -18,6 +18,24 @@ pub fn clean_start<T: Equal>(earlier: [T], later: [T]) -> Size {
   earlier.size - matched
 }
 
+// The same, but it searches only near `hints`, which are indexes in `earlier` in rising order. So
+// it may pass over a start that isn't one of them.
+pub fn clean_start_near<T: Equal>(earlier: [T], later: [T], hints: [Size]) -> Size {
+  var searched = 0
+  for hint in hints {
+    if hint < searched { continue }
+
+    // A start in the first half has room for all of `later`.
+    part = earlier[hint..].first_items(2 * later.size)
+    start = clean_start(part, later)
+    if start <= later.size or hint + part.size == earlier.size { return hint + start }
+
+    searched = hint + start
+  }
+
+  earlier.size
+}
+
 // Given that the first `matched` items of `pattern` have just been seen, returns how many have been
 // seen after `next`.
 fn advance<T: Equal>(pattern: [T], borders: [Size], matched: Size, next: T) -> Size {
@@ -37,4 +55,18 @@ test "it finds the start that trying each in turn would" (earlier: List<Bool>, l
   }
 
   expect clean_start(earlier, later) == start
+}
+
+test "with hints, it finds a clean start that's no later than any that's hinted" (
+  readings: List<(Bool, Bool)>,
+  later: List<Bool>,
+) {
+  earlier = readings.map(((reading, _)) => reading)
+  hints = List.filled_by(readings.size, at => Size(at)).filter(at => readings[at].1)
+  for size in 0..=later.size {
+    part = later[..size]
+    start = clean_start_near(earlier, part, hints)
+    expect clean_start(earlier[start..], part) == 0
+    expect hints.all(hint => hint >= start or clean_start(earlier[hint..], part) > 0)
+  }
 }

@@ -2,10 +2,11 @@
 part proofs/overlaps
 
 import parallel
-import ./alignment { clean_start }
+import ./alignment { clean_start, clean_start_near }
 import ./download { Download, MinOverlap, more_is_still_long }
 import ./seeds {
-  Seeds, candidate_pairs, has_pair, shared_stretch_has_a_full_seed, shared_stretch_has_a_seed,
+  Seeds, candidate_pairs, has_pair, is_much_longer, shared_stretch_has_a_full_seed,
+  shared_stretch_has_a_seed,
 }
 import ./values { Format }
 
@@ -269,24 +270,19 @@ fn compare(
     not result.is_empty()
   }
 
-  // Each download's seeds were made in its own format, so they say nothing of one in another.
-  is_mixed = here.format != there.format
   var clean = List<Stretch>()
-  if is_mixed or there_seeds.may_start_in(here_seeds) {
-    start = clean_start(here.readings, there.readings)
-    if try_join(here, start, there, 0, min_overlap) is some(stretch) { clean.push(stretch) }
-  }
+  start_here = find_clean_start(here, here_seeds, there, there_seeds, min_overlap)
+  if try_join(here, start_here, there, 0, min_overlap) is some(stretch) { clean.push(stretch) }
 
-  if is_mixed or here_seeds.may_start_in(there_seeds) {
-    start = clean_start(there.readings, here.readings)
-    if try_join(here, 0, there, start, min_overlap) is some(stretch) { clean.push(stretch) }
-  }
+  start_there = find_clean_start(there, there_seeds, here, here_seeds, min_overlap)
+  if try_join(here, 0, there, start_there, min_overlap) is some(stretch) { clean.push(stretch) }
 
   if clean.max_by(stretch => stretch.size) is some(longest) { return [longest] }
 
   // If readings repeat, each seed has many twins, and every one may be a near miss. The twin of a
   // full seed never is.
-  if is_mixed or here_seeds.twin_count(there_seeds) > here.readings.size + there.readings.size {
+  if here.format != there.format
+      or here_seeds.twin_count(there_seeds) > here.readings.size + there.readings.size {
     full_here = Seeds.full(here, there.format, min_overlap)
     full_there = Seeds.full(there, here.format, min_overlap)
     proof sharing_shows_in_full_seeds(here, full_here, there, full_there, min_overlap)
@@ -295,6 +291,27 @@ fn compare(
 
   proof sharing_shows_in_seeds(here, here_seeds, there, there_seeds, min_overlap)
   stretches_in_order(here, here_seeds, there, there_seeds, min_overlap)
+}
+
+// The first index in `earlier` from which it agrees with `later` until one of them ends, if what
+// they share there is long. Otherwise it's some index from which what they share isn't long.
+fn find_clean_start(
+  earlier: Download,
+  earlier_seeds: Seeds,
+  later: Download,
+  later_seeds: Seeds,
+  min_overlap: MinOverlap,
+) -> Size {
+  // Each download's seeds were made in its own format, so they say nothing of one in another.
+  hints = if earlier.format == later.format {
+    later_seeds.starts_in(earlier_seeds)
+  } else if is_much_longer(earlier.readings.size, later.readings.size) {
+    Seeds.of(later.read_as(earlier.format), min_overlap).starts_in(earlier_seeds)
+  } else {
+    return clean_start(earlier.readings, later.readings)
+  }
+
+  clean_start_near(earlier.readings, later.readings, hints)
 }
 
 // Goes through both downloads from the start, and takes each long stretch that comes after the
@@ -312,11 +329,12 @@ fn stretches_in_order(
   }
 
   var stretches = List<Stretch>(), done_here = 0, done_there = 0
-  for index, seed in here_seeds.in_order {
+  to_try = here_seeds.to_try_in(there_seeds)
+  for index, seed in to_try {
     invariant not stretches.is_empty() or (done_here == 0 and done_there == 0)
 
     // Until a stretch is found, no seed that's been tried lies in one.
-    invariant not stretches.is_empty() or every tried in here_seeds.in_order[..index] {
+    invariant not stretches.is_empty() or every tried in to_try[..index] {
       every twin in there_seeds.in_order {
         twin.hash != tried.hash or not is_in_long_match(here, tried.at, there, twin.at, min_overlap)
       }

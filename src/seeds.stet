@@ -31,6 +31,10 @@ pub type Seeds {
 const widest_window = 8
 const most_changes_in_seed = 24
 
+// This too only affects speed. A gauge's whole record is compared with thousands of its downloads,
+// so a comparison mustn't go through all of a download that's much longer than the other.
+pub fn is_much_longer(size: Size, other_size: Size) -> Bool { size > 16 * other_size }
+
 // Returns how many seeds are in a window, and how many changes are in a seed.
 fn window_and_span(min_overlap: MinOverlap) -> (Int, Int) {
   // A whole window of seeds has to fit in the fewest changes that an overlap can have.
@@ -169,12 +173,29 @@ pub fn Seeds.matching(self, hash: Int, start: Int = 0) -> [Seed] {
 
 // The number of ways to pair one of these seeds with one of the other's that has the same hash.
 pub fn Seeds.twin_count(self, other: Seeds) -> Int {
+  if @in_order.size > other.in_order.size { return other.twin_count(self) }
+
   @in_order.sum(seed => other.matching(seed.hash).size)
 }
 
-// False only if no overlap with the other download can include this one's first reading.
-pub fn Seeds.may_start_in(self, other: Seeds) -> Bool {
-  @in_order.first() is some(seed) and not other.matching(seed.hash).is_empty()
+// The places in the other download, in rising order, where an overlap that includes this one's
+// first reading may start.
+pub fn Seeds.starts_in(self, other: Seeds) -> List<Size> {
+  first = @in_order.first() else return []
+  other.matching(first.hash, first.at).map(twin => Size(twin.at - first.at))
+}
+
+// Some of these seeds, in order of position, including each that has a twin among the other's.
+pub fn Seeds.to_try_in(self, other: Seeds) -> List<Seed> {
+  claim every seed in @in_order {
+    if other.has_hash(seed.hash) { result.has(seed) }
+  }
+
+  if not is_much_longer(@in_order.size, other.in_order.size) { return @in_order }
+
+  var hashes = other.by_hash.map(seed => seed.hash)
+  hashes.dedup()
+  hashes.flat_map(hash => @matching(hash)).sorted_by(seed => seed.at)
 }
 
 pub spec fn Seeds.has_hash(self, hash: Int) -> Bool {
