@@ -60,7 +60,7 @@ That prints:
 
 The exit code is 0 for a finished survey, whatever it found, and 1 if part of the archive couldn't be read. It's 2 if nothing was printed or saved because of the options, the layouts file, the archive's folder, the output file or a path that needs `-0`, 3 if the output couldn't be written, and 141 if its reader went away.
 
-The archive is held in memory, and needs about three times its size, or more if its lines are very short. On four cores, 8,000 files with 40 million readings (660 MB, already cached) took 2 seconds and 2 GB. Every two downloads that overlap are compared, so 1,000 files of 8,000 readings that all overlap took 5 to 10 seconds, and twice as many of twice the size took ten times as long. The findings describe the files as they were read, so don't act on them if the archive has changed since. NOTES.md has the finer rules.
+The archive is held in memory, and needs about three times its size, or more if its lines are very short. On four cores, 8,000 files with 40 million readings (660 MB, already cached) took 2 seconds and 2 GB. Every two downloads that overlap are compared, so 1,000 files of 8,000 readings that all overlap took 5 to 10 seconds, and twice as many of twice the size took ten times as long. A comparison mostly takes time by the shorter of the two, so a corrected record of 3 million readings beside 10,950 of its downloads took a second or two, whatever its name or layout. It takes longer if the same stretch of readings comes many times in the record, as it can with no dates. The findings describe the files as they were read, so don't act on them if the archive has changed since. NOTES.md has the finer rules.
 
 ## Saving the output
 

@@ -4,8 +4,9 @@ part proofs/overlaps
 import parallel
 import ./alignment { clean_start, clean_start_near }
 import ./download { Download, MinOverlap, more_is_still_long }
+import ./records { Records }
 import ./seeds {
-  Seeds, candidate_pairs, has_pair, is_much_longer, shared_stretch_has_a_full_seed,
+  Seeds, candidate_pairs, has_pair, is_much_longer, need_full_seeds, shared_stretch_has_a_full_seed,
   shared_stretch_has_a_seed,
 }
 import ./values { Format }
@@ -111,9 +112,8 @@ pub fn find_overlaps(downloads: [Download], min_overlap: MinOverlap) -> List<Lis
 
   seeds = parallel.map(downloads, download => Seeds.of(download, min_overlap))
   pairs = pairs_to_compare(downloads, seeds, min_overlap)
-  shared = parallel.map(pairs, ((a, b)) => {
-    compare(downloads[a], seeds[a], downloads[b], seeds[b], min_overlap)
-  })
+  records = Records.of(downloads, seeds, pairs, min_overlap)
+  shared = parallel.map(pairs, ((a, b)) => compare(downloads, seeds, records, a, b, min_overlap))
 
   var overlaps = List.filled(downloads.size, List<Overlap>())
   for index, stretches in shared {
@@ -257,19 +257,29 @@ fn record(
 // If readings repeat, two downloads can be lined up in several ways. The longest clean one is best,
 // since any other would show a disagreement that needn't be there.
 fn compare(
-  here: Download,
-  here_seeds: Seeds,
-  there: Download,
-  there_seeds: Seeds,
+  downloads: [Download],
+  seeds: [Seeds],
+  records: Records,
+  a: Size,
+  b: Size,
   min_overlap: MinOverlap,
 ) -> List<Stretch> {
-  claim every stretch in result { stretch.is_confirmed(here, there, min_overlap) }
-  claim if here_seeds.are_of(here, min_overlap)
-      and there_seeds.are_of(there, min_overlap)
-      and share_long_stretch(here, there, min_overlap) {
+  proved require a < downloads.size and b < downloads.size and seeds.size == downloads.size
+  proved require records.are_of(downloads, min_overlap)
+  claim every stretch in result {
+    stretch.is_confirmed(downloads[a], downloads[b], min_overlap)
+  }
+
+  claim if seeds[a].are_of(downloads[a], min_overlap)
+      and seeds[b].are_of(downloads[b], min_overlap)
+      and share_long_stretch(downloads[a], downloads[b], min_overlap) {
     not result.is_empty()
   }
 
+  here = downloads[a]
+  there = downloads[b]
+  here_seeds = seeds[a]
+  there_seeds = seeds[b]
   var clean = List<Stretch>()
   start_here = find_clean_start(here, here_seeds, there, there_seeds, min_overlap)
   if try_join(here, start_here, there, 0, min_overlap) is some(stretch) { clean.push(stretch) }
@@ -279,14 +289,11 @@ fn compare(
 
   if clean.max_by(stretch => stretch.size) is some(longest) { return [longest] }
 
-  // If readings repeat, each seed has many twins, and every one may be a near miss. The twin of a
-  // full seed never is.
-  if here.format != there.format
-      or here_seeds.twin_count(there_seeds) > here.readings.size + there.readings.size {
-    full_here = Seeds.full(here, there.format, min_overlap)
-    full_there = Seeds.full(there, here.format, min_overlap)
-    proof sharing_shows_in_full_seeds(here, full_here, there, full_there, min_overlap)
-    return stretches_in_order(here, full_here, there, full_there, min_overlap)
+  if need_full_seeds(here, here_seeds, there, there_seeds) {
+    full_here = records.full_seeds(downloads, a, there.format, min_overlap)
+    full_there = records.full_seeds(downloads, b, here.format, min_overlap)
+    proof sharing_shows_in_full_seeds(here, full_here.value, there, full_there.value, min_overlap)
+    return stretches_in_order(here, full_here.value, there, full_there.value, min_overlap)
   }
 
   proof sharing_shows_in_seeds(here, here_seeds, there, there_seeds, min_overlap)

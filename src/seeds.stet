@@ -155,6 +155,19 @@ pub fn Seeds.full(download: Download, other_format: Format, min_overlap: MinOver
   Seeds { in_order, by_hash }
 }
 
+// Two downloads' own seeds say nothing if they were made in different formats. And if readings
+// repeat, each seed has many twins, and every one may be a near miss. The twin of a full seed never
+// is.
+pub fn need_full_seeds(
+  here: Download,
+  here_seeds: Seeds,
+  there: Download,
+  there_seeds: Seeds,
+) -> Bool {
+  here.format != there.format
+    or here_seeds.twin_count(there_seeds) > here.readings.size + there.readings.size
+}
+
 fn hash_of(reading_hashes: [u64]) -> Int {
   var hash: u64 = 0
   for each in reading_hashes { hash = splitmix.mix(hash ^ each) }
@@ -172,7 +185,7 @@ pub fn Seeds.matching(self, hash: Int, start: Int = 0) -> [Seed] {
 }
 
 // The number of ways to pair one of these seeds with one of the other's that has the same hash.
-pub fn Seeds.twin_count(self, other: Seeds) -> Int {
+fn Seeds.twin_count(self, other: Seeds) -> Int {
   if @in_order.size > other.in_order.size { return other.twin_count(self) }
 
   @in_order.sum(seed => other.matching(seed.hash).size)
@@ -195,7 +208,16 @@ pub fn Seeds.to_try_in(self, other: Seeds) -> List<Seed> {
 
   var hashes = other.by_hash.map(seed => seed.hash)
   hashes.dedup()
-  hashes.flat_map(hash => @matching(hash)).sorted_by(seed => seed.at)
+  prove every twin in other.in_order { hashes.has(twin.hash) }
+
+  var found = List<Seed>()
+  for index, hash in hashes {
+    invariant every seed in @in_order { not hashes[..index].has(seed.hash) or found.has(seed) }
+
+    found.extend(@matching(hash))
+  }
+
+  found.sorted_by(seed => seed.at)
 }
 
 pub spec fn Seeds.has_hash(self, hash: Int) -> Bool {

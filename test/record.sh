@@ -1,6 +1,6 @@
 #!/bin/sh
-# Runs the built program, $PROGRAM, on a gauge's whole record beside thousands of its downloads. Each
-# survey takes a second or two, and would take minutes if it went through the record for each.
+# Runs the built program, $PROGRAM, on a gauge's whole record beside thousands of its downloads.
+# Each survey takes a second or two, and would take minutes if it went through the record for each.
 set -eu
 
 # Takes the number of readings, and how many there are for each one that's corrected, or 0 for none.
@@ -28,15 +28,19 @@ make_downloads() {
     }'
 }
 
-# Makes their record, with one in so many readings corrected. Every download is then kept, and
-# diverges at each of its readings that was corrected. With none, the record holds them all.
+# Makes their record, with one in so many readings corrected. With none, it holds them all.
+# Otherwise it holds none, and enough are kept for each to share 32 readings with the next. Those
+# diverge from the record at each of their readings that was corrected.
 make_record() {
   readings "$total" "$1" > record
   expected=$(awk -v count="$count" -v size="$size" -v every="$1" 'BEGIN {
-    for (start = 0; every && start < 288 * count; start += 288) {
-      corrected += int((start + size + every - 1) / every) - int((start + every - 1) / every)
+    step = int((size - 32) / 288)
+    for (n = 0; every && n < count; n++) {
+      if (n % step && n < count - 1) continue
+      kept++
+      corrected += int((288 * n + size + every - 1) / every) - int((288 * n + every - 1) / every)
     }
-    print (every ? count + 1 : 1) " kept, " corrected + 0 " divergences"
+    print kept + 1 " kept, " corrected + 0 " divergences"
   }')
 }
 
@@ -64,11 +68,11 @@ try all.csv --layouts layouts
 
 # The record may be first by name, in the middle or last. It may be corrected or not, and be read as
 # its downloads are or in another way.
-make_downloads 10950 300
+make_downloads 10950 330
 for every in 0 250; do
   make_record "$every"
   for record_name in all.csv d5x.csv whole.csv; do
-    try "$record_name" --header-prefix Logger --min-overlap 8
-    try "$record_name" --layouts layouts --min-overlap 8
+    try "$record_name" --header-prefix Logger
+    try "$record_name" --layouts layouts
   done
 done
