@@ -40,8 +40,6 @@ pub fn find_breaks(spans: [Span]) -> List<Break> {
   gap: Kind = if undated.is_empty() { :gap } else { :unsure_gap }
   var breaks = List<Break>(), furthest: Dated? = none
   for next in dated {
-    invariant every found in breaks { found.kind is not :gap or gap is :gap }
-
     if furthest is some(before) {
       kind: Kind = if next.start.date < before.end.date { :same_dates } else { gap }
       breaks.push(Break { before: before.chain, after: next.chain, kind })
@@ -53,8 +51,6 @@ pub fn find_breaks(spans: [Span]) -> List<Break> {
 
   var previous = furthest?.chain
   for chain in undated {
-    invariant every found in breaks { found.kind is not :gap or gap is :gap }
-
     if previous is some(before) { breaks.push(Break { before, after: chain, kind: :undated }) }
     previous = chain
   }

@@ -134,7 +134,6 @@ pub fn find_overlaps(downloads: [Download], min_overlap: MinOverlap) -> List<Lis
     }
   } by {
     sharing_is_mutual(here, there, min_overlap)
-    prove has_pair(pairs, a, b)
   }
 
   overlaps

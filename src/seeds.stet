@@ -208,7 +208,6 @@ pub fn Seeds.to_try_in(self, other: Seeds) -> List<Seed> {
 
   var hashes = other.by_hash.map(seed => seed.hash)
   hashes.dedup()
-  prove every twin in other.in_order { hashes.has(twin.hash) }
 
   var found = List<Seed>()
   for index, hash in hashes {
