@@ -60,7 +60,7 @@ That prints:
 
 The exit code is 0 for a finished survey, whatever it found, and 1 if part of the archive couldn't be read. It's 2 if nothing was printed or saved because of the options, the layouts file, the archive's folder, the output file or a path that needs `-0`, 3 if the output couldn't be written, and 141 if its reader went away.
 
-The archive is held in memory, and needs about three times its size, or more if its lines are very short. On four cores, 8,000 files with 40 million readings (660 MB, already cached) took 2 seconds and 2 GB. Every two downloads that overlap are compared, so 1,000 files of 8,000 readings that all overlap took 5 to 10 seconds, and twice as many of twice the size took ten times as long. A comparison mostly takes time by the shorter of the two, so a corrected record of 3 million readings beside 10,950 of its downloads took a second or two, whatever its name or layout. It takes longer if the same stretch of readings comes many times in the record, as it can with no dates. The findings describe the files as they were read, so don't act on them if the archive has changed since. NOTES.md has the finer rules.
+The archive is held in memory, and needs about three times its size, or more if its lines are very short. On four cores, 8,000 files with 40 million readings (660 MB, already cached) took 2 seconds and 2 GB. Every two downloads that overlap are compared, so 1,000 files of 8,000 readings that all overlap took 5 to 10 seconds, and twice as many of twice the size took ten times as long. The time for a comparison depends mostly on the shorter of the two, so a corrected record of 3 million readings beside 10,950 of its downloads took a second or two, whatever its name or layout. It takes longer if the same stretch of readings comes many times in the record, as it can with no dates. The findings describe the files as they were read, so don't act on them if the archive has changed since. NOTES.md has the finer rules.
 
 ## Saving the output
 
@@ -163,7 +163,7 @@ A recycle bin is told only by its name:
 And in the report:
 - A file whose lines end in CR alone is one reading, and is kept.
 - Where readings repeat, a short clean overlap outweighs a longer one with a difference in it, and hides that divergence.
-- If a chain's first or last reading has no date, as when it was cut off, the one next to it in that download dates that end if it can, and is quoted in the breaks. No other reading is tried, and a date such as `2026/11/1` or `01/02/2026` isn't read. A chain with no date at one end is *undated*, and is put last.
+- If a chain's first or last reading has no date, as when it was cut off, the one next to it in that download dates that end if it can, and is quoted in the breaks. No other reading is tried, and a date such as `2026/11/1` or `01/02/2026` isn't read. A chain that still lacks a date at one or both ends is *undated*, and is put last.
 - If a station has an undated chain, each of its breaks that has no other remark ends with `, and an undated chain may lie between them`, wherever that chain really belongs. A chain that's tied or under no station, or a download that's in no chain, gives no such warning.
 - Downloads that share less than `--min-overlap` aren't joined, so a break may be shown where no reading is missing.
 - A file's station is only its folder, so a chain that's mostly misfiled is given to the wrong one.
@@ -181,7 +181,7 @@ Proved:
 - Every overlap that's found is the same readings in both downloads, byte for byte. It's long, and isn't one repeated value. With no value field named, that's so whichever field is really the value, unless that field is taken for a date or a time.
 - A value is never empty, and only two neighboring readings that both have one make a change. So a line with no known value adds nothing to what a stretch counts for.
 - Two downloads that share a long stretch are always in one chain, whatever their layouts. Only overlaps hold a chain together, and no download is in two.
-- Among the chains that are given for a station, a break is found to need no remark only if the readings given for both ends of every one have dates. Picking those chains and readings, reading a date and printing the remark are only tested.
+- If one of a station's chains is undated, each of its breaks is given a remark. Finding the station's chains and the readings at their ends, reading a date and printing the remark are only tested.
 - Each `--list` has exactly the paths of the downloads with its verdict, one to a line, or with a NUL after each under `-0`. Without `-0`, a list is refused if a path has a line break in it. Spaces are let through, and plain `xargs` splits a path at them, so use `-0` and `xargs -0`.
 - Without `--output`, the program writes no file, apart from its standard output and error.
 - With `--output`, nothing goes to standard output. The program tries to save only the whole output, only in FILE, and only after checking that FILE is outside the archive. The exit code is 0 or 1 just when the save reports success. That check and the save itself are only tested.
