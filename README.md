@@ -131,6 +131,8 @@ Each different choice of separator and value field takes another pass over the a
 
 ## Limits
 
+### Two dry gauges can still be joined
+
 No rule can tell every line's meaning. These can still join two dry gauges, and then one may be called redundant:
 - A line's only plain field is taken for its value, even if it's a bare time, as in `2026-01-31,0815`. So is a record number beside a value that looks like a date or a time, such as `-99999999` or `0A3F`. Give `--value-field`.
 - A line that's divided in the wrong place gives the wrong value. Without `--separator space`, that of `2026-01-31T08:15 0,00 134` is `00 134`. Naming a separator that a line doesn't have makes it one field. If a whole line is quoted, quotes inside it hide no separator.
@@ -138,6 +140,8 @@ No rule can tell every line's meaning. These can still join two dry gauges, and 
 - Where spaces divide a line, a missing field moves the later ones up, so `--value-field` can land on a record number.
 
 No change is counted beside a reading with no known value, or across it. So a gauge whose level is missing from every other line is kept as too flat to place.
+
+### Other limits
 
 `--header-lines` can still be too large for a file:
 - A counted reading is ignored if neither it nor an earlier line looks like the first one after the header. That can happen with a minus sign, a `NaN` or an extra field. The file may then be called redundant without it, so use prefixes if headers differ in length.
