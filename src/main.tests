@@ -5,7 +5,7 @@ import server/scenarios {
   CommandResult, check_all_or_nothing, check_concurrent, main_host, read_file, remove_file,
   run_command, start_command, write_file,
 }
-import ./samples { Stamps, draw_archive, file_of, rising }
+import ./samples { Stamps, draw_archive, file_of, logged, logged_levels, rising }
 
 fn with_tool(scene: fn()) { scenarios.run(main, autostart: false, scene) }
 
@@ -60,9 +60,9 @@ test "a misfiled download is named, and its copy in the right place is the one k
   })
 }
 
-// A reading for each day from `start` up to `end` of January.
-fn january(start: Int, end: Int) -> Text {
-  var lines = "date,level\n"
+// A header, and a reading with no time for each of these days in January.
+fn daily(start: Int, end: Int, before: Str = "") -> Text {
+  var lines = "date,level\n{before}"
   for day in start..end { lines.add("2026-01-{day.zero_pad(2)},{day % 7}\n") }
   lines
 }
@@ -70,10 +70,10 @@ fn january(start: Int, end: Int) -> Text {
 test "a break is shown by the readings on each side, and a misfiled download leaves none"
     with scenarios {
   with_tool(() => {
-    write_file("in/avon/a", january(25, 31))
-    write_file("in/avon/b", january(1, 10))
-    write_file("in/wye/stray", january(6, 15))
-    write_file("in/avon/c", january(11, 20))
+    write_file("in/avon/a", daily(25, 31))
+    write_file("in/avon/b", daily(1, 10))
+    write_file("in/wye/stray", daily(6, 15))
+    write_file("in/avon/c", daily(11, 20))
     expect run_command("in --header-lines 1 --min-overlap 4").stdout.contains("""
       Breaks
         avon: nothing joins chain 2 to chain 1
@@ -96,16 +96,14 @@ test "a break starts where the chain ends, though a download in it lacks many re
   })
 }
 
-// Three readings from 08:00 on this day, whose levels rise from `first` hundredths.
-fn morning(date: Str, first: Int) -> Text {
-  from_eight(0, 3, n => ",{(first + n) / 100}.{(first + n) % 100}").replace("2026-01-31", date)
-}
-
 test "a chain whose first or last line was cut off is dated by the next one" with scenarios {
   with_tool(() => {
-    write_file("in/avon/jan.csv", morning("2026-01-15", 51))
-    write_file("in/avon/feb.csv", morning("2026-02-15", 61) + "2026-02-")
-    write_file("in/avon/mar.csv", "-15 07:45,0.70\n" + morning("2026-03-15", 71))
+    write_file("in/avon/jan.csv", logged_levels(0, 3, first: 51, date: "2026-01-15 "))
+    write_file("in/avon/feb.csv", logged_levels(0, 3, first: 61, date: "2026-02-15 ") + "2026-02-")
+    write_file(
+      "in/avon/mar.csv",
+      "-15 07:45,0.70\n" + logged_levels(0, 3, first: 71, date: "2026-03-15 "),
+    )
     expect run_command("in --min-overlap 3") == CommandResult {
       stdout: """
         3 downloads with 11 readings, in 3 chains
@@ -135,8 +133,11 @@ test "a chain whose first or last line was cut off is dated by the next one" wit
 
 test "that reading is quoted even if the chain's other end has no date" with scenarios {
   with_tool(() => {
-    write_file("in/avon/jan.csv", morning("2026-01-15", 51))
-    write_file("in/avon/feb.csv", "0.60\n" + morning("2026-02-15", 61) + "END\nEND\n")
+    write_file("in/avon/jan.csv", logged_levels(0, 3, first: 51, date: "2026-01-15 "))
+    write_file(
+      "in/avon/feb.csv",
+      "0.60\n" + logged_levels(0, 3, first: 61, date: "2026-02-15 ") + "END\nEND\n",
+    )
     expect run_command("in --min-overlap 3").stdout.ends_with("""
       Breaks
         avon: nothing joins chain 2 to chain 1, and their order isn't known
@@ -149,11 +150,11 @@ test "that reading is quoted even if the chain's other end has no date" with sce
 
 test "a break has a remark if its own station has an undated chain" with scenarios {
   with_tool(() => {
-    write_file("in/avon/10.csv", morning("2026/10/10", 51))
-    write_file("in/avon/11.csv", morning("2026/11/1", 61))
-    write_file("in/avon/12.csv", morning("2026/12/10", 71))
-    write_file("in/wye/10.csv", morning("2026/10/10", 111))
-    write_file("in/wye/12.csv", morning("2026/12/10", 121))
+    write_file("in/avon/10.csv", logged_levels(0, 3, first: 51, date: "2026/10/10 "))
+    write_file("in/avon/11.csv", logged_levels(0, 3, first: 61, date: "2026/11/1 "))
+    write_file("in/avon/12.csv", logged_levels(0, 3, first: 71, date: "2026/12/10 "))
+    write_file("in/wye/10.csv", logged_levels(0, 3, first: 111, date: "2026/10/10 "))
+    write_file("in/wye/12.csv", logged_levels(0, 3, first: 121, date: "2026/12/10 "))
     expect run_command("in --min-overlap 3") == CommandResult {
       stdout: """
         5 downloads with 15 readings, in 5 chains
@@ -290,13 +291,13 @@ test "a hidden copy makes no other redundant, and is on neither list" with scena
 
 test "a download is kept, though a recycle bin has a copy of it" with scenarios {
   with_tool(() => {
-    write_file("in/$Recycle.Bin/S-1/a.csv", low_levels(0, 5))
+    write_file("in/$Recycle.Bin/S-1/a.csv", logged_levels(0, 5))
     for folder in ["avon", "avon/#recycle", "avon/@Recycle"] {
-      write_file("in/{folder}/a.csv", low_levels(0, 4))
+      write_file("in/{folder}/a.csv", logged_levels(0, 4))
     }
 
-    write_file("in/avon/#recycled/b.csv", low_levels(1, 4))
-    write_file("in/wye/#recycle", from_eight(0, 3, n => ",1.{11 + n}"))
+    write_file("in/avon/#recycled/b.csv", logged_levels(1, 4))
+    write_file("in/wye/#recycle", logged_levels(0, 3, first: 111))
     expect run_command("in --min-overlap 3") == CommandResult {
       stdout: """
         3 downloads with 10 readings, in 2 chains
@@ -441,8 +442,8 @@ test "a download that can't be read makes no other redundant" with scenarios {
 test "downloads that share only a dry spell leave a break" with scenarios {
   with_tool(() => {
     dry = "2026-01-10,0\n2026-01-11,0\n2026-01-12,0\n2026-01-13,0\n2026-01-14,0\n"
-    write_file("in/avon/a", january(1, 10) + dry)
-    write_file("in/avon/b", january(15, 25).replace("level\n", "level\n{dry}"))
+    write_file("in/avon/a", daily(1, 10) + dry)
+    write_file("in/avon/b", daily(15, 25, before: dry))
     expect run_command("in --header-lines 1 --min-overlap 4").stdout.ends_with("""
       Breaks
         avon: nothing joins chain 1 to chain 2, though they cover some of the same days
@@ -466,21 +467,10 @@ test "two dry gauges aren't joined by a date that has a comma in it" with scenar
   })
 }
 
-// The readings from `start` up to `end` of a gauge that's read every quarter of an hour. `rest`
-// gives what follows the time.
-fn quarterly(start: Int, end: Int, rest: fn(Int) -> Text) -> Text {
-  var lines = ""
-  for n in start..end {
-    lines.add("2026-01-31 {(n / 4).zero_pad(2)}:{(n % 4 * 15).zero_pad(2)}{rest(n)}\n")
-  }
-
-  lines
-}
-
 test "two dry gauges aren't joined by a record number" with scenarios {
   with_tool(() => {
     for station in ["avon", "wye"] {
-      write_file("in/{station}/a.csv", quarterly(0, 40, n => ",0.00,{n + 1}"))
+      write_file("in/{station}/a.csv", logged(0, 40, n => ",0.00,{n + 1}"))
     }
 
     expect run_command("in") == CommandResult {
@@ -500,7 +490,7 @@ test "two dry gauges aren't joined by a record number" with scenarios {
 test "nor by a battery voltage on every other line" with scenarios {
   with_tool(() => {
     for station in ["avon", "wye"] {
-      write_file("in/{station}/a.csv", quarterly(0, 6, n => ",0.00" + ",12.6".repeat(n % 2)))
+      write_file("in/{station}/a.csv", logged(0, 6, n => ",0.00" + ",12.6".repeat(n % 2)))
     }
 
     expect run_command("in --min-overlap 2") == CommandResult {
@@ -520,8 +510,8 @@ test "nor by a battery voltage on every other line" with scenarios {
 test "no change is counted beside a reading with no known value, or across it" with scenarios {
   with_tool(() => {
     for name in ["a.csv", "b.csv"] {
-      write_file("in/avon/{name}", quarterly(0, 5, n => ",1.0{n}" + ",checked".repeat(Int(n == 2))))
-      write_file("in/wye/{name}", quarterly(0, 6, n => ",2.0{n}" + ",checked".repeat(Int(n == 2))))
+      write_file("in/avon/{name}", logged(0, 5, n => ",1.0{n}" + ",checked".repeat(Int(n == 2))))
+      write_file("in/wye/{name}", logged(0, 6, n => ",2.0{n}" + ",checked".repeat(Int(n == 2))))
     }
 
     expect run_command("in --min-overlap 4") == CommandResult {
@@ -598,10 +588,10 @@ test "a large count of readings with no known value has commas, like the others"
 test "with the value's field named, only the gauge that varies has a redundant download"
     with scenarios {
   with_tool(() => {
-    write_file("in/avon/a.csv", quarterly(0, 6, n => ",1.0{n},{n + 1}"))
-    write_file("in/avon/b.csv", quarterly(1, 5, n => ",1.0{n},{n + 1}"))
+    write_file("in/avon/a.csv", logged(0, 6, n => ",1.0{n},{n + 1}"))
+    write_file("in/avon/b.csv", logged(1, 5, n => ",1.0{n},{n + 1}"))
     for station in ["dee", "wye"] {
-      write_file("in/{station}/a.csv", quarterly(0, 6, n => ",0.00,{n + 1}"))
+      write_file("in/{station}/a.csv", logged(0, 6, n => ",0.00,{n + 1}"))
     }
 
     expect run_command("in --min-overlap 3 --value-field 2 --list redundant")
@@ -613,13 +603,11 @@ test "a decimal comma doesn't join two dry gauges, if spaces are said to divide 
     with scenarios {
   with_tool(() => {
     for (name, start) in [("a.csv", 0), ("b.csv", 2)] {
-      lines = quarterly(start, 6, n => "  1,0{n} {n + 1}")
-      write_file("in/avon/{name}", lines.replace("-31 ", "-31T"))
+      write_file("in/avon/{name}", logged(start, 6, n => "  1,0{n} {n + 1}", date: "2026-01-31T"))
     }
 
     for station in ["dee", "wye"] {
-      lines = quarterly(0, 6, n => " 0,00 {n + 1}")
-      write_file("in/{station}/a.csv", lines.replace("-31 ", "-31T"))
+      write_file("in/{station}/a.csv", logged(0, 6, n => " 0,00 {n + 1}", date: "2026-01-31T"))
     }
 
     expect run_command("in --min-overlap 3 --separator space --value-field 2") == CommandResult {
@@ -689,7 +677,7 @@ test "with the separator and the value named, only a level that varies joins two
 
 test "any other word for a separator is refused" with scenarios {
   with_tool(() => {
-    write_file("in/avon/a.csv", levels(0, 8))
+    write_file("in/avon/a.csv", logged_levels(0, 8))
     result = run_command("in --separator {each("pipe", "','", "Tab", "semi", "''")}")
     expect result.exit_code == 2 and result.stdout == "" and result.stderr.contains("separator")
   })
@@ -757,13 +745,15 @@ test "the declared header lines aren't counted as readings" with scenarios {
   })
 }
 
-// Readings whose levels rise from 8.25, and so have one digit or two before the point.
-fn levels(start: Int, end: Int) -> Text { quarterly(start, end, n => ",{8 + n}.25") }
+// Levels that rise from 8.25 at midnight, and so have one digit or two before the point.
+fn widening(start: Int, end: Int) -> Text {
+  logged_levels(start, end, first: 825, step: 100, hour: 0)
+}
 
 test "a file with a shorter header than the count keeps its first readings" with scenarios {
   with_tool(() => {
-    write_file("in/avon/a.csv", "Date,Level\n" + levels(0, 6))
-    write_file("in/avon/b.csv", "TOA5\nAvon\nDate,Level\n" + levels(2, 8))
+    write_file("in/avon/a.csv", "Date,Level\n" + widening(0, 6))
+    write_file("in/avon/b.csv", "TOA5\nAvon\nDate,Level\n" + widening(2, 8))
     expect run_command("in --min-overlap 3 --header-lines 3") == CommandResult {
       stdout: """
         2 downloads with 12 readings, in 1 chain
@@ -776,17 +766,17 @@ test "a file with a shorter header than the count keeps its first readings" with
         """,
     }
 
-    write_file("in/avon/a.csv", "Date,Level\n" + levels(0, 50))
-    write_file("in/avon/b.csv", "TOA5\nAvon\nDate,Level\n" + levels(2, 96))
+    write_file("in/avon/a.csv", "Date,Level\n" + widening(0, 50))
+    write_file("in/avon/b.csv", "TOA5\nAvon\nDate,Level\n" + widening(2, 96))
     expect run_command("in --header-lines 3 --list redundant") == CommandResult {}
   })
 }
 
 test "the counted lines are compared with the first reading after any prefixes" with scenarios {
   with_tool(() => {
-    write_file("in/avon/a.csv", "40123\n2026-02-01 09:30,visit 4\n# Avon\n" + levels(0, 8))
-    write_file("in/avon/b.csv", levels(1, 6))
-    write_file("in/avon/c.csv", "Date,Level\n{levels(2, 3)}# checked\n{levels(3, 5)}")
+    write_file("in/avon/a.csv", "40123\n2026-02-01 09:30,visit 4\n# Avon\n" + widening(0, 8))
+    write_file("in/avon/b.csv", widening(1, 6))
+    write_file("in/avon/c.csv", "Date,Level\n{widening(2, 3)}# checked\n{widening(3, 5)}")
     expect run_command("in --min-overlap 3 --header-lines 2 --header-prefix '#'") == CommandResult {
       stdout: """
         3 downloads with 17 readings, in 1 chain
@@ -804,18 +794,14 @@ test "the counted lines are compared with the first reading after any prefixes" 
   })
 }
 
-// As `quarterly`, but counting from 08:00.
-fn from_eight(start: Int, end: Int, rest: fn(Int) -> Text) -> Text {
-  quarterly(32 + start, 32 + end, n => rest(n - 32))
-}
-
-fn low_levels(start: Int, end: Int) -> Text { from_eight(start, end, n => ",0.{51 + n}") }
-
 test "a footer isn't counted as readings, and makes no divergence" with scenarios {
   with_tool(() => {
-    write_file("in/avon/a.csv", "{low_levels(0, 6)}Count 6\n\nEND OF DATA\n\n")
-    write_file("in/avon/b.csv", low_levels(1, 5))
-    write_file("in/avon/c.csv", "{low_levels(3, 7)}END OF DATA\n{low_levels(7, 9)}END OF DATA\n")
+    write_file("in/avon/a.csv", "{logged_levels(0, 6)}Count 6\n\nEND OF DATA\n\n")
+    write_file("in/avon/b.csv", logged_levels(1, 5))
+    write_file(
+      "in/avon/c.csv",
+      "{logged_levels(3, 7)}END OF DATA\n{logged_levels(7, 9)}END OF DATA\n",
+    )
     write_file("in/avon/d.csv", "Count 0\nEND OF DATA\n")
     expect run_command("in --min-overlap 3 --footer-prefix END --footer-prefix Count")
       == CommandResult {
@@ -858,8 +844,8 @@ fn utf16(text: Str, order: ByteOrder) -> List<u8> {
 
 test "files in UTF-16 that overlap and agree don't diverge" with scenarios {
   with_tool(() => {
-    write_file("in/avon/a.csv", utf16(levels(0, 60), :little))
-    write_file("in/avon/b.csv", utf16(levels(20, 80), :little))
+    write_file("in/avon/a.csv", utf16(logged_levels(0, 60, hour: 0), :little))
+    write_file("in/avon/b.csv", utf16(logged_levels(20, 80, hour: 0), :little))
     expect run_command("in") == CommandResult {
       stdout: """
         2 downloads with 0 readings, in 0 chains
@@ -876,9 +862,9 @@ test "files in UTF-16 that overlap and agree don't diverge" with scenarios {
 
 test "a file in UTF-16 is kept, even if it has an exact copy" with scenarios {
   with_tool(() => {
-    write_file("in/avon/a.csv", utf16(levels(0, 40), :little))
-    write_file("in/avon/b.csv", utf16(levels(0, 40), :little))
-    write_file("in/avon/c.csv", utf16(levels(0, 40), :big))
+    write_file("in/avon/a.csv", utf16(logged_levels(0, 40, hour: 0), :little))
+    write_file("in/avon/b.csv", utf16(logged_levels(0, 40, hour: 0), :little))
+    write_file("in/avon/c.csv", utf16(logged_levels(0, 40, hour: 0), :big))
     expect run_command("in --list redundant") == CommandResult {}
     expect run_command("in --list keep")
       == CommandResult { stdout: "in/avon/a.csv\nin/avon/b.csv\nin/avon/c.csv\n" }
@@ -979,9 +965,9 @@ test "so are files with a NUL near the start, whichever downloads they have in t
 test "a backup of the downloads makes none of them redundant, and hides no break" with scenarios {
   with_tool(() => {
     files: List<(Text, Text)> = [
-      ("avon/a.csv", "# Avon\n" + low_levels(0, 3)),
-      ("avon/b.csv", "# Avon\n" + from_eight(0, 3, n => ",0.{61 + n}").replace("01-31", "03-01")),
-      ("wye/a.csv", "# Wye\n" + from_eight(0, 3, n => ",1.{11 + n}")),
+      ("avon/a.csv", "# Avon\n" + logged_levels(0, 3)),
+      ("avon/b.csv", "# Avon\n" + logged_levels(0, 3, first: 61, date: "2026-03-01 ")),
+      ("wye/a.csv", "# Wye\n" + logged_levels(0, 3, first: 111)),
     ]
     for (name, contents) in files { write_file("in/{name}", contents) }
 
@@ -1018,9 +1004,9 @@ test "a NUL counts only among the first 512 bytes, and then the file has no layo
   with_tool(() => {
     header = "# Logger X\n".pad_end(511, '#')
     write_file("layouts.txt", "[x]\nmarker Logger X\nheader-prefix #\n")
-    write_file("in/avon/a.csv", "{header}\u{0}\n{low_levels(0, 5)}")
-    write_file("in/avon/b.csv", "{header}#\u{0}\n{low_levels(0, 4)}")
-    write_file("in/avon/c.csv", low_levels(1, 4))
+    write_file("in/avon/a.csv", "{header}\u{0}\n{logged_levels(0, 5)}")
+    write_file("in/avon/b.csv", "{header}#\u{0}\n{logged_levels(0, 4)}")
+    write_file("in/avon/c.csv", logged_levels(1, 4))
     write_file("in/avon/.old.csv", "0.51\n")
     expect run_command("in --min-overlap 3 --layouts layouts.txt") == CommandResult {
       stdout: """
@@ -1067,14 +1053,12 @@ test "a reader that goes away ends the tool with 141" with scenarios {
 }
 
 fn campbell(visit: Int, start: Int, end: Int) -> Text {
-  var text =
-    "\"TOA5\",\"avon\",\"{visit}\"\n\"TIMESTAMP\",\"RECORD\",\"Lvl\"\n\"TS\",\"RN\",\"m\"\n"
-  for line in from_eight(start, end, n => "\",{n},0.{51 + n}").lines() { text.add("\"{line}\n") }
-  text
+  header = "\"TOA5\",\"avon\",\"{visit}\"\n\"TIMESTAMP\",\"RECORD\",\"Lvl\"\n\"TS\",\"RN\",\"m\"\n"
+  header + logged(start, end, n => "\",{n},0.{51 + n}", date: "\"2026-01-31 ")
 }
 
 fn pegel(visit: Int, start: Int, end: Int) -> Text {
-  lines = from_eight(start, end, n => ";2,{11 + n};G").replace("2026-01-31 ", "31.01.2026;")
+  lines = logged(start, end, n => ";2,{11 + n};G", date: "31.01.2026;")
   "Pegel Rhein, Auslesung {visit}\nDatum;Zeit;Wert;Status\n{lines}\nAnzahl: {end - start}\nENDE\n"
 }
 
@@ -1154,9 +1138,9 @@ test "the first layout that matches replaces all of the command line's" with sce
 
         """,
     )
-    write_file("in/avon/a.csv", "TOA5\nTime,BattV,Lvl\n" + from_eight(0, 4, n => ",12.{n},0.00"))
-    write_file("in/dee/a.csv", "TOA5\nTime,Lvl,Flag\n" + from_eight(0, 4, n => ",0.{31 + n},A"))
-    write_file("in/wye/a.csv", "toa5 BattV\n" + from_eight(0, 4, n => ",0.{71 + n},A"))
+    write_file("in/avon/a.csv", "TOA5\nTime,BattV,Lvl\n" + logged(0, 4, n => ",12.{n},0.00"))
+    write_file("in/dee/a.csv", "TOA5\nTime,Lvl,Flag\n" + logged(0, 4, n => ",0.{31 + n},A"))
+    write_file("in/wye/a.csv", "toa5 BattV\n" + logged(0, 4, n => ",0.{71 + n},A"))
     others = each("", "--separator comma --footer-prefix '2026-01-31 08:45,0.3'")
     expect run_command(
       "in --layouts layouts.txt --min-overlap 3 --header-lines 1 --value-field 2 {others}"
@@ -1197,9 +1181,9 @@ test "a copy that has lost its header is joined, held and found misfiled" with s
 
         """,
     )
-    write_file("in/avon/a.csv", "Level export, Avon\n{low_levels(0, 6)}END\n")
-    write_file("in/avon/b.csv", low_levels(3, 9))
-    write_file("in/wye/copy.csv", low_levels(1, 5))
+    write_file("in/avon/a.csv", "Level export, Avon\n{logged_levels(0, 6)}END\n")
+    write_file("in/avon/b.csv", logged_levels(3, 9))
+    write_file("in/wye/copy.csv", logged_levels(1, 5))
     command = "in --layouts layouts.txt --min-overlap 3"
     expect run_command(command) == CommandResult {
       stdout: """
@@ -1221,7 +1205,7 @@ test "a copy that has lost its header is joined, held and found misfiled" with s
         """,
     }
 
-    write_file("in/wye/copy.csv", low_levels(0, 4).replace("0.54", "0.99"))
+    write_file("in/wye/copy.csv", logged_levels(0, 4).replace("0.54", "0.99"))
     expect run_command(command).stdout.ends_with("""
       Copies that diverge
         avon/a.csv and wye/copy.csv agree for 3 readings, and then differ
@@ -1244,8 +1228,8 @@ test "a dry spell isn't long because one side takes a record number for the valu
 
         """,
     )
-    write_file("in/avon/a.csv", "Level export\n" + from_eight(0, 7, n => ",0.0{max(3 - n, 0)},{n}"))
-    write_file("in/wye/a.csv", from_eight(3, 7, n => ",0.00,{n}"))
+    write_file("in/avon/a.csv", "Level export\n" + logged(0, 7, n => ",0.0{max(3 - n, 0)},{n}"))
+    write_file("in/wye/a.csv", logged(3, 7, n => ",0.00,{n}"))
     expect run_command("in --layouts layouts.txt --min-overlap 3 --value-field 3")
       == CommandResult {
         stdout: """
@@ -1268,7 +1252,7 @@ test "a dry spell isn't long because one side takes a record number for the valu
 }
 
 fn two_sensors(start: Int, end: Int) -> Text {
-  from_eight(start, end, n => ",0.{51 + n},1.{min(n, 4)}")
+  logged(start, end, n => ",0.{51 + n},1.{min(n, 4)}")
 }
 
 test "a download that joins two layouts is kept, though one of them holds it" with scenarios {
@@ -1306,8 +1290,8 @@ test "a file in UTF-16 has no layout, and that line is there even with no layout
 test "a layouts file that has a mistake, or can't be read, is refused" with scenarios {
   with_tool(() => {
     write_file("layouts.txt", "[agency]\nmarker Level export\n\n# To do\n[pegel]\nheader-lines 2\n")
-    write_file("in/avon/a.csv", low_levels(0, 6))
-    write_file("in/avon/b.csv", low_levels(1, 5))
+    write_file("in/avon/a.csv", logged_levels(0, 6))
+    write_file("in/avon/b.csv", logged_levels(1, 5))
     command = "in --min-overlap 3 {each("", "--list redundant")} --layouts"
     expect run_command("{command} layouts.txt") == CommandResult {
       exit_code: 2,
@@ -1326,7 +1310,7 @@ test "the layouts file isn't a download, however its path is spelled" with scena
     write_file("in/layouts.txt", "\u{feff}[agency]\r\nmarker Level export\r\nheader-prefix #\r\n")
     write_file(
       "in/avon/a.csv",
-      "# note\n\n".repeat(24) + "# note\n# Level export\n" + low_levels(0, 2),
+      "# note\n\n".repeat(24) + "# note\n# Level export\n" + logged_levels(0, 2),
     )
     write_file("in/avon/b.csv", "\n".repeat(50) + "Level export\n")
     command = "in --min-overlap 3 --layouts {each("in/layouts.txt", "./in/avon/../layouts.txt")}"
@@ -1375,7 +1359,7 @@ test "whichever call to the disk fails, no download is read without its layout" 
   with_tool(() => {
     write_file("in/layouts", "[agency]\nmarker Level\nvalue-field 2\n")
     for name in ["a", "b"] {
-      write_file("in/{name}", "Level\n" + from_eight(0, 6, n => ",0.00,{n}"))
+      write_file("in/{name}", "Level\n" + logged(0, 6, n => ",0.00,{n}"))
     }
 
     var codes = List<Int>()

@@ -135,6 +135,37 @@ pub fn rising(start: Int, end: Int) -> Text {
   lines
 }
 
+// The readings from `start` up to `end` of a gauge that's read every quarter of an hour, where
+// reading 0 is at `hour`. `rest` gives what follows the time, and `date` is all that's before it.
+pub fn logged(
+  start: Int,
+  end: Int,
+  rest: fn(Int) -> Text,
+  date: Str = "2026-01-31 ",
+  hour: Int = 8,
+) -> Text {
+  var lines = ""
+  for n in start..end {
+    lines.add("{date}{(hour + n / 4).zero_pad(2)}:{(n % 4 * 15).zero_pad(2)}{rest(n)}\n")
+  }
+
+  lines
+}
+
+// Such readings with just a level, which is `first` hundredths at reading 0, and rises by `step`.
+pub fn logged_levels(
+  start: Int,
+  end: Int,
+  first: Int = 51,
+  step: Int = 1,
+  date: Str = "2026-01-31 ",
+  hour: Int = 8,
+) -> Text {
+  logged(start, end, n => ",{in_units(first + step * n)}", date, hour)
+}
+
+fn in_units(hundredths: Int) -> Text { "{hundredths / 100}.{(hundredths % 100).zero_pad(2)}" }
+
 pub fn parsed(files: [Text]) -> List<Download> {
   files.map(contents => Download.parse("file", contents, Layout {}))
 }
