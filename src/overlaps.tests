@@ -2,8 +2,8 @@ import random
 import ./download { Layout }
 import ./values { Separator }
 import ./samples {
-  Level, Reading, Row, Sensed, Sensor, Stamps, around, draw_levels, draw_rows, draw_sensed_archive,
-  file_of, parsed, parsed_by_sensor, rising, run_count, sensed, share_enough, stamped,
+  Level, Reading, Row, Sample, Sensor, Stamps, around, draw_levels, draw_rows, draw_sensed_archive,
+  file_of, parsed, parsed_samples, rising, run_count, sample_of, sensed, share_enough, stamped,
 }
 
 // Each stretch that the two files share, as where it starts in each and its size.
@@ -113,16 +113,19 @@ test "only neighboring lines that both have a value help to join two downloads" 
 }
 
 // Checks what's found for two downloads against the slow model.
-fn expect_shared_as_in_model(here: [Reading], there: [Reading], min_overlap: MinOverlap) {
-  shared = shared_by(file_of(here), file_of(there), min_overlap)
-  expect shared.is_empty() == not share_enough(here, there, min_overlap)
+fn expect_shared_as_in_model(files: [Sample], min_overlap: MinOverlap) {
+  stretches =
+    find_overlaps(parsed_samples(files), min_overlap)[0].flat_map(overlap => overlap.stretches)
+  expect stretches.is_empty() == not share_enough(files[0].readings, files[1].readings, min_overlap)
 
   var done_here = 0, done_there = 0
-  for (i, j, size) in shared {
-    expect i >= done_here and j >= done_there
-    expect here[i..i + size] == there[j..j + size]
-    expect run_count(here[i..i + size]) >= min_overlap
-    (done_here, done_there) = (i + size, j + size)
+  for stretch in stretches {
+    here = files[0].readings[stretch.here..stretch.end_here()]
+    there = files[1].readings[stretch.there..stretch.end_there()]
+    expect stretch.here >= done_here and stretch.there >= done_there
+    expect file_of(here) == file_of(there)
+    expect run_count(here) >= min_overlap and run_count(there) >= min_overlap
+    (done_here, done_there) = (stretch.end_here(), stretch.end_there())
   }
 }
 
@@ -135,7 +138,7 @@ test "two downloads overlap exactly when they share enough" (
   stamps = each(Stamps.all)
   here = around(parts[0], parts[1], parts[2], stamps)
   there = around(parts[3], parts[1], parts[4], stamps)
-  expect_shared_as_in_model(here, there, min_overlap)
+  expect_shared_as_in_model([sample_of(here), sample_of(there)], min_overlap)
 }
 
 // Above 32, seeds no longer grow with the minimum.
@@ -146,7 +149,7 @@ test "they do at the default minimum and above it, with a little more or less sh
   sides = List.filled_by(4, _ => draw_levels(edit rng, max(rng.between(-5, 15), 0)))
   here = around(sides[0], shared, sides[1], stamps)
   there = around(sides[2], shared, sides[3], stamps)
-  expect_shared_as_in_model(here, there, min_overlap)
+  expect_shared_as_in_model([sample_of(here), sample_of(there)], min_overlap)
 }
 
 test "a repeated stretch doesn't hide that one download continues another" {
@@ -192,25 +195,8 @@ test "they do at the default minimum too" (seed: u64, is_contained: Bool) {
   expect_clean(parts, is_contained, stamps, min(run_count(stamped(parts[1], stamps)), 32))
 }
 
-// Checks what's found for two downloads that may take their values from different sensors.
-fn expect_sensed_as_in_model(files: [Sensed], min_overlap: MinOverlap) {
-  stretches =
-    find_overlaps(parsed_by_sensor(files), min_overlap)[0].flat_map(overlap => overlap.stretches)
-  expect stretches.is_empty() == not share_enough(files[0].readings, files[1].readings, min_overlap)
-
-  var done_here = 0, done_there = 0
-  for stretch in stretches {
-    here = files[0].readings[stretch.here..stretch.end_here()]
-    there = files[1].readings[stretch.there..stretch.end_there()]
-    expect stretch.here >= done_here and stretch.there >= done_there
-    expect file_of(here) == file_of(there)
-    expect run_count(here) >= min_overlap and run_count(there) >= min_overlap
-    (done_here, done_there) = (stretch.end_here(), stretch.end_there())
-  }
-}
-
 // Two downloads with the middle one of five parts in common.
-fn sensed_around(parts: [List<Row>], sensors: [Sensor], has_times: Bool) -> List<Sensed> {
+fn sensed_around(parts: [List<Row>], sensors: [Sensor], has_times: Bool) -> List<Sample> {
   List.filled_by(2, id => {
     (before, after) = (parts[3 * id], parts[3 * id + 1])
     sensed(
@@ -226,7 +212,7 @@ test "downloads with different values overlap exactly when a stretch is long for
   sensors: [Sensor; 2],
   min_overlap: SmallMinimum,
 ) {
-  expect_sensed_as_in_model(sensed_around(parts, sensors, each(false, true)), min_overlap)
+  expect_shared_as_in_model(sensed_around(parts, sensors, each(false, true)), min_overlap)
 }
 
 test "they do if one sensor is still while the other varies" (seed: u64) {
@@ -234,7 +220,7 @@ test "they do if one sensor is still while the other varies" (seed: u64) {
   min_overlap = each(3, 8, 32)
   parts =
     [1, 1, 6, 1, 1].map(most => draw_rows(edit rng, rng.below(most * min_overlap), min_overlap))
-  expect_sensed_as_in_model(sensed_around(parts, [0, 1], each(false, true)), min_overlap)
+  expect_shared_as_in_model(sensed_around(parts, [0, 1], each(false, true)), min_overlap)
 }
 
 test "they do if the two sensors never vary at the same time" {
@@ -242,7 +228,7 @@ test "they do if the two sensors never vary at the same time" {
   for n in 0..40 { rows.push([Level.all[n % 3], :low, :low]) }
   for n in 0..40 { rows.push([:low, Level.all[n % 3], :low]) }
 
-  downloads = parsed_by_sensor([sensed(rows, 0, 0), sensed(rows, 2, 0), sensed(rows, 1, 0)])
+  downloads = parsed_samples([sensed(rows, 0, 0), sensed(rows, 2, 0), sensed(rows, 1, 0)])
   expect find_overlaps(downloads, 32).map(own => own.map(overlap => Int(overlap.other)))
     == [[2], [], [0]]
 }
@@ -251,7 +237,7 @@ test "each overlap of an archive with several formats is listed once, in order" 
   min_overlap = each(4, 32)
   files = draw_sensed_archive(seed, each(false, true), min_overlap)
   ids = List.filled_by(files.size, id => id)
-  for id, own in find_overlaps(parsed_by_sensor(files), min_overlap) {
+  for id, own in find_overlaps(parsed_samples(files), min_overlap) {
     expect own.map(overlap => Int(overlap.other)) == ids.filter(
       other => other != id and share_enough(files[id].readings, files[other].readings, min_overlap)
     )
@@ -322,7 +308,7 @@ test "a record shares with each of its many short downloads what the model finds
   record = rng.between(0, files.size)
   files.insert(record, sensed(rows, sensors[0], if has_times { min_overlap } else { none }))
 
-  downloads = parsed_by_sensor(files)
+  downloads = parsed_samples(files)
   overlaps = find_overlaps(downloads, min_overlap)
   for id in 0..files.size {
     if id == record { continue }

@@ -170,30 +170,30 @@ pub fn parsed(files: [Text]) -> List<Download> {
   files.map(contents => Download.parse("file", contents, Layout {}))
 }
 
+// A file, the format that it's read in, and what the slow models see of it.
+pub data Sample { contents: Text, format: Format, readings: List<Reading> }
+
+pub fn sample_of(readings: [Reading], format: Format = Format {}) -> Sample {
+  Sample { contents: file_of(readings), format, readings }
+}
+
+pub fn parsed_samples(files: [Sample]) -> List<Download> {
+  files.map(file => Download.parse("file", file.contents, Layout { format: file.format }))
+}
+
 // A logger with three sensors writes a level for each. A download's value is one of them.
 pub type Row = [Level; 3]
 pub type Sensor = Int where 0 <= it <= 2
 
-// A file of such rows, and what the slow models see of it.
-pub data Sensed { sensor: Sensor, contents: Text, readings: List<Reading> }
-
-// With `first`, each line ends with a time, as in `stamped`.
-pub fn sensed(rows: [Row], sensor: Sensor, first: Int?) -> Sensed {
+// A file of such rows. With `first`, each line ends with a time, as in `stamped`.
+pub fn sensed(rows: [Row], sensor: Sensor, first: Int?) -> Sample {
   readings = List.filled_by(rows.size, index => {
     row = rows[index]
     time = if first is some(count) { "{count + index}:00" } else { "" }
     Reading { line: "{row[0]},{row[1]},{row[2]},{time}", level: row[sensor] }
   })
 
-  Sensed { sensor, contents: file_of(readings), readings }
-}
-
-pub fn parsed_by_sensor(files: [Sensed]) -> List<Download> {
-  files.map(file => {
-    Download.parse("file", file.contents, Layout {
-      format: Format { value_field: file.sensor + 1 },
-    })
-  })
+  sample_of(readings, Format { value_field: sensor + 1 })
 }
 
 // Each sensor is lively for a while and then still, whatever the others are doing.
@@ -213,7 +213,7 @@ pub fn draw_rows(edit rng: random.Rng, size: Int, min_overlap: Int) -> List<Row>
 
 // Eight downloads from one logger, of which about half take their values from its first sensor.
 // Some are damaged.
-pub fn draw_sensed_archive(seed: u64, has_times: Bool, min_overlap: Int) -> List<Sensed> {
+pub fn draw_sensed_archive(seed: u64, has_times: Bool, min_overlap: Int) -> List<Sample> {
   var rng = random.new(seed)
   series = draw_rows(edit rng, 8 * min_overlap, min_overlap)
   List.filled_by(8, _ => {

@@ -1,5 +1,5 @@
 import ./samples {
-  Level, Row, Sensor, Stamps, around, file_of, parsed, parsed_by_sensor, rising, run_count, sensed,
+  Level, Row, Sensor, Stamps, around, file_of, parsed, parsed_samples, rising, run_count, sensed,
   stamped,
 }
 
@@ -43,7 +43,7 @@ test "a full seed is a stretch that's only just long for both sensors" (
 ) {
   min_overlap = each(2, 3, 5)
   files = [sensed(rows, 0, none), sensed(rows, other, none)]
-  downloads = parsed_by_sensor(files)
+  downloads = parsed_samples(files)
   hashes = downloads[0].readings.map(reading => xxh.xxh64(reading))
   var expected = List<Seed>()
   for start in 0..rows.size {

@@ -2,8 +2,8 @@ import random
 import ./download { Layout }
 import ./values { Format }
 import ./samples {
-  Level, Reading, Row, Sensed, Sensor, Stamps, draw_archive, draw_levels, draw_sensed_archive,
-  draw_span, file_of, parsed, parsed_by_sensor, rising, run_count, sensed, share_enough, stamped,
+  Level, Reading, Row, Sample, Sensor, Stamps, draw_archive, draw_levels, draw_sensed_archive,
+  draw_span, file_of, parsed, parsed_samples, rising, run_count, sensed, share_enough, stamped,
 }
 
 fn chains_of(files: [Text]) -> List<List<Int>> {
@@ -246,8 +246,8 @@ test "what's kept of an archive has the same chains, and every run of readings" 
   }
 }
 
-fn kept_by_sensor(files: [Sensed], min_overlap: MinOverlap) -> List<Int> {
-  downloads = parsed_by_sensor(files)
+fn kept_by_sensor(files: [Sample], min_overlap: MinOverlap) -> List<Int> {
+  downloads = parsed_samples(files)
   survey = Survey.of(downloads, min_overlap)
   List.filled_by(files.size, id => id).filter(id => survey.is_kept(id))
 }
@@ -288,7 +288,7 @@ test "what's kept of an archive with several formats has the same chains, and ev
   files = draw_sensed_archive(seed, each(false, true), min_overlap)
   readings = files.map(file => copy file.readings)
   before = model_chains(readings, List.filled_by(files.size, id => id), min_overlap)
-  downloads = parsed_by_sensor(files)
+  downloads = parsed_samples(files)
   chains = Survey.of(downloads, min_overlap).chains
   expect chains.map(chain => chain.members.map(member => Int(member.id)).sorted()).sorted()
     == before

@@ -159,6 +159,25 @@ test "a NUL counts only among the first 512 bytes, and then the file has no layo
   })
 }
 
+// Adds these files to the archive. They have to be named under `title`, just before the files that
+// aren't surveyed, and to change no other finding.
+fn expect_only_named(title: Str, added: [(Text, List<u8>)]) {
+  write_file("in/.hidden", "")
+  command = "in --min-overlap 4"
+  without = run_command(command).stdout
+  redundant = run_command("{command} --list redundant")
+  for (name, contents) in added { write_file("in/{name}", contents) }
+
+  names = added.map(((name, _)) => "  {name}\n").join("")
+  section = if added.is_empty() { "" } else { "\n{title}\n{names}" }
+  expected = without.replace("\nNot surveyed\n", "{section}\nNot surveyed\n")
+  result = run_command(command)
+
+  // The first two lines count the downloads.
+  expect result.exit_code == 0 and result.stdout.lines()[2..] == expected.lines()[2..]
+  expect run_command("{command} --list redundant") == redundant
+}
+
 test "files in UTF-16 are named in their own section, and change no other finding" (
   seed: u64,
   stamps: Stamps,
@@ -166,56 +185,36 @@ test "files in UTF-16 are named in their own section, and change no other findin
 ) with scenarios {
   files = draw_archive(seed, stamps, 4).map(file_of)
   with_tool(() => {
-    write_file("in/.hidden", "")
-    for id, order in orders {
-      if order is none { write_file("in/avon/{id}", files[id]) }
+    var added = List<(Text, List<u8>)>()
+    for id, contents in files {
+      if orders[id] is some(order) {
+        added.push(("avon/{id}", utf16(contents, order)))
+      } else {
+        write_file("in/avon/{id}", contents)
+      }
     }
 
-    without = run_command("in --min-overlap 4").stdout
-    var section = ""
-    for id, order in orders {
-      write_file("in/avon/{id}", utf16(files[id], order else continue))
-      section.add("  avon/{id}\n")
-    }
-
-    if section != "" {
-      section = "\nKept, but in UTF-16, which isn't read\n{section}"
-    }
-
-    // The first two lines count the downloads.
-    expected = without.replace("\nNot surveyed\n", "{section}\nNot surveyed\n")
-    result = run_command("in --min-overlap 4")
-    expect result.exit_code == 0 and result.stdout.lines()[2..] == expected.lines()[2..]
+    expect_only_named("Kept, but in UTF-16, which isn't read", added)
   })
 }
 
 type EarlyByte = Int where 0 <= it < 512
 
-test "so are files with a NUL near the start, whichever downloads they have in them" (
+test "backups with a NUL near the start are named in their own section, and change no other finding" (
   seed: u64,
   stamps: Stamps,
   nuls: [EarlyByte?; 9],
 ) with scenarios {
   files = draw_archive(seed, stamps, 4).map(file_of)
   with_tool(() => {
-    write_file("in/.hidden", "")
     write_file("in/wye/marked", utf16("1\n", :little))
-    for id, contents in files { write_file("in/avon/{id}", contents) }
-
-    without = run_command("in --min-overlap 4").stdout
-    redundant = run_command("in --min-overlap 4 --list redundant")
-    var section = ""
-    for id, nul in nuls {
-      name = "#".repeat(nul else continue)
-      write_file("in/avon/{id}.tar", "{name}\u{0}\n{files[id..].join("")}")
-      section.add("  avon/{id}.tar\n")
+    var added = List<(Text, List<u8>)>()
+    for id, contents in files {
+      write_file("in/avon/{id}", contents)
+      name = "#".repeat(nuls[id] else continue)
+      added.push(("avon/{id}.tar", concat([name, "\u{0}\n", files[id..].join("")])))
     }
 
-    if section != "" { section = "\nKept, but not text, so not read\n{section}" }
-
-    expected = without.replace("\nNot surveyed\n", "{section}\nNot surveyed\n")
-    result = run_command("in --min-overlap 4")
-    expect result.exit_code == 0 and result.stdout.lines()[2..] == expected.lines()[2..]
-    expect run_command("in --min-overlap 4 --list redundant") == redundant
+    expect_only_named("Kept, but not text, so not read", added)
   })
 }
