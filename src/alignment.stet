@@ -48,7 +48,10 @@ fn advance<T: Equal>(pattern: [T], borders: [Size], matched: Size, next: T) -> S
   size + 1
 }
 
-test "it finds the start that trying each in turn would" (earlier: List<Bool>, later: List<Bool>) {
+test "clean_start finds the start that trying each in turn would" (
+  earlier: List<Bool>,
+  later: List<Bool>,
+) {
   var start = 0
   while not (earlier[start..].starts_with(later) or later.starts_with(earlier[start..])) {
     start += 1
@@ -57,7 +60,7 @@ test "it finds the start that trying each in turn would" (earlier: List<Bool>, l
   expect clean_start(earlier, later) == start
 }
 
-test "with hints, it finds a clean start that's no later than any that's hinted" (
+test "clean_start_near finds a clean start that's no later than any that's hinted" (
   readings: List<(Bool, Bool)>,
   later: List<Bool>,
 ) {

@@ -67,7 +67,7 @@ test "a footer is the last lines that have one of its prefixes, with any blank o
   expect readings_of("1\nEND\n") == ["1", "END"]
 }
 
-test "elsewhere, a line with a footer's prefix is a reading" {
+test "a line with a footer's prefix is a reading unless it's at the end of the file" {
   expect readings_of("END\n1\nCount 1\n2\nEND\n", with_footer) == ["END", "1", "Count 1", "2"]
   expect readings_of("1\nEND\n END\n", with_footer) == ["1", "END", " END"]
 }

@@ -30,7 +30,7 @@ test "a marker lies within a line, without its ending or a byte order mark" {
   expect marked_by([["a "]]).choose("a\na \n") == 0
 }
 
-test "nothing matches UTF-16" {
+test "no layout matches a file in UTF-16" {
   contents: [u8; 4] = each([0xff, 0xfe, 'a', 0], [0xfe, 0xff, 0, 'a'])
   expect marked_by([["a"]]).choose(contents) is none
 }

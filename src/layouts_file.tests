@@ -102,7 +102,7 @@ test "a file in UTF-16 is refused, and isn't taken for an empty one" {
   expect parse(contents) fails Mistake { line: 1, problem: :in_utf16 }
 }
 
-test "a NUL is an ordinary byte here, though a download with one isn't read" {
+test "a NUL is an ordinary byte in a layouts file, though a download with one isn't read" {
   expect parse("#\u{0}\n[a]\nmarker x\u{0}\n")[0].markers == ["x\u{0}".bytes]
 }
 

@@ -5,7 +5,8 @@ import ./samples { Stamps, draw_archive, file_of, rising }
 
 pub fn with_tool(scene: fn()) { scenarios.run(main, autostart: false, scene) }
 
-test "a whole report" with scenarios {
+test "the report gives the counts, each chain and the downloads that are too flat to place"
+    with scenarios {
   with_tool(() => {
     write_file("in/avon/spring", "# Avon, spring\n" + rising(0, 100))
     write_file("in/avon/autumn", "# AVON\n# autumn\n" + rising(60, 160))

@@ -43,7 +43,7 @@ test "two dry gauges aren't joined, even if their clocks agree" {
   expect shared_by(dry, dry, 2).is_empty()
 }
 
-test "nor are they if the time comes last, and is written as in France" {
+test "two dry gauges aren't joined if the time comes last, and is written as in France" {
   var dry = ""
   for minute in 0..600 {
     dry.add("0,00;01/08/2026;{minute / 60}h{(minute % 60).zero_pad(2)}\n")
@@ -67,7 +67,7 @@ fn cell(column: Column, n: Int) -> Text {
   }
 }
 
-test "nor are they whatever other columns each line has" (
+test "two dry gauges aren't joined, whatever other columns each line has" (
   lines: [(List<Column>, List<Column>); 4],
 ) {
   (level, separator) = (each("0.00", "-1", "NaN"), each("\t", ";", ",", " "))
@@ -142,7 +142,9 @@ test "two downloads overlap exactly when they share enough" (
 }
 
 // Above 32, seeds no longer grow with the minimum.
-test "they do at the default minimum and above it, with a little more or less shared" (seed: u64) {
+test "at the default minimum and above, downloads overlap exactly when they share enough" (
+  seed: u64,
+) {
   var rng = random.new(seed)
   (stamps, min_overlap) = (each(Stamps.all), each(32, 40))
   shared = draw_levels(edit rng, min_overlap + rng.between(-3, 1))
@@ -186,7 +188,10 @@ test "two downloads of one series overlap cleanly, however it repeats" (
   expect_clean(parts, is_contained, stamps, min_overlap)
 }
 
-test "they do at the default minimum too" (seed: u64, is_contained: Bool) {
+test "two downloads of one series overlap cleanly at the default minimum" (
+  seed: u64,
+  is_contained: Bool,
+) {
   var rng = random.new(seed)
   parts = [rng.below(40), 32 + rng.below(3), rng.below(40)].map(runs => draw_levels(edit rng, runs))
   stamps = each(Stamps.all)
@@ -215,7 +220,9 @@ test "downloads with different values overlap exactly when a stretch is long for
   expect_shared_as_in_model(sensed_around(parts, sensors, each(false, true)), min_overlap)
 }
 
-test "they do if one sensor is still while the other varies" (seed: u64) {
+test "an overlap has to be long for both sensors, though one is still while the other varies" (
+  seed: u64,
+) {
   var rng = random.new(seed)
   min_overlap = each(3, 8, 32)
   parts =
@@ -223,7 +230,7 @@ test "they do if one sensor is still while the other varies" (seed: u64) {
   expect_shared_as_in_model(sensed_around(parts, [0, 1], each(false, true)), min_overlap)
 }
 
-test "they do if the two sensors never vary at the same time" {
+test "downloads overlap if a stretch is long for both, though their sensors never vary at once" {
   var rows = List<Row>()
   for n in 0..40 { rows.push([Level.all[n % 3], :low, :low]) }
   for n in 0..40 { rows.push([:low, Level.all[n % 3], :low]) }

@@ -193,7 +193,7 @@ test "where all copies agree, no smaller set would do" (visits: [(Point, Point);
   expect kept_of(files, 3).size == fewest_to_keep(spans, (start, end) => end - start >= 3)
 }
 
-test "nor would one at the default minimum, with times and flat stretches" (seed: u64) {
+test "no smaller set would do at the default minimum, with times and flat stretches" (seed: u64) {
   var rng = random.new(seed)
   series = stamped(draw_levels(edit rng, 4 * 32), :dated)
   spans = List.filled_by(8, _ => draw_span(edit rng, series, 32))
@@ -269,13 +269,13 @@ test "a download is kept if the one that holds it wouldn't be joined to its neig
   expect kept_of_visits([2, 3, 8, 9], visits) == [0, 2]
 }
 
-test "or if those that hold it between them wouldn't be joined to each other" {
+test "a download is kept if those that hold it between them wouldn't be joined to each other" {
   visits: List<(Sensor, Int, Int)> = [(0, 0, 10), (0, 2, 15), (1, 7, 20)]
   expect kept_of_visits([12, 13], visits) == [0, 1, 2]
   expect kept_of_visits([8, 9], visits) == [0, 2]
 }
 
-test "or if neither of them has enough of what it shares with a neighbor that's read otherwise" {
+test "a download is kept if neither holder has enough of its overlap with one in another format" {
   visits: List<(Sensor, Int, Int)> = [(0, 0, 10), (0, 2, 16), (0, 7, 20), (1, 4, 18)]
   expect kept_of_visits([5, 12], visits) == [0, 1, 2, 3]
   expect kept_of_visits([5, 8, 9, 12], visits) == [0, 2]

@@ -89,7 +89,8 @@ test "a chain whose first or last line was cut off is dated by the next one" wit
   })
 }
 
-test "that reading is quoted even if the chain's other end has no date" with scenarios {
+test "the reading beside a cut line is quoted, even if the chain's other end has no date"
+    with scenarios {
   with_tool(() => {
     write_file("in/avon/jan.csv", logged_levels(0, 3, first: 51, date: "2026-01-15 "))
     write_file(

@@ -36,7 +36,7 @@ test "two dry gauges aren't joined by a record number" with scenarios {
   })
 }
 
-test "nor by a battery voltage on every other line" with scenarios {
+test "two dry gauges aren't joined by a battery voltage on every other line" with scenarios {
   with_tool(() => {
     for station in ["avon", "wye"] {
       write_file("in/{station}/a.csv", logged(0, 6, n => ",0.00" + ",12.6".repeat(n % 2)))
@@ -75,7 +75,8 @@ test "two dry gauges aren't joined if each day's date has a line of its own" wit
   })
 }
 
-test "nor by a level that's left blank, though a gauge that varies is still joined" with scenarios {
+test "a level that's left blank joins no dry gauges, though a gauge that varies is still joined"
+    with scenarios {
   with_tool(() => {
     dry = "2026-01-01\n00:00,0.000\n06:00,\n12:00,0.000\n18:00,0.000\n2026-01-02\n00:00,0.000\n"
     for station in ["avon", "wye"] { write_file("in/{station}/a.csv", dry) }
@@ -235,7 +236,7 @@ test "with the separator and the value named, only a level that varies joins two
   })
 }
 
-test "any other word for a separator is refused" with scenarios {
+test "--separator refuses any word but tab, semicolon, comma and space" with scenarios {
   with_tool(() => {
     write_file("in/avon/a.csv", logged_levels(0, 8))
     result = run_command("in --separator {each("pipe", "','", "Tab", "semi", "''")}")

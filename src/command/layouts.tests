@@ -279,7 +279,8 @@ test "the layouts file isn't a download, however its path is spelled" with scena
   })
 }
 
-test "it's named as that even if it's hidden, and a copy of it is a download" with scenarios {
+test "a hidden layouts file is named as the layouts file, and a copy of it is a download"
+    with scenarios {
   with_tool(() => {
     for name in [".layouts", ".old", "copy"] { write_file("in/{name}", "[a]\nmarker x\n") }
 

@@ -94,7 +94,7 @@ test "a folder whose name is only like a bin's is surveyed, and so is an archive
   })
 }
 
-test "an archive that can't be opened" with scenarios {
+test "an archive that can't be opened is refused" with scenarios {
   with_tool(() => {
     write_file("file", "1\n")
     expect run_command("nowhere")

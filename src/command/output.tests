@@ -69,7 +69,8 @@ test "a list is saved with its NUL bytes, and what wasn't surveyed is still name
   })
 }
 
-test "the file gets what would have been printed, and nothing else differs" with scenarios {
+test "the --output file gets what would have been printed, and nothing else differs"
+    with scenarios {
   // With a minimum of 9, the list is empty.
   options = each("3", "3 --list keep", "3 --list redundant -0", "9 --list redundant")
   command = "archive --min-overlap {options}"
@@ -103,7 +104,7 @@ test "whatever is refused without --output is refused with it, in the same words
   })
 }
 
-test "a file that can't be used is refused, by name and with the reason" with scenarios {
+test "an --output file that can't be used is refused, by name and with the reason" with scenarios {
   (file, why) = each(
     ("nowhere/report.txt", "no such file or folder"),
     ("reports", "it's a folder"),
@@ -124,7 +125,7 @@ test "a file that can't be used is refused, by name and with the reason" with sc
   })
 }
 
-test "a file in the archive is refused, however its path leads there" with scenarios {
+test "an --output file in the archive is refused, however its path leads there" with scenarios {
   file = each(
     "archive/avon/a.csv",
     "archive/report.txt",
@@ -153,7 +154,8 @@ test "a file in the archive is refused, however its path leads there" with scena
   })
 }
 
-test "a file outside the archive is saved, though its path is like one inside" with scenarios {
+test "an --output file outside the archive is saved, though its path is like one inside"
+    with scenarios {
   (file, saved) = each(
     ("archive.txt", "archive.txt"),
     ("archive/../new", "new"),
@@ -187,7 +189,7 @@ test "a full disk is reported, and leaves no part of a list" with scenarios {
   })
 }
 
-test "whichever call to the disk fails, the file has that run's whole list or stays as it was"
+test "whichever call to the disk fails, --output saves that run's whole list or changes nothing"
     with scenarios {
   new_list = "archive/avon/a.csv\narchive/avon/c.csv\n"
   before = each(none, some(copy old_list), some(copy new_list))
@@ -222,7 +224,8 @@ test "whichever call to the disk fails, the file has that run's whole list or st
   })
 }
 
-test "whichever call to the disk fails, a file in the archive is still refused" with scenarios {
+test "whichever call to the disk fails, an --output file in the archive is still refused"
+    with scenarios {
   with_tool(() => {
     write_small_archive()
     make_link("to-nothing", to: "archive/avon/new")

@@ -77,7 +77,8 @@ test "a bare byte order mark is UTF-16, its name is escaped, and other high byte
   })
 }
 
-test "a file in UTF-16 has no layout, and that line is there even with no layouts" with scenarios {
+test "a file in UTF-16 is counted under no layout, even if the layouts file is empty"
+    with scenarios {
   with_tool(() => {
     write_file("in/avon/a\nb", utf16("Level export", :little))
     write_file("none.txt", "")
