@@ -1,7 +1,7 @@
 // These tests run the real main on a simulated machine, and so do those in command/, which has a
 // file for each topic. Here are the report as a whole and the two lists.
 import server/scenarios { CommandResult, read_file, run_command, start_command, write_file }
-import ./samples { Stamps, draw_archive, file_of, rising }
+import ./samples { Stamps, draw_archive, file_of, logged_levels, rising }
 
 pub fn with_tool(scene: fn()) { scenarios.run(main, autostart: false, scene) }
 
@@ -57,6 +57,40 @@ test "a misfiled download is named, and its copy in the right place is the one k
   })
 }
 
+test "a chain is headed by its station, by those that tie for it, or by no station" with scenarios {
+  with_tool(() => {
+    write_file("in/fr/loire/a.csv", rising(50, 54))
+    write_file("in/uk/avon/stray.csv", rising(1, 6))
+    write_file("in/uk/loose.csv", rising(80, 83))
+    write_file("in/uk/wye/a.csv", rising(1, 6))
+    write_file("in/uk/wye/b.csv", rising(3, 9))
+    write_file("in/uk/wye/c.csv", rising(50, 54))
+    expect run_command("in --min-overlap 3 --station-depth 2") == CommandResult {
+      stdout: """
+        6 downloads with 27 readings, in 3 chains
+        4 to keep, 2 redundant
+
+        Chain 1: fr/loire or uk/wye
+          keep       fr/loire/a.csv: 4 readings
+          redundant  uk/wye/c.csv: 4 readings, contained in fr/loire/a.csv
+
+        Chain 2: uk/wye
+          redundant  uk/avon/stray.csv: 5 readings, contained in uk/wye/a.csv
+          keep       uk/wye/a.csv: 5 readings
+          keep       uk/wye/b.csv: 6 readings, continues uk/wye/a.csv (3 shared)
+
+        Chain 3: no station
+          keep       uk/loose.csv: 3 readings
+
+        Shelved under the wrong station
+          chain 1 is evenly split, and may belong under fr/loire or uk/wye
+          uk/avon/stray.csv belongs under uk/wye, which has 2 of the 3 downloads in chain 2
+
+        """,
+    }
+  })
+}
+
 test "a divergence is shown by both lines, with anything unprintable escaped" with scenarios {
   with_tool(() => {
     write_file("in/avon/a", "# Avon\n" + rising(0, 120))
@@ -75,6 +109,84 @@ test "a divergence is shown by both lines, with anything unprintable escaped" wi
           avon/b:83: 9
 
       """)
+  })
+}
+
+test "a cut first line and a changed value are both divergences, between the kept copies"
+    with scenarios {
+  with_tool(() => {
+    write_file("in/avon/a.csv", "# Avon\n" + logged_levels(0, 9))
+    write_file("in/avon/b.csv", logged_levels(0, 9).trim_prefix("2026-01-").replace("0.55", "0.99"))
+    write_file("in/avon/c.csv", logged_levels(3, 7))
+    expect run_command("in --min-overlap 3 --header-prefix '#'") == CommandResult {
+      stdout: """
+        3 downloads with 22 readings, in 1 chain
+        2 to keep, 1 redundant
+
+        Chain 1: avon
+          keep       avon/a.csv: 9 readings
+          keep       avon/b.csv: 9 readings
+          redundant  avon/c.csv: 4 readings, contained in avon/a.csv
+
+        Copies that diverge
+          avon/a.csv and avon/b.csv differ, and then agree for 3 readings
+            avon/a.csv:2: 2026-01-31 08:00,0.51
+            avon/b.csv:1: 31 08:00,0.51
+          avon/a.csv and avon/b.csv agree for 3 readings, and then differ
+            avon/a.csv:6: 2026-01-31 09:00,0.55
+            avon/b.csv:5: 2026-01-31 09:00,0.99
+            they agree again from avon/a.csv:7 and avon/b.csv:6
+
+        """,
+    }
+  })
+}
+
+test "line endings, blank lines and a byte order mark don't part two copies, but 1.1 for 1.10 does"
+    with scenarios {
+  with_tool(() => {
+    write_file("in/avon/a.csv", "1.10\n1.20\n1.30\n1.40\n")
+    write_file("in/avon/b.csv", "\u{feff}1.10\r\n\r\n1.20\r\n1.30\r\n1.40")
+    write_file("in/avon/c.csv", "\n1.1\n1.2\n1.3\n1.4\n")
+    expect run_command("in --min-overlap 3") == CommandResult {
+      stdout: """
+        3 downloads with 12 readings, in 2 chains
+        2 to keep, 1 redundant
+
+        Chain 1: avon
+          keep       avon/a.csv: 4 readings
+          redundant  avon/b.csv: 4 readings, contained in avon/a.csv
+
+        Chain 2: avon
+          keep       avon/c.csv: 4 readings
+
+        Breaks
+          avon: nothing joins chain 1 to chain 2, and their order isn't known
+            ends    avon/a.csv:4: 1.40
+            begins  avon/c.csv:2: 1.1
+
+        """,
+    }
+  })
+}
+
+test "of two identical copies, the first by name is kept, comparing folder by folder"
+    with scenarios {
+  with_tool(() => {
+    for name in ["2026/z.csv", "2026-old/a.csv"] {
+      write_file("in/avon/{name}", logged_levels(0, 4))
+    }
+
+    expect run_command("in --min-overlap 3 --list redundant")
+      == CommandResult { stdout: "in/avon/2026-old/a.csv\n" }
+  })
+}
+
+test "-0 is refused without --list" with scenarios {
+  with_tool(() => {
+    write_file("in/avon/a.csv", logged_levels(0, 4))
+    result = run_command("in -0")
+    expect result.exit_code == 2 and result.stdout == "" and result.stderr.contains("--list")
   })
 }
 

@@ -39,6 +39,57 @@ test "a break starts where the chain ends, though a download in it lacks many re
   })
 }
 
+test "breaks are in order of date and hour, and run from the latest reading so far" with scenarios {
+  with_tool(() => {
+    write_file(
+      "in/rhein/a.txt",
+      "31.01.2026;10:00;1,21\n31.01.2026;11:00;1,22\n02.02.2026;9:00;1,23\n",
+    )
+    write_file(
+      "in/rhein/b.txt",
+      "31.01.2026;7:00;1,11\n31.01.2026;8:00;1,12\n31.01.2026;9:00;1,13\n",
+    )
+    write_file(
+      "in/rhein/c.txt",
+      "01.02.2026;8:00;1,31\n01.02.2026;9:00;1,32\n01.02.2026;10:00;1,33\n",
+    )
+    write_file(
+      "in/rhein/d.txt",
+      "01.03.2026;8:00;1,41\n01.03.2026;9:00;1,42\n01.03.2026;10:00;1,43\n",
+    )
+    expect run_command("in --min-overlap 3") == CommandResult {
+      stdout: """
+        4 downloads with 12 readings, in 4 chains
+        4 to keep, 0 redundant
+
+        Chain 1: rhein
+          keep       rhein/a.txt: 3 readings
+
+        Chain 2: rhein
+          keep       rhein/b.txt: 3 readings
+
+        Chain 3: rhein
+          keep       rhein/c.txt: 3 readings
+
+        Chain 4: rhein
+          keep       rhein/d.txt: 3 readings
+
+        Breaks
+          rhein: nothing joins chain 2 to chain 1
+            ends    rhein/b.txt:3: 31.01.2026;9:00;1,13
+            begins  rhein/a.txt:1: 31.01.2026;10:00;1,21
+          rhein: nothing joins chain 1 to chain 3, though they cover some of the same days
+            ends    rhein/a.txt:3: 02.02.2026;9:00;1,23
+            begins  rhein/c.txt:1: 01.02.2026;8:00;1,31
+          rhein: nothing joins chain 1 to chain 4
+            ends    rhein/a.txt:3: 02.02.2026;9:00;1,23
+            begins  rhein/d.txt:1: 01.03.2026;8:00;1,41
+
+        """,
+    }
+  })
+}
+
 test "downloads that share only a dry spell leave a break" with scenarios {
   with_tool(() => {
     dry = "2026-01-10,0\n2026-01-11,0\n2026-01-12,0\n2026-01-13,0\n2026-01-14,0\n"

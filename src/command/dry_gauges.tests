@@ -189,6 +189,38 @@ test "with the value's field named, only the gauge that varies has a redundant d
   })
 }
 
+// Hourly readings, each with a comma in its date, and a record number after its level.
+fn with_quoted_dates(levels: [Str]) -> Text {
+  List
+    .filled_by(levels.size, n => "\"Jan 31, 2026 {(8 + n).zero_pad(2)}:00\",{levels[n]},{n + 1}\n")
+    .join("")
+}
+
+test "quotes hide a named separator in a date, but not if they're around the whole line"
+    with scenarios {
+  with_tool(() => {
+    write_file("in/avon/a.csv", with_quoted_dates(["0.51", "0.52", "0.53", "0.54"]))
+    write_file("in/avon/b.csv", with_quoted_dates(["0.51", "0.52", "0.53"]))
+    write_file("in/dee/a.csv", "\"08:00,0.31,1\"\n\"08:15,0.32,2\"\n\"08:30,0.32,3\"\n")
+    write_file("in/wye/a.csv", with_quoted_dates(["0.00", "0.00", "0.00", "0.00"]))
+    expect run_command("in --min-overlap 3 --separator comma --value-field 2") == CommandResult {
+      stdout: """
+        4 downloads with 14 readings, in 1 chain
+        3 to keep, 1 redundant
+
+        Chain 1: avon
+          keep       avon/a.csv: 4 readings
+          redundant  avon/b.csv: 3 readings, contained in avon/a.csv
+
+        Kept, but too short or too flat to place (see --min-overlap, --value-field)
+          dee/a.csv: 3 readings, 1 change of value
+          wye/a.csv: 4 readings, 0 changes of value
+
+        """,
+    }
+  })
+}
+
 const separator_words: List<(Text, Text)> = [
   ("tab", "\t"),
   ("semicolon", ";"),

@@ -226,6 +226,30 @@ test "a download that joins two layouts is kept, though one of them holds it" wi
   })
 }
 
+test "a layouts file with a NUL is read, and the field that it names may look like a date"
+    with scenarios {
+  with_tool(() => {
+    write_file("layouts.txt", "# Ours\u{0}\n[x]\nmarker Logger X\nheader-lines 1\nvalue-field 2\n")
+    write_file("in/avon/a.csv", "Logger X\n08:00,0.51\n08:15,-99999999\n08:30,0.53\n")
+    write_file("in/wye/a.csv", "08:00,1.11\n08:15,-99999999\n08:30,1.13\n")
+    expect run_command("in --min-overlap 4 --layouts layouts.txt") == CommandResult {
+      stdout: """
+        2 downloads with 6 readings, in 0 chains
+        2 to keep, 0 redundant
+
+        Layouts
+          x: 1 download, first avon/a.csv
+          no layout: 1 download, first wye/a.csv
+
+        Kept, but too short or too flat to place (see --min-overlap, --value-field)
+          avon/a.csv: 3 readings, 2 changes of value
+          wye/a.csv: 3 readings, 0 changes of value, 1 with no known value
+
+        """,
+    }
+  })
+}
+
 test "a layouts file that has a mistake, or can't be read, is refused" with scenarios {
   with_tool(() => {
     write_file("layouts.txt", "[agency]\nmarker Level export\n\n# To do\n[pegel]\nheader-lines 2\n")
