@@ -4,10 +4,10 @@ part proofs/overlaps
 import parallel
 import ./alignment { clean_start, clean_start_near }
 import ./download { Download, MinOverlap, more_is_still_long }
-import ./records { Records }
+import ./records { FullSeedCache }
 import ./seeds {
-  Seeds, candidate_pairs, has_pair, is_much_longer, need_full_seeds, shared_stretch_has_a_full_seed,
-  shared_stretch_has_a_seed,
+  Seeds, Side, candidate_pairs, has_pair, is_much_longer, need_full_seeds,
+  shared_stretch_has_a_full_seed, shared_stretch_has_a_seed,
 }
 import ./values { Format }
 
@@ -112,8 +112,10 @@ pub fn find_overlaps(downloads: [Download], min_overlap: MinOverlap) -> List<Lis
 
   seeds = parallel.map(downloads, download => Seeds.of(download, min_overlap))
   pairs = pairs_to_compare(downloads, seeds, min_overlap)
-  records = Records.of(downloads, seeds, pairs, min_overlap)
-  shared = parallel.map(pairs, ((a, b)) => compare(downloads, seeds, records, a, b, min_overlap))
+  sides =
+    List.filled_by(downloads.size, id => Side { id, download: downloads[id], seeds: seeds[id] })
+  cache = FullSeedCache.of(sides, pairs, min_overlap)
+  shared = parallel.map(pairs, ((a, b)) => compare(sides[a], sides[b], cache, min_overlap))
 
   var overlaps = List.filled(downloads.size, List<Overlap>())
   for index, stretches in shared {
@@ -124,7 +126,7 @@ pub fn find_overlaps(downloads: [Download], min_overlap: MinOverlap) -> List<Lis
 
     (a, b) = pairs[index]
     if not stretches.is_empty() {
-      record(edit overlaps, downloads, min_overlap, a, Overlap { other: b, stretches })
+      add_overlap(edit overlaps, downloads, min_overlap, a, Overlap { other: b, stretches })
     }
   }
 
@@ -161,7 +163,11 @@ fn pairs_to_compare(
       }
     }
   } by {
-    sharing_shows_in_seeds(here, seeds[a], there, seeds[b], min_overlap)
+    sharing_shows_in_seeds(
+      Side { id: a, download: here, seeds: seeds[a] },
+      Side { id: b, download: there, seeds: seeds[b] },
+      min_overlap,
+    )
   }
 
   formats = Set.of(downloads.map(download => download.format)).keys()
@@ -217,10 +223,8 @@ fn mixed_pairs(
       min_overlap,
     )
     sharing_shows_in_seeds(
-      here.read_as(format),
-      seeds[a],
-      there.read_as(format),
-      seeds[b],
+      Side { id: a, download: here.read_as(format), seeds: seeds[a] },
+      Side { id: b, download: there.read_as(format), seeds: seeds[b] },
       min_overlap,
     )
   }
@@ -230,7 +234,7 @@ fn mixed_pairs(
 }
 
 // Adds an overlap of the download with index `id` to the lists of both its downloads.
-fn record(
+fn add_overlap(
   edit overlaps: List<List<Overlap>>,
   downloads: [Download],
   min_overlap: MinOverlap,
@@ -256,111 +260,101 @@ fn record(
 // If readings repeat, two downloads can be lined up in several ways. The longest clean one is best,
 // since any other would show a disagreement that needn't be there.
 fn compare(
-  downloads: [Download],
-  seeds: [Seeds],
-  records: Records,
-  a: Size,
-  b: Size,
+  here: Side,
+  there: Side,
+  cache: FullSeedCache,
   min_overlap: MinOverlap,
 ) -> List<Stretch> {
-  proved require a < downloads.size and b < downloads.size and seeds.size == downloads.size
-  proved require records.are_of(downloads, min_overlap)
+  proved require cache.serves(here, min_overlap) and cache.serves(there, min_overlap)
   claim every stretch in result {
-    stretch.is_confirmed(downloads[a], downloads[b], min_overlap)
+    stretch.is_confirmed(here.download, there.download, min_overlap)
   }
 
-  claim if seeds[a].are_of(downloads[a], min_overlap)
-      and seeds[b].are_of(downloads[b], min_overlap)
-      and share_long_stretch(downloads[a], downloads[b], min_overlap) {
+  claim if here.has_own_seeds(min_overlap)
+      and there.has_own_seeds(min_overlap)
+      and share_long_stretch(here.download, there.download, min_overlap) {
     not result.is_empty()
   }
 
-  here = downloads[a]
-  there = downloads[b]
-  here_seeds = seeds[a]
-  there_seeds = seeds[b]
+  ours = here.download
+  theirs = there.download
   var clean = List<Stretch>()
-  start_here = find_clean_start(here, here_seeds, there, there_seeds, min_overlap)
-  if try_join(here, start_here, there, 0, min_overlap) is some(stretch) { clean.push(stretch) }
+  start_here = find_clean_start(here, there, min_overlap)
+  if try_join(ours, start_here, theirs, 0, min_overlap) is some(stretch) { clean.push(stretch) }
 
-  start_there = find_clean_start(there, there_seeds, here, here_seeds, min_overlap)
-  if try_join(here, 0, there, start_there, min_overlap) is some(stretch) { clean.push(stretch) }
+  start_there = find_clean_start(there, here, min_overlap)
+  if try_join(ours, 0, theirs, start_there, min_overlap) is some(stretch) { clean.push(stretch) }
 
   if clean.max_by(stretch => stretch.size) is some(longest) { return [longest] }
 
-  if need_full_seeds(here, here_seeds, there, there_seeds) {
-    full_here = records.full_seeds(downloads, a, there.format, min_overlap)
-    full_there = records.full_seeds(downloads, b, here.format, min_overlap)
-    proof sharing_shows_in_full_seeds(here, full_here.value, there, full_there.value, min_overlap)
-    return stretches_in_order(here, full_here.value, there, full_there.value, min_overlap)
+  if need_full_seeds(here, there) {
+    our_seeds = cache.get_or_make(here, theirs.format, min_overlap)
+    their_seeds = cache.get_or_make(there, ours.format, min_overlap)
+    full_here = Side { ..here, seeds: our_seeds.value }
+    full_there = Side { ..there, seeds: their_seeds.value }
+    proof sharing_shows_in_full_seeds(full_here, full_there, min_overlap)
+    return stretches_in_order(full_here, full_there, min_overlap)
   }
 
-  proof sharing_shows_in_seeds(here, here_seeds, there, there_seeds, min_overlap)
-  stretches_in_order(here, here_seeds, there, there_seeds, min_overlap)
+  proof sharing_shows_in_seeds(here, there, min_overlap)
+  stretches_in_order(here, there, min_overlap)
 }
 
 // The first index in `earlier` from which it agrees with `later` until one of them ends, if what
 // they share there is long. Otherwise it's some index from which what they share isn't long.
-fn find_clean_start(
-  earlier: Download,
-  earlier_seeds: Seeds,
-  later: Download,
-  later_seeds: Seeds,
-  min_overlap: MinOverlap,
-) -> Size {
+fn find_clean_start(earlier: Side, later: Side, min_overlap: MinOverlap) -> Size {
   // Each download's seeds were made in its own format, so they say nothing of one in another.
-  hints = if earlier.format == later.format {
-    later_seeds.starts_in(earlier_seeds)
-  } else if is_much_longer(earlier.readings.size, later.readings.size) {
-    Seeds.of(later.read_as(earlier.format), min_overlap).starts_in(earlier_seeds)
+  format = earlier.download.format
+  hints = if later.download.format == format {
+    later.seeds.starts_in(earlier.seeds)
+  } else if is_much_longer(earlier.download.readings.size, later.download.readings.size) {
+    Seeds.of(later.download.read_as(format), min_overlap).starts_in(earlier.seeds)
   } else {
-    return clean_start(earlier.readings, later.readings)
+    return clean_start(earlier.download.readings, later.download.readings)
   }
 
-  clean_start_near(earlier.readings, later.readings, hints)
+  clean_start_near(earlier.download.readings, later.download.readings, hints)
 }
 
 // Goes through both downloads from the start, and takes each long stretch that comes after the
 // last one.
-fn stretches_in_order(
-  here: Download,
-  here_seeds: Seeds,
-  there: Download,
-  there_seeds: Seeds,
-  min_overlap: MinOverlap,
-) -> List<Stretch> {
-  claim every stretch in result { stretch.is_confirmed(here, there, min_overlap) }
-  claim if have_useful_seed(here, here_seeds, there, there_seeds, min_overlap) {
-    not result.is_empty()
+fn stretches_in_order(here: Side, there: Side, min_overlap: MinOverlap) -> List<Stretch> {
+  claim every stretch in result {
+    stretch.is_confirmed(here.download, there.download, min_overlap)
   }
 
+  claim if have_useful_seed(here, there, min_overlap) { not result.is_empty() }
+
+  ours = here.download
+  theirs = there.download
   var stretches = List<Stretch>(), done_here = 0, done_there = 0
-  to_try = here_seeds.to_try_in(there_seeds)
+  to_try = here.seeds.to_try_in(there.seeds)
   for index, seed in to_try {
     invariant not stretches.is_empty() or (done_here == 0 and done_there == 0)
 
     // Until a stretch is found, no seed that's been tried lies in one.
     invariant not stretches.is_empty() or every tried in to_try[..index] {
-      every twin in there_seeds.in_order {
-        twin.hash != tried.hash or not is_in_long_match(here, tried.at, there, twin.at, min_overlap)
+      every twin in there.seeds.in_order {
+        twin.hash != tried.hash
+          or not is_in_long_match(ours, tried.at, theirs, twin.at, min_overlap)
       }
     }
 
     // A seed takes in the reading before its first change, so that has to be unused too.
     if not stretches.is_empty() and seed.at <= done_here { continue }
 
-    twins = there_seeds.matching(seed.hash, done_there)
+    twins = there.seeds.matching(seed.hash, done_there)
     for count, twin in twins {
       invariant not stretches.is_empty() or every tried in twins[..count] {
-        not is_in_long_match(here, seed.at, there, tried.at, min_overlap)
+        not is_in_long_match(ours, seed.at, theirs, tried.at, min_overlap)
       }
 
-      before = here.readings[done_here..seed.at].common_suffix(there.readings[done_there..twin.at])
+      before = ours.readings[done_here..seed.at].common_suffix(theirs.readings[done_there..twin.at])
       if stretches.is_empty() {
-        proof match_reaches_back(here, seed.at, there, twin.at, before.size, min_overlap)
+        proof match_reaches_back(ours, seed.at, theirs, twin.at, before.size, min_overlap)
       }
 
-      stretch = try_join(here, seed.at - before.size, there, twin.at - before.size, min_overlap)
+      stretch = try_join(ours, seed.at - before.size, theirs, twin.at - before.size, min_overlap)
         else continue
       stretches.push(stretch)
       (done_here, done_there) = (stretch.end_here(), stretch.end_there())

@@ -1,10 +1,14 @@
 // Finds where two downloads may agree, without comparing every file with every other.
 //
-// A seed is the hash of a few consecutive changes of value, with all the readings between them.
-// Only some are kept, chosen by winnowing: of each few in a row, the one with the lowest rank. The
-// choice depends on the readings and their format alone, so two downloads of one format that share
-// enough to be joined always share a seed. A shared seed is only a hint, and nothing is concluded
-// from it.
+// A seed is the hash of a stretch of readings that begins with a change of value. Sharing one is
+// only a hint, and nothing is concluded from it. There are two kinds, and a `Seeds` holds one:
+// - A download's own seeds, from `Seeds.of`, each cover a few consecutive changes of value. Only
+//   some are kept, chosen by winnowing: of each few in a row, the one with the lowest rank. The
+//   choice depends on the readings and their format alone, so two downloads of one format that
+//   share enough to be joined always share one. They pick the pairs to compare, and serve for most
+//   comparisons.
+// - Full seeds, from `Seeds.full`, cover every stretch that's only just long enough to join two
+//   downloads. They cost much more, so they're made only where `need_full_seeds` says.
 part proofs/seeds
 
 import parallel
@@ -25,6 +29,9 @@ pub type Seeds {
   claim every later, seed in @by_hash {
     every earlier in 0..later { @by_hash[earlier].hash <= seed.hash }
   }
+
+// One of the two downloads in a comparison, with its index and the seeds that it's searched by.
+pub data Side { id: Size, download: read Download, seeds: read Seeds }
 
 // These only affect speed. A wider window keeps fewer seeds, and a longer seed is seldom shared by
 // chance.
@@ -57,8 +64,12 @@ pub spec fn Seeds.are_of(self, download: Download, min_overlap: MinOverlap) -> B
   }
 }
 
-// These seeds are few and short, so they're quick to make, but may be shared where no long stretch
-// is.
+pub spec fn Side.has_own_seeds(self, min_overlap: MinOverlap) -> Bool {
+  @seeds.are_of(@download, min_overlap)
+}
+
+// A download's own seeds are few and short, so they're quick to make, but may be shared where no
+// long stretch is.
 pub fn Seeds.of(download: Download, min_overlap: MinOverlap) -> Seeds {
   claim result.are_of(download, min_overlap)
 
@@ -145,6 +156,8 @@ pub fn Seeds.full(download: Download, other_format: Format, min_overlap: MinOver
     next_end =
       max(download.long_end(start + 1, min_overlap), reread.long_end(start + 1, min_overlap))
     if end < next_end {
+      // The stretch isn't long without its first reading, so in one of the formats, its second
+      // makes its first change. That's where a seed of either kind is placed.
       in_order.push(Seed { hash: hash_of(hashes[start..end]), at: start + 1 })
     }
 
@@ -158,14 +171,10 @@ pub fn Seeds.full(download: Download, other_format: Format, min_overlap: MinOver
 // Two downloads' own seeds say nothing if they were made in different formats. And if readings
 // repeat, each seed has many twins, and every one may be a near miss. The twin of a full seed never
 // is.
-pub fn need_full_seeds(
-  here: Download,
-  here_seeds: Seeds,
-  there: Download,
-  there_seeds: Seeds,
-) -> Bool {
-  here.format != there.format
-    or here_seeds.twin_count(there_seeds) > here.readings.size + there.readings.size
+pub fn need_full_seeds(here: Side, there: Side) -> Bool {
+  here.download.format != there.download.format
+    or here.seeds.twin_count(there.seeds)
+      > here.download.readings.size + there.download.readings.size
 }
 
 fn hash_of(reading_hashes: [u64]) -> Int {

@@ -50,78 +50,52 @@ pub proof fn sharing_is_mutual(here: Download, there: Download, min_overlap: Int
 }
 
 // Whether each download has its seeds, and they have one format.
-spec fn are_seeds_of(
-  here: Download,
-  here_seeds: Seeds,
-  there: Download,
-  there_seeds: Seeds,
-  min_overlap: MinOverlap,
-) -> Bool {
-  here_seeds.are_of(here, min_overlap)
-    and there_seeds.are_of(there, min_overlap)
-    and here.format == there.format
+spec fn are_seeds_of(here: Side, there: Side, min_overlap: MinOverlap) -> Bool {
+  here.has_own_seeds(min_overlap)
+    and there.has_own_seeds(min_overlap)
+    and here.download.format == there.download.format
 }
 
-spec fn have_useful_seed(
-  here: Download,
-  here_seeds: Seeds,
-  there: Download,
-  there_seeds: Seeds,
-  min_overlap: Int,
-) -> Bool {
-  any seed in here_seeds.in_order {
-    any twin in there_seeds.in_order {
-      twin.hash == seed.hash and is_in_long_match(here, seed.at, there, twin.at, min_overlap)
+spec fn have_useful_seed(here: Side, there: Side, min_overlap: Int) -> Bool {
+  any seed in here.seeds.in_order {
+    any twin in there.seeds.in_order {
+      twin.hash == seed.hash
+        and is_in_long_match(here.download, seed.at, there.download, twin.at, min_overlap)
     }
   }
 }
 
-proof fn sharing_shows_in_seeds(
-  here: Download,
-  here_seeds: Seeds,
-  there: Download,
-  there_seeds: Seeds,
-  min_overlap: MinOverlap,
-) {
-  claim if are_seeds_of(here, here_seeds, there, there_seeds, min_overlap)
-      and share_long_stretch(here, there, min_overlap) {
-    have_useful_seed(here, here_seeds, there, there_seeds, min_overlap)
+proof fn sharing_shows_in_seeds(here: Side, there: Side, min_overlap: MinOverlap) {
+  claim if are_seeds_of(here, there, min_overlap)
+      and share_long_stretch(here.download, there.download, min_overlap) {
+    have_useful_seed(here, there, min_overlap)
   }
 
-  if are_seeds_of(here, here_seeds, there, there_seeds, min_overlap) {
+  if are_seeds_of(here, there, min_overlap) {
     prove every stretch: Stretch {
-      if stretch.is_long_match(here, there, min_overlap) {
-        have_useful_seed(here, here_seeds, there, there_seeds, min_overlap)
+      if stretch.is_long_match(here.download, there.download, min_overlap) {
+        have_useful_seed(here, there, min_overlap)
       }
     } by {
-      shared_stretch_has_a_seed(
-        here, here_seeds, stretch.here, there, there_seeds, stretch.there, stretch.size,
-        min_overlap,
-      )
+      shared_stretch_has_a_seed(here, stretch.here, there, stretch.there, stretch.size, min_overlap)
     }
   }
 }
 
-proof fn sharing_shows_in_full_seeds(
-  here: Download,
-  here_seeds: Seeds,
-  there: Download,
-  there_seeds: Seeds,
-  min_overlap: MinOverlap,
-) {
-  require here_seeds.are_full(here, there.format, min_overlap),
-    there_seeds.are_full(there, here.format, min_overlap)
-  claim if share_long_stretch(here, there, min_overlap) {
-    have_useful_seed(here, here_seeds, there, there_seeds, min_overlap)
+proof fn sharing_shows_in_full_seeds(here: Side, there: Side, min_overlap: MinOverlap) {
+  require here.seeds.are_full(here.download, there.download.format, min_overlap),
+    there.seeds.are_full(there.download, here.download.format, min_overlap)
+  claim if share_long_stretch(here.download, there.download, min_overlap) {
+    have_useful_seed(here, there, min_overlap)
   }
 
   prove every stretch: Stretch {
-    if stretch.is_long_match(here, there, min_overlap) {
-      have_useful_seed(here, here_seeds, there, there_seeds, min_overlap)
+    if stretch.is_long_match(here.download, there.download, min_overlap) {
+      have_useful_seed(here, there, min_overlap)
     }
   } by {
     shared_stretch_has_a_full_seed(
-      here, here_seeds, stretch.here, there, there_seeds, stretch.there, stretch.size, min_overlap,
+      here, stretch.here, there, stretch.there, stretch.size, min_overlap,
     )
   }
 }

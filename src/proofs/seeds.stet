@@ -3,109 +3,98 @@ part of seeds
 
 // Two downloads that share a long stretch have the same seed at the same place in it.
 pub proof fn shared_stretch_has_a_seed(
-  here: Download,
-  here_seeds: Seeds,
+  here: Side,
   start_here: Int,
-  there: Download,
-  there_seeds: Seeds,
+  there: Side,
   start_there: Int,
   size: Int,
   min_overlap: MinOverlap,
 ) {
-  require here_seeds.are_of(here, min_overlap), there_seeds.are_of(there, min_overlap)
-  require here.format == there.format
-  require here.matches(start_here, there, start_there, size),
-    here.is_long(start_here, start_here + size, min_overlap)
-  claim any seed in here_seeds.in_order {
-    start_here <= seed.at < start_here + size and any twin in there_seeds.in_order {
+  require here.has_own_seeds(min_overlap), there.has_own_seeds(min_overlap)
+  require here.download.format == there.download.format
+  require here.download.matches(start_here, there.download, start_there, size),
+    here.download.is_long(start_here, start_here + size, min_overlap)
+  claim any seed in here.seeds.in_order {
+    start_here <= seed.at < start_here + size and any twin in there.seeds.in_order {
       twin.hash == seed.hash and twin.at - start_there == seed.at - start_here
     }
   }
 
+  ours = here.download
+  theirs = there.download
   (window, span) = window_and_span(min_overlap)
-  first = changes_before(here.readings, start_here + 1, here.format)
-  other_first = changes_before(there.readings, start_there + 1, there.format)
+  first = changes_before(ours.readings, start_here + 1, ours.format)
+  other_first = changes_before(theirs.readings, start_there + 1, theirs.format)
   prove every offset in 0..min_overlap - 1 {
-    line_up(here, start_here, first + offset, there, start_there, other_first + offset, size)
+    line_up(ours, start_here, first + offset, theirs, start_there, other_first + offset, size)
   } by {
-    changes_line_up(here, start_here, there, start_there, size, offset, min_overlap)
+    changes_line_up(ours, start_here, theirs, start_there, size, offset, min_overlap)
   }
 
   prove every offset in 0..window {
-    rank_of(here, first + offset) == rank_of(there, other_first + offset)
+    rank_of(ours, first + offset) == rank_of(theirs, other_first + offset)
   } by {
-    same_hash(here, start_here, first + offset, there, start_there, other_first + offset, size, 1)
+    same_hash(ours, start_here, first + offset, theirs, start_there, other_first + offset, size, 1)
   }
 
-  same_lowest(here, first, there, other_first, window)
-  chosen = lowest_of(here, first, window) - first
-  same_hash(here, start_here, first + chosen, there, start_there, other_first + chosen, size, span)
+  same_lowest(ours, first, theirs, other_first, window)
+  chosen = lowest_of(ours, first, window) - first
+  same_hash(ours, start_here, first + chosen, theirs, start_there, other_first + chosen, size, span)
   prove line_up(
-    here,
+    ours,
     start_here,
     first + (window + span - 2),
-    there,
+    theirs,
     start_there,
     other_first + (window + span - 2),
     size,
   )
 
-  prove any twin in there_seeds.in_order {
-    is_seed_at(twin, there, lowest_of(there, other_first, window), span)
+  prove any twin in there.seeds.in_order {
+    is_seed_at(twin, theirs, lowest_of(theirs, other_first, window), span)
   }
 }
 
 // So do their full seeds, whatever their formats. Take readings off either end of the stretch until
 // it's only just long.
 pub proof fn shared_stretch_has_a_full_seed(
-  here: Download,
-  here_seeds: Seeds,
+  here: Side,
   start_here: Int,
-  there: Download,
-  there_seeds: Seeds,
+  there: Side,
   start_there: Int,
   size: Int,
   min_overlap: MinOverlap,
 ) {
-  require here_seeds.are_full(here, there.format, min_overlap),
-    there_seeds.are_full(there, here.format, min_overlap)
-  require here.matches(start_here, there, start_there, size)
-  require here.is_long(start_here, start_here + size, min_overlap),
-    there.is_long(start_there, start_there + size, min_overlap)
+  require here.seeds.are_full(here.download, there.download.format, min_overlap),
+    there.seeds.are_full(there.download, here.download.format, min_overlap)
+  require here.download.matches(start_here, there.download, start_there, size)
+  require here.download.is_long(start_here, start_here + size, min_overlap),
+    there.download.is_long(start_there, start_there + size, min_overlap)
   decreases size
-  claim any seed in here_seeds.in_order {
-    start_here <= seed.at < start_here + size and any twin in there_seeds.in_order {
+  claim any seed in here.seeds.in_order {
+    start_here <= seed.at < start_here + size and any twin in there.seeds.in_order {
       twin.hash == seed.hash and twin.at - start_there == seed.at - start_here
     }
   }
 
+  ours = here.download
+  theirs = there.download
   (end_here, end_there) = (start_here + size, start_there + size)
-  if is_long_in_both(here, there.format, start_here + 1, end_here, min_overlap) {
+  if is_long_in_both(ours, theirs.format, start_here + 1, end_here, min_overlap) {
     shared_stretch_has_a_full_seed(
       here,
-      here_seeds,
       start_here + 1,
       there,
-      there_seeds,
       start_there + 1,
       size - 1,
       min_overlap,
     )
-  } else if is_long_in_both(here, there.format, start_here, end_here - 1, min_overlap) {
-    shared_stretch_has_a_full_seed(
-      here,
-      here_seeds,
-      start_here,
-      there,
-      there_seeds,
-      start_there,
-      size - 1,
-      min_overlap,
-    )
+  } else if is_long_in_both(ours, theirs.format, start_here, end_here - 1, min_overlap) {
+    shared_stretch_has_a_full_seed(here, start_here, there, start_there, size - 1, min_overlap)
   } else {
-    prove is_just_long(here, there.format, start_here, end_here, min_overlap)
-    prove is_just_long(there, here.format, start_there, end_there, min_overlap)
-    prove hash_between(here, start_here, end_here) == hash_between(there, start_there, end_there)
+    prove is_just_long(ours, theirs.format, start_here, end_here, min_overlap)
+    prove is_just_long(theirs, ours.format, start_there, end_there, min_overlap)
+    prove hash_between(ours, start_here, end_here) == hash_between(theirs, start_there, end_there)
   }
 }
 
