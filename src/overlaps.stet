@@ -2,13 +2,12 @@
 part proofs/overlaps
 
 import parallel
-import ./alignment { clean_start, clean_start_near }
 import ./download { Download, MinOverlap, more_is_still_long }
-import ./records { FullSeedCache }
 import ./seeds {
-  Seeds, Side, candidate_pairs, has_pair, is_much_longer, need_full_seeds,
-  shared_stretch_has_a_full_seed, shared_stretch_has_a_seed,
+  Seeds, Side, candidate_pairs, has_pair, need_full_seeds, shared_stretch_has_a_full_seed,
+  shared_stretch_has_a_seed,
 }
+import ./shortcuts { FullSeedCache, find_clean_start, seeds_to_try }
 import ./values { Format }
 
 // `size` readings that two downloads have in common, from index `here` in one and `there` in the
@@ -300,22 +299,6 @@ fn compare(
   stretches_in_order(here, there, min_overlap)
 }
 
-// The first index in `earlier` from which it agrees with `later` until one of them ends, if what
-// they share there is long. Otherwise it's some index from which what they share isn't long.
-fn find_clean_start(earlier: Side, later: Side, min_overlap: MinOverlap) -> Size {
-  // Each download's seeds were made in its own format, so they say nothing of one in another.
-  format = earlier.download.format
-  hints = if later.download.format == format {
-    later.seeds.starts_in(earlier.seeds)
-  } else if is_much_longer(earlier.download.readings.size, later.download.readings.size) {
-    Seeds.of(later.download.read_as(format), min_overlap).starts_in(earlier.seeds)
-  } else {
-    return clean_start(earlier.download.readings, later.download.readings)
-  }
-
-  clean_start_near(earlier.download.readings, later.download.readings, hints)
-}
-
 // Goes through both downloads from the start, and takes each long stretch that comes after the
 // last one.
 fn stretches_in_order(here: Side, there: Side, min_overlap: MinOverlap) -> List<Stretch> {
@@ -328,7 +311,7 @@ fn stretches_in_order(here: Side, there: Side, min_overlap: MinOverlap) -> List<
   ours = here.download
   theirs = there.download
   var stretches = List<Stretch>(), done_here = 0, done_there = 0
-  to_try = here.seeds.to_try_in(there.seeds)
+  to_try = seeds_to_try(here.seeds, there.seeds)
   for index, seed in to_try {
     invariant not stretches.is_empty() or (done_here == 0 and done_there == 0)
 

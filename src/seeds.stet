@@ -38,10 +38,6 @@ pub data Side { id: Size, download: read Download, seeds: read Seeds }
 const widest_window = 8
 const most_changes_in_seed = 24
 
-// This too only affects speed. A gauge's whole record is compared with thousands of its downloads,
-// so a comparison mustn't go through all of a download that's much longer than the other.
-pub fn is_much_longer(size: Size, other_size: Size) -> Bool { size > 16 * other_size }
-
 // Returns how many seeds are in a window, and how many changes are in a seed.
 fn window_and_span(min_overlap: MinOverlap) -> (Int, Int) {
   // A whole window of seeds has to fit in the fewest changes that an overlap can have.
@@ -207,13 +203,12 @@ pub fn Seeds.starts_in(self, other: Seeds) -> List<Size> {
   other.matching(first.hash, first.at).map(twin => Size(twin.at - first.at))
 }
 
-// Some of these seeds, in order of position, including each that has a twin among the other's.
-pub fn Seeds.to_try_in(self, other: Seeds) -> List<Seed> {
+// Those of these seeds that have a twin among the other's, in order of position. It goes through
+// the other's seeds, and not through these.
+pub fn Seeds.shared_with(self, other: Seeds) -> List<Seed> {
   claim every seed in @in_order {
     if other.has_hash(seed.hash) { result.has(seed) }
   }
-
-  if not is_much_longer(@in_order.size, other.in_order.size) { return @in_order }
 
   var hashes = other.by_hash.map(seed => seed.hash)
   hashes.dedup()
