@@ -4,12 +4,6 @@ fn breaks_of(ends: [(Str, Str)]) -> List<(Int, Int, Kind)> {
   find_breaks(spans).map(each => (Int(each.before), Int(each.after), each.kind))
 }
 
-test "only dates that mean the same everywhere are read" {
-  expect date_of(each("2026-01-31T08:15Z,1", "\"2026/01/31\",1", "31.01.2026;1"))
-    == Date.of(2026, 1, 31)
-  expect date_of(each("01/02/2026,1", "2026-02-30,1", "1.25", "")) is none
-}
-
 test "one chain has no break" {
   expect breaks_of([]).is_empty()
   expect breaks_of([("2026-01-01", "2026-02-01")]).is_empty() and breaks_of([("1", "2")]).is_empty()

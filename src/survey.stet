@@ -1,6 +1,7 @@
 // Runs each stage of the survey on the downloads, which it refers to by their indexes.
-import ./breaks { Break, Span, find_breaks, has_date }
+import ./breaks { Break, Span, find_breaks }
 import ./chains { Chain, are_apart, find_chains }
+import ./dates { has_date }
 import ./divergences { Divergence, find_divergences }
 import ./download { Download, MinOverlap, Place }
 import ./kept_chains { chain_survives, survives }
