@@ -1,7 +1,13 @@
-fn breaks_of(ends: [(Str, Str)]) -> List<(Int, Int, Kind)> {
-  spans =
-    List.filled_by(ends.size, chain => Span { chain, first: ends[chain].0, last: ends[chain].1 })
-  find_breaks(spans).map(each => (Int(each.before), Int(each.after), each.kind))
+import ./download { Place }
+
+// Takes each chain's first and last readings. Returns the two chains and the kind of each break.
+fn breaks_of(readings: [(Str, Str)]) -> List<(Int, Int, BreakKind)> {
+  chains = List.filled_by(readings.size, chain => Ends {
+    first: End { chain, place: Place { id: chain, at: 0 }, reading: readings[chain].0 },
+    last: End { chain, place: Place { id: chain, at: 1 }, reading: readings[chain].1 },
+  })
+
+  find_breaks(chains).map(each => (Int(each.before.chain), Int(each.after.chain), each.kind))
 }
 
 test "one chain has no break" {

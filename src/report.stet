@@ -83,11 +83,12 @@ fn break_lines(survey: Survey, found: Break) -> List<Text> {
     :undated => ", and their order isn't known"
   }
 
-  station = home_name(survey.homes[found.before])
+  station = home_name(survey.homes[found.before.chain])
+  (before, after) = (found.before, found.after)
   [
-    "{station}: nothing joins chain {found.before + 1} to chain {found.after + 1}{remark}",
-    "  ends    {quote(survey, survey.ends_of(found.before).1)}",
-    "  begins  {quote(survey, survey.ends_of(found.after).0)}",
+    "{station}: nothing joins chain {before.chain + 1} to chain {after.chain + 1}{remark}",
+    "  ends    {quote(survey, before.place)}",
+    "  begins  {quote(survey, after.place)}",
   ]
 }
 

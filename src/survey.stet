@@ -1,9 +1,9 @@
 // Runs each stage of the survey on the downloads, which it refers to by their indexes.
-import ./breaks { Break, Span, find_breaks }
+import ./breaks { Break, find_breaks }
 import ./chains { Chain, are_apart, find_chains }
-import ./dates { has_date }
 import ./divergences { Divergence, find_divergences }
 import ./download { Download, MinOverlap, Place }
+import ./ends { Ends, find_ends }
 import ./kept_chains { chain_survives, survives }
 import ./overlaps {
   Overlap, are_confirmed, find_overlaps, share_long_stretch, sharing_takes_a_long_download,
@@ -111,60 +111,19 @@ pub fn Survey.predecessor(self, id: Size) -> Overlap? {
 
 // The breaks in each station's record, in order of station.
 pub fn Survey.breaks(self) -> List<Break> {
-  var spans_by_station = Map<Text, List<Span>>()
-  for chain, home in @homes {
+  var ends_by_station = Map<Text, List<Ends>>()
+  for index, home in @homes {
     :station(name, _) = home else continue
-    (first, last) = @ends_of(chain)
-    span = Span { chain, first: @reading_at(first), last: @reading_at(last) }
-    spans_by_station.get_or_insert(name, []).push(span)
+    ends = find_ends(index, @chains[index], @downloads, @overlaps, @verdicts)
+    ends_by_station.get_or_insert(name, []).push(ends)
   }
 
-  spans_by_station.entry_list()
-    .sorted_by(entry => entry.key[..])
-    .flat_map(entry => find_breaks(entry.value))
-}
-
-// Where the readings at the two ends of a chain are, in downloads that are kept. A download that
-// lacks some readings shifts the `start` and `end` of those beyond it, so the overlaps come first.
-pub fn Survey.ends_of(self, chain: Size) -> (Place, Place) {
-  kept = @chains[chain].members.filter(member => @is_kept(member.id))
-  first = kept.min_by(member => (@is_preceded(member.id), member.start))
-    else panic("a chain keeps at least one download")
-  last = kept.max_by(member => (not @is_outlasted(member.id), member.end))
-    else panic("a chain keeps at least one download")
-  size = @downloads[last.id].readings.size
-  (@dated_end(first.id, 0, next: 1), @dated_end(last.id, size - 1, next: size - 2))
-}
-
-// A line that was cut may have lost its date, and then the reading next to it dates that end. A
-// download that's in a chain has at least two readings.
-fn Survey.dated_end(self, id: Size, end: Size, next: Size) -> Place {
-  readings = @downloads[id].readings
-  Place {
-    id,
-    at: if not has_date(readings[end]) and has_date(readings[next]) { next } else { end },
+  var found = List<Break>()
+  for station in ends_by_station.keys().sorted() {
+    found.append(find_breaks(ends_by_station[station]))
   }
-}
 
-// A download's first or last line may have been cut, and then no other has it.
-const most_cut_lines = 1
-
-// Whether a kept download has this one's first readings, and more before them.
-fn Survey.is_preceded(self, id: Size) -> Bool {
-  @overlaps[id].any(overlap => {
-    stretch = overlap.stretches[0]
-    @is_kept(overlap.other) and stretch.here <= most_cut_lines and stretch.here < stretch.there
-  })
-}
-
-// Whether a kept download has this one's last readings, and more after them.
-fn Survey.is_outlasted(self, id: Size) -> Bool {
-  @overlaps[id].any(overlap => {
-    stretch = overlap.stretches[overlap.stretches.size - 1]
-    left_here = @downloads[id].readings.size - stretch.end_here()
-    left_there = @downloads[overlap.other].readings.size - stretch.end_there()
-    @is_kept(overlap.other) and left_here <= most_cut_lines and left_here < left_there
-  })
+  found
 }
 
 pub fn Survey.reading_at(self, place: Place) -> [u8] { @downloads[place.id].readings[place.at] }

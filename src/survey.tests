@@ -77,8 +77,9 @@ test "no download goes on past either end of its chain, whatever blocks the down
 
   downloads = parsed(files)
   survey = Survey.of(downloads, 3)
-  for chain in 0..survey.chains.size {
-    (first, last) = survey.ends_of(chain)
+  for index, chain in survey.chains {
+    ends = find_ends(index, chain, downloads, survey.overlaps, survey.verdicts)
+    (first, last) = (ends.first.place, ends.last.place)
     (opening, closing) = (intact[first.id].first_bytes(12), intact[last.id].last_bytes(12))
     for lines in intact {
       if lines.bytes.find_bytes(opening) is some(at) { expect at == 0 }
@@ -115,9 +116,8 @@ test "breaks run from month to month, and have a remark if a month can't be plac
   expect found.all(each => (each.kind is :gap) == (dated.size == 4))
   for index in 1..dated.size {
     between = found[index - 1]
-    expect survey.reading_at(survey.ends_of(between.before).1)
-      == dated_line(dated[index - 1], 12).bytes
-    expect survey.reading_at(survey.ends_of(between.after).0) == dated_line(dated[index], 10).bytes
+    expect survey.reading_at(between.before.place) == dated_line(dated[index - 1], 12).bytes
+    expect survey.reading_at(between.after.place) == dated_line(dated[index], 10).bytes
   }
 }
 
