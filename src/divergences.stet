@@ -2,14 +2,14 @@
 import ./download { Download, Place }
 import ./overlaps { Overlap }
 
-pub type Kind =
+pub type DivergenceKind =
   // They agree on the `agreed` readings before this, and again from the two places in `resumes`.
   | after(agreed: Size, resumes: (Place, Place)?)
   // They agree on the `agreed` readings after this, and share no long stretch before it.
   | before(agreed: Size)
 
 // Two readings that differ, next to a long stretch on which their downloads agree.
-pub data Divergence { here: Place, there: Place, kind: Kind }
+pub data Divergence { here: Place, there: Place, kind: DivergenceKind }
 
 // `overlap` is one of the overlaps of the download with index `id`.
 pub fn find_divergences(downloads: [Download], id: Size, overlap: Overlap) -> List<Divergence> {

@@ -1,5 +1,6 @@
 // One file from a logger, as a list of readings.
 import ./runs { changes_at, changes_before, find_changes, lists_changes, run_count }
+import ./text_file { FileKind, is_text, kind_of, lines_of, lines_of_spec }
 import ./values { Format, may_show_one_value }
 
 // How to read a file. Its footer is the last lines, if they begin with one of its prefixes. Of the
@@ -15,14 +16,10 @@ pub data Layout {
 // The fewest readings that join two downloads, where a stretch of one value counts as one reading.
 pub type MinOverlap = Int where it >= 2
 
-// What a file's first bytes show it to be. Only text is read. Any other file may be a backup, which
-// would seem to hold the downloads that are in it.
-pub type Kind = text | utf16 | binary
-
 // A reading is a line without its line ending. It borrows the file's bytes.
 pub type Download {
   pub readonly name: Str,
-  pub readonly kind: Kind,
+  pub readonly kind: FileKind,
   pub readonly readings: List<[u8]>,
   // The index of each reading whose value is known to differ from the last one's, in rising order.
   pub readonly changes: List<Size>,
@@ -67,24 +64,6 @@ pub spec fn Download.varies(self, start: Int, end: Int) -> Bool {
 
 // One reading of one download, by their indexes.
 pub data Place { id: Size, at: Size }
-
-const byte_order_mark = "\u{feff}"
-
-// Whether the file begins with UTF-16's byte order mark, in either order.
-spec fn is_in_utf16(contents: [u8]) -> Bool { contents is [0xff, 0xfe, ..] | [0xfe, 0xff, ..] }
-
-// Whether the file is text that can be read: it isn't in UTF-16, and has no NUL among its first 512
-// bytes.
-pub spec fn is_text(contents: [u8]) -> Bool {
-  not is_in_utf16(contents) and every at, byte in contents { at >= 512 or byte != 0 }
-}
-
-// A file that isn't text isn't read, so it has none.
-pub spec fn lines_in(contents: [u8]) -> List<List<u8>> {
-  if not is_text(contents) { return [] }
-
-  (contents.strip_prefix(byte_order_mark.bytes) else contents).line_list()
-}
 
 spec fn is_blank(line: [u8]) -> Bool { line.trim().size == 0 }
 
@@ -162,7 +141,7 @@ pub spec fn readings_in(contents: [u8], layout: Layout) -> List<List<u8>> {
 
   claim if not is_text(contents) { result.size == 0 }
 
-  lines = lines_in(contents)[..footer_start(lines_in(contents), layout)]
+  lines = lines_of_spec(contents)[..footer_start(lines_of_spec(contents), layout)]
   lines[header_size(lines, layout)..].filter(line => not is_blank(line))
 }
 
@@ -173,18 +152,18 @@ pub fn Download.parse(name: Str, contents: [u8], layout: Layout) -> Download {
   claim result.readings == readings_in(contents, layout)
 
   // The harm to rule out is that a line is ignored, though nobody asked for that.
-  claim every index, line in lines_in(contents) {
+  claim every index, line in lines_of_spec(contents) {
     is_blank(line)
       or layout.declares(index, line)
       or result.readings.has(line)
-      or every later in index..lines_in(contents).size {
-        layout.may_be_footer(lines_in(contents)[later])
+      or every later in index..lines_of_spec(contents).size {
+        layout.may_be_footer(lines_of_spec(contents)[later])
       }
   }
 
   // Or that the count is too large for this file, and takes in lines like its first reading.
   claim if result.readings.first() is some(first) {
-    every index, line in lines_in(contents) {
+    every index, line in lines_of_spec(contents) {
       if index < layout.header_lines and shape_of(line) == shape_of(first) {
         result.readings.has(line)
       }
@@ -217,25 +196,6 @@ pub fn Download.parse(name: Str, contents: [u8], layout: Layout) -> Download {
     ignored_lines,
     format: layout.format,
   }
-}
-
-const bytes_checked_for_nul = 512
-
-pub fn kind_of(contents: [u8]) -> Kind {
-  claim (result is :text) == is_text(contents) and (result is :utf16) == is_in_utf16(contents)
-
-  if contents is [0xff, 0xfe, ..] | [0xfe, 0xff, ..] { return :utf16 }
-  if contents.first_items(bytes_checked_for_nul).has(0) { :binary } else { :text }
-}
-
-pub fn lines_of(contents: [u8]) -> List<[u8]> {
-  claim result == lines_in(contents)
-
-  if kind_of(contents) is :text { split_lines(contents) } else { [] }
-}
-
-pub fn split_lines(contents: [u8]) -> List<[u8]> {
-  (contents.strip_prefix(byte_order_mark) else contents).lines()
 }
 
 // Returns the index of the footer's first line, or the number of lines if there's no footer.

@@ -1,7 +1,8 @@
 // Chooses how to read each download, from its contents alone.
 import parallel
 import ./archive { File }
-import ./download { Download, Layout, is_text, lines_in, lines_of, readings_in }
+import ./download { Download, Layout, readings_in }
+import ./text_file { is_text, lines_of, lines_of_spec }
 
 // A layout with no marker would match every file, even one that isn't text.
 pub type Markers = List<List<u8>> where it.size > 0
@@ -19,7 +20,7 @@ spec fn Named.matches(self, contents: [u8]) -> Bool {
   opaque
 
   every marker in @markers {
-    any index, line in lines_in(contents) { index < 50 and line.contains(marker) }
+    any index, line in lines_of_spec(contents) { index < 50 and line.contains(marker) }
   }
 }
 

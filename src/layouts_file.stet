@@ -1,7 +1,8 @@
 // Reads the text that --layouts names. It's taken as bytes, so that a marker or a prefix can be in
 // whatever encoding its logger writes.
-import ./download { Layout, kind_of, split_lines }
+import ./download { Layout }
 import ./layouts { Named }
+import ./text_file { kind_of, split_lines }
 import ./values { Field, Separator }
 
 pub table Problem  | message: Literal {

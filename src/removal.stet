@@ -1,10 +1,10 @@
 // Says when a list of paths is safe to remove, or enough to keep, from the files alone. Only claims
 // use this.
 import ./archive { File }
-import ./download { is_text }
 import ./layouts { Layouts }
 import ./listing { path_of }
 import ./survey { Survey }
+import ./text_file { is_text }
 import ./verdicts { keeps_the_empty, loses_no_reading }
 
 // Each path is that of a file that was read, and every reading of every file is in a text file

@@ -4,10 +4,11 @@ import system
 import ./archive { Skipped }
 import ./breaks { Break }
 import ./divergences { Divergence }
-import ./download { Download, Kind, Place }
+import ./download { Download, Place }
 import ./layouts { Named }
 import ./stations { Home }
 import ./survey { Survey }
+import ./text_file { FileKind }
 
 pub fn report(survey: Survey, layout_lines: [Text], skipped: [Skipped]) -> Text {
   var out = summary(survey)
@@ -159,7 +160,7 @@ fn unplaced_line(download: Download) -> Text {
   "{line}, {download.unknown_count.with_commas()} with no known value"
 }
 
-fn unread_names(survey: Survey, kind: Kind) -> List<Text> {
+fn unread_names(survey: Survey, kind: FileKind) -> List<Text> {
   survey.unplaced.filter(id => survey.downloads[id].kind == kind).map(id => name_of(survey, id))
 }
 
