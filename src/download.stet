@@ -1,17 +1,10 @@
 // One file from a logger, as a list of readings.
+import parallel
+import ./archive { File }
+import ./layouts { Layout, Layouts, is_blank, readings_in, shape_of_spec }
 import ./runs { changes_at, changes_before, find_changes, lists_changes, run_count }
-import ./text_file { FileKind, is_text, kind_of, lines_of, lines_of_spec }
+import ./text_file { FileKind, kind_of, lines_of, lines_of_spec }
 import ./values { Format, may_show_one_value }
-
-// How to read a file. Its footer is the last lines, if they begin with one of its prefixes. Of the
-// rest, the header is a fixed number of lines, and then any that begin with one of its own
-// prefixes. It ends sooner if one of the counted lines looks like the first reading.
-pub data Layout {
-  header_lines: Size = 0,
-  header_prefixes: List<List<u8>> = [],
-  footer_prefixes: List<List<u8>> = [],
-  format: Format = Format {},
-}
 
 // The fewest readings that join two downloads, where a stretch of one value counts as one reading.
 pub type MinOverlap = Int where it >= 2
@@ -65,86 +58,6 @@ pub spec fn Download.varies(self, start: Int, end: Int) -> Bool {
 // One reading of one download, by their indexes.
 pub data Place { id: Size, at: Size }
 
-spec fn is_blank(line: [u8]) -> Bool { line.trim().size == 0 }
-
-// Whether the user has declared a line like this one, at this index, to be part of a header.
-spec fn Layout.declares(self, index: Int, line: [u8]) -> Bool {
-  index < @header_lines or any prefix in @header_prefixes { line.starts_with(prefix) }
-}
-
-spec fn Layout.may_be_footer(self, line: [u8]) -> Bool {
-  is_blank(line) or any prefix in @footer_prefixes { line.starts_with(prefix) }
-}
-
-// The footer begins after the last line that can't be part of one.
-spec fn footer_start(lines: [List<u8>], layout: Layout) -> Int {
-  opaque
-
-  claim 0 <= result <= lines.size
-  claim every index in result..lines.size { layout.may_be_footer(lines[index]) }
-  claim result == 0 or not layout.may_be_footer(lines[result - 1])
-
-  if lines.find_last_where(line => not layout.may_be_footer(line)) is some(last) {
-    last + 1
-  } else {
-    0
-  }
-}
-
-// Two lines look alike if they have the same shape, in which each run of digits is one 0.
-spec fn shape_of(line: [u8]) -> List<u8> {
-  decreases line.size
-  claim result.all(byte => byte.is_space()) == line.all(byte => byte.is_space())
-
-  last = line.last() else return []
-  before = line[..line.size - 1]
-  if not last.is_digit() { return shape_of(before) + [last] }
-  if before.last() is some('0'..='9') { shape_of(before) } else { shape_of(before) + ['0'] }
-}
-
-// The declared header ends at the first line that's neither declared nor blank.
-spec fn declared_size(lines: [List<u8>], layout: Layout) -> Int {
-  opaque
-
-  claim 0 <= result <= lines.size
-  claim every index in 0..result {
-    layout.declares(index, lines[index]) or is_blank(lines[index])
-  }
-
-  claim if lines.get(result) is some(line) {
-    not layout.declares(result, line) and not is_blank(line)
-  }
-
-  range_list(0, lines.size)
-      .find_where(index => not layout.declares(index, lines[index]) and not is_blank(lines[index]))
-    else lines.size
-}
-
-// If any counted lines look like the line after the declared header, the earliest ends the header.
-spec fn header_size(lines: [List<u8>], layout: Layout) -> Int {
-  claim 0 <= result <= declared_size(lines, layout)
-  claim if lines.get(result) is some(start) {
-    not is_blank(start) and every index in 0..min(result, layout.header_lines) {
-      shape_of(lines[index]) != shape_of(start)
-    }
-  }
-
-  declared = declared_size(lines, layout)
-  first = lines.get(declared) else return declared
-  lines[..layout.header_lines].find_where(line => shape_of(line) == shape_of(first)) else declared
-}
-
-// The rule. The readings are the lines between the header and the footer that aren't blank, in
-// order.
-pub spec fn readings_in(contents: [u8], layout: Layout) -> List<List<u8>> {
-  opaque
-
-  claim if not is_text(contents) { result.size == 0 }
-
-  lines = lines_of_spec(contents)[..footer_start(lines_of_spec(contents), layout)]
-  lines[header_size(lines, layout)..].filter(line => not is_blank(line))
-}
-
 pub fn Download.parse(name: Str, contents: [u8], layout: Layout) -> Download {
   from name, contents
   claim result.name == name and result.format == layout.format
@@ -154,7 +67,7 @@ pub fn Download.parse(name: Str, contents: [u8], layout: Layout) -> Download {
   // The harm to rule out is that a line is ignored, though nobody asked for that.
   claim every index, line in lines_of_spec(contents) {
     is_blank(line)
-      or layout.declares(index, line)
+      or layout.declares_spec(index, line)
       or result.readings.has(line)
       or every later in index..lines_of_spec(contents).size {
         layout.may_be_footer(lines_of_spec(contents)[later])
@@ -164,15 +77,15 @@ pub fn Download.parse(name: Str, contents: [u8], layout: Layout) -> Download {
   // Or that the count is too large for this file, and takes in lines like its first reading.
   claim if result.readings.first() is some(first) {
     every index, line in lines_of_spec(contents) {
-      if index < layout.header_lines and shape_of(line) == shape_of(first) {
+      if index < layout.header_lines and shape_of_spec(line) == shape_of_spec(first) {
         result.readings.has(line)
       }
     }
   }
 
   var lines = lines_of(contents)
-  lines.truncate(layout.find_footer(lines))
-  header = layout.find_first_reading(lines)
+  lines.truncate(layout.footer_start(lines))
+  header = layout.header_size(lines)
   var readings = List<[u8]>(), ignored_lines = List<Size>()
   readings.reserve(lines.size)
   for index, line in lines {
@@ -198,55 +111,22 @@ pub fn Download.parse(name: Str, contents: [u8], layout: Layout) -> Download {
   }
 }
 
-// Returns the index of the footer's first line, or the number of lines if there's no footer.
-fn Layout.find_footer(self, lines: [[u8]]) -> Int {
-  claim result == footer_start(lines, self)
-
-  for index, line in reverse lines {
-    if line.trim().is_empty() or @footer_prefixes.any(prefix => line.starts_with(prefix)) {
-      continue
-    }
-
-    return index + 1
+// Reads each file by its own layout, and says what `Layouts.choose` chose for each.
+pub fn parse_all(files: [File], layouts: Layouts) -> (List<Download>, List<Size?>) {
+  from files
+  claim result.0.size == files.size
+  claim every id, download in result.0 {
+    download.name == files[id].name
+      and download.readings == layouts.readings_of(files[id].contents)
+      and download.format == layouts.layout_for(files[id].contents).format
   }
 
-  0
-}
+  choices = parallel.map(files, file => layouts.choose(file.contents))
+  downloads = parallel.filled_by(files.size, id => {
+    Download.parse(files[id].name, files[id].contents, layouts.get(choices[id]))
+  })
 
-// Returns the index of the first line that's a reading, or the number of lines if none is.
-fn Layout.find_first_reading(self, lines: [[u8]]) -> Int {
-  claim result == header_size(lines, self)
-
-  for index, line in lines {
-    if @is_header(index, line) or line.trim().is_empty() { continue }
-
-    // The count is for every file, and this one's header may be shorter.
-    shape = find_shape(line)
-    return lines[..@header_lines].find_where(counted => find_shape(counted) == shape) else index
-  }
-
-  lines.size
-}
-
-fn find_shape(line: [u8]) -> List<u8> {
-  claim result == shape_of(line)
-
-  var shape = List<u8>()
-  for at, byte in line {
-    if not byte.is_digit() {
-      shape.push(byte)
-    } else if at == 0 or not line[at - 1].is_digit() {
-      shape.push('0')
-    }
-  }
-
-  shape
-}
-
-fn Layout.is_header(self, index: Int, line: [u8]) -> Bool {
-  claim result == @declares(index, line)
-
-  index < @header_lines or @header_prefixes.any(prefix => line.starts_with(prefix))
+  (downloads, choices)
 }
 
 // The same readings, with their values picked out in another way.
@@ -312,7 +192,7 @@ pub proof fn more_is_still_long(
   runs.changes_only_grow(download.readings, download.format, end, wide_end)
 }
 
-// A download that's too short or too flat can't be joined even to a copy of itself.
+// A download that's too short or too flat can't be joined even to a copy of it@
 pub fn Download.can_be_joined(self, min_overlap: MinOverlap) -> Bool {
   claim result == @is_long(0, @readings.size, min_overlap)
 

@@ -35,12 +35,6 @@ test "a file that ends within the count has no readings" {
   expect readings_of("1\n2\n", Layout { header_lines: each(2, 3) }).is_empty()
 }
 
-test "lines look alike if only their runs of digits differ" {
-  expect find_shape("2026-01-31 8:00,10.25") == "0-0-0 0:0,0.0".bytes
-  expect find_shape("-0 m3, \u{663}") == "-0 m0, \u{663}".bytes
-  expect find_shape("").is_empty()
-}
-
 const header_samples: List<Text> = ["TOA5", "Date,Level", "40123", "2026-02-01,visit 4", "# 1", ""]
 
 type HeaderSample = Int where 0 <= it < header_samples.size

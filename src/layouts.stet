@@ -1,8 +1,18 @@
-// Chooses how to read each download, from its contents alone.
-import parallel
-import ./archive { File }
-import ./download { Download, Layout, readings_in }
+// Says how a download is to be read, and chooses that for each from its contents alone.
+part header_footer
+
 import ./text_file { is_text, lines_of, lines_of_spec }
+import ./values { Format }
+
+// How to read a file. Its footer is the last lines, if they begin with one of its prefixes. Of the
+// rest, the header is a fixed number of lines, and then any that begin with one of its own
+// prefixes. It ends sooner if one of the counted lines looks like the first reading.
+pub data Layout {
+  header_lines: Size = 0,
+  header_prefixes: List<List<u8>> = [],
+  footer_prefixes: List<List<u8>> = [],
+  format: Format = Format {},
+}
 
 // A layout with no marker would match every file, even one that isn't text.
 pub type Markers = List<List<u8>> where it.size > 0
@@ -25,7 +35,7 @@ spec fn Named.matches(self, contents: [u8]) -> Bool {
 }
 
 // The first layout that matches reads a file, and the command line's does if none matches.
-spec fn Layouts.layout_for(self, contents: [u8]) -> Layout {
+pub spec fn Layouts.layout_for(self, contents: [u8]) -> Layout {
   if @named.find_where(each => each.matches(contents)) is some(index) {
     @named[index].layout
   } else {
@@ -41,26 +51,8 @@ pub spec fn Layouts.readings_of(self, contents: [u8]) -> List<List<u8>> {
   readings_in(contents, @layout_for(contents))
 }
 
-// Reads each file by its own layout, and says what `choose` chose for each.
-pub fn Layouts.read_all(self, files: [File]) -> (List<Download>, List<Size?>) {
-  from files
-  claim result.0.size == files.size
-  claim every id, download in result.0 {
-    download.name == files[id].name
-      and download.readings == @readings_of(files[id].contents)
-      and download.format == @layout_for(files[id].contents).format
-  }
-
-  choices = parallel.map(files, file => @choose(file.contents))
-  downloads = parallel.filled_by(files.size, id => {
-    Download.parse(files[id].name, files[id].contents, @get(choices[id]))
-  })
-
-  (downloads, choices)
-}
-
 // The index of the layout that reads this file, or none if it's the command line's.
-fn Layouts.choose(self, contents: [u8]) -> Size? {
+pub fn Layouts.choose(self, contents: [u8]) -> Size? {
   claim result == @named.find_where(each => each.matches(contents))
   claim if not is_text(contents) { result is none }
 
@@ -75,7 +67,7 @@ fn Named.is_marked_in(self, lines: [[u8]]) -> Bool {
 }
 
 // The layout that `choose` chose.
-fn Layouts.get(self, choice: Size?) -> read Layout {
+pub fn Layouts.get(self, choice: Size?) -> read Layout {
   if choice is some(index) { @named[index].layout } else { @fallback }
 }
 

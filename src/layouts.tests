@@ -34,3 +34,9 @@ test "no layout matches a file in UTF-16" {
   contents: [u8; 4] = each([0xff, 0xfe, 'a', 0], [0xfe, 0xff, 0, 'a'])
   expect marked_by([["a"]]).choose(contents) is none
 }
+
+test "lines look alike if only their runs of digits differ" {
+  expect shape_of("2026-01-31 8:00,10.25") == "0-0-0 0:0,0.0".bytes
+  expect shape_of("-0 m3, \u{663}") == "-0 m0, \u{663}".bytes
+  expect shape_of("").is_empty()
+}

@@ -1,7 +1,6 @@
 // Reads the text that --layouts names. It's taken as bytes, so that a marker or a prefix can be in
 // whatever encoding its logger writes.
-import ./download { Layout }
-import ./layouts { Named }
+import ./layouts { Layout, Named }
 import ./text_file { kind_of, split_lines }
 import ./values { Field, Separator }
 

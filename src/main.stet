@@ -5,8 +5,8 @@ import cli
 import io
 import system
 import ./archive { Archive }
-import ./download { Layout, MinOverlap }
-import ./layouts { Layouts }
+import ./download { MinOverlap, parse_all }
+import ./layouts { Layout, Layouts }
 import ./layouts_file
 import ./listing { Which, first_lines_add_no_path, is_first_lines_of, listing, paths_in }
 import ./output_file
@@ -72,7 +72,7 @@ fn Options.output(self, found: Archive, layouts: Layouts) -> List<u8> {
   claim if succeeds and @list is some(:redundant) { @is_safe_list(found, layouts, result) }
   claim if succeeds and @list is some(:keep) { @is_full_list(found, layouts, result) }
 
-  (downloads, choices) = layouts.read_all(found.files)
+  (downloads, choices) = parse_all(found.files, layouts)
   survey = Survey.of(downloads, @min_overlap, @station_depth)
   which = @list else {
     layout_lines = if @layouts is none {

@@ -1,5 +1,5 @@
 import random
-import ./download { Layout }
+import ./layouts { Layout }
 import ./values { Separator }
 import ./samples {
   Level, Reading, Row, Sample, Sensor, Stamps, around, draw_levels, draw_rows, draw_sensed_archive,

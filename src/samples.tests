@@ -1,6 +1,7 @@
 // Downloads for the tests to share.
 import random
-import ./download { Download, Layout }
+import ./download { Download }
+import ./layouts { Layout }
 import ./values { Format }
 
 // With so few values, generated downloads are full of flat stretches and repeats.

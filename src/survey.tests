@@ -1,5 +1,5 @@
 import random
-import ./download { Layout }
+import ./layouts { Layout }
 import ./values { Format }
 import ./samples {
   Level, Reading, Row, Sample, Sensor, Stamps, draw_archive, draw_levels, draw_sensed_archive,
