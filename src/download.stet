@@ -1,13 +1,12 @@
 // One file from a logger, as a list of readings.
+part long_stretches
+
 import parallel
 import ./archive { File }
 import ./layouts { Layout, Layouts, is_blank, readings_in, shape_of_spec }
 import ./runs { changes_at, changes_before, find_changes, lists_changes, run_count }
 import ./text_file { FileKind, kind_of, lines_of, lines_of_spec }
 import ./values { Format, may_show_one_value }
-
-// The fewest readings that join two downloads, where a stretch of one value counts as one reading.
-pub type MinOverlap = Int where it >= 2
 
 // A reading is a line without its line ending. It borrows the file's bytes.
 pub type Download {
@@ -23,14 +22,6 @@ pub type Download {
 }
   claim lists_changes(@changes, @readings, @format)
 
-// Whether the readings from `start` up to `end` are at least `min_overlap`, where a stretch of one
-// value counts as one reading.
-pub spec fn Download.is_long(self, start: Int, end: Int, min_overlap: Int) -> Bool {
-  opaque
-
-  0 <= start <= end <= @readings.size and run_count(@readings[start..end], @format) >= min_overlap
-}
-
 // Whether the `size` readings from `start` are those of the other download from `other_start`.
 pub spec fn Download.matches(
   self,
@@ -42,17 +33,6 @@ pub spec fn Download.matches(
   0 <= start <= start + size <= @readings.size
     and 0 <= other_start <= other_start + size <= other.readings.size
     and @readings[start..start + size] == other.readings[other_start..other_start + size]
-}
-
-// Whether the readings from `start` up to `end` are more than one repeated value, whichever of
-// their fields is really the value.
-pub spec fn Download.varies(self, start: Int, end: Int) -> Bool {
-  opaque
-
-  any at in start + 1..end {
-    changes_at(@readings, at, @format)
-      and not may_show_one_value(@readings[at - 1], @readings[at], @format)
-  }
 }
 
 // One reading of one download, by their indexes.
@@ -142,59 +122,4 @@ pub fn Download.read_as(self, format: Format) -> Download {
 // The line of the file, counting from 1, that holds the reading at this index.
 pub fn Download.line_number(self, index: Int) -> Int {
   index + 1 + @ignored_lines.partition_point(readings_before => readings_before <= index)
-}
-
-// Whether sharing the readings from `start` up to `end` is enough to join two downloads.
-pub fn Download.can_join_by(self, start: Int, end: Int, min_overlap: MinOverlap) -> Bool {
-  claim if 0 <= start and end <= @readings.size { result == @is_long(start, end, min_overlap) }
-  claim if result { @varies(start, end) }
-
-  first = @changes.partition_point(change => change <= start)
-  proof runs.changes_up_to(@changes, @readings, @format, start + 1, first)
-  proof runs.change_is_before(@changes, @readings, @format, first + min_overlap - 2, end)
-  proof runs.runs_in_part(@readings, @format, start, end)
-  @changes[first..].get(min_overlap - 2) is some(change) and change < end
-}
-
-// Where the shortest long stretch from `start` ends. If there's none, that's beyond the readings.
-pub fn Download.long_end(self, start: Size, min_overlap: MinOverlap) -> Int {
-  claim every end in 0..=@readings.size { @is_long(start, end, min_overlap) == (result <= end) }
-
-  first = @changes.partition_point(change => change <= start)
-  proof runs.changes_up_to(@changes, @readings, @format, start + 1, first)
-  prove every end in 0..=@readings.size {
-    @is_long(start, end, min_overlap)
-      == (@changes[first..].get(min_overlap - 2) is some(change) and change < end)
-  } by {
-    runs.change_is_before(@changes, @readings, @format, first + min_overlap - 2, end)
-    runs.runs_in_part(@readings, @format, start, end)
-  }
-
-  (@changes[first..].get(min_overlap - 2) else @readings.size) + 1
-}
-
-pub proof fn more_is_still_long(
-  download: Download,
-  start: Int,
-  end: Int,
-  wide_start: Int,
-  wide_end: Int,
-  min_overlap: MinOverlap,
-) {
-  require download.is_long(start, end, min_overlap)
-  require 0 <= wide_start <= start and end <= wide_end <= download.readings.size
-  claim download.is_long(wide_start, wide_end, min_overlap)
-
-  // The wider stretch leaves out no more changes at its start.
-  runs.changes_only_grow(download.readings, download.format, wide_start + 1, start + 1)
-
-  // And it takes in no fewer at its end.
-  runs.changes_only_grow(download.readings, download.format, end, wide_end)
-}
-
-// A download that's too short or too flat can't be joined even to a copy of it@
-pub fn Download.can_be_joined(self, min_overlap: MinOverlap) -> Bool {
-  claim result == @is_long(0, @readings.size, min_overlap)
-
-  @can_join_by(0, @readings.size, min_overlap)
 }
