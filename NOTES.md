@@ -16,7 +16,7 @@
 Readings and values:
 - Line endings (LF or CR LF), blank lines and a leading byte order mark aren't part of any reading. All other bytes are, so `1.20` and `1.2` differ.
 - Once the readings have begun, every line up to the footer that isn't blank is a reading, even one that's counted or has a header's prefix.
-- Spaces in a row are one separator, and a separator inside double quotes doesn't count, unless the whole line is quoted.
+- Spaces in a row are one separator, and a separator inside double quotes doesn't count, unless the whole line is quoted. Where spaces are only guessed to divide a line that has no quotes, or is wholly quoted, a CR or a form feed divides it too.
 - A field is a date or a time if it has a colon, a digit and then `-` or `/`, two dots, or eight digits before any dot. So is AM or PM by itself, and any field with two numbers in it, such as 8h15 or 31 Jan 2026. Decimals, thousands, an exponent and a unit such as m3 don't make a second number.
 
 Layouts:

@@ -184,3 +184,16 @@ test "quotes hide a named separator, unless they're around the whole line" {
   expect value_at(:space, "\"08:15  0,25 34\"", 2) == "0,25"
   expect value_at(:comma, "12\",0.25,3\"", 2) == "0.25"
 }
+
+test "spaces outside the quotes don't keep a line from being wholly quoted" {
+  expect value("  \"08:15,0.25,ok\" ", 2) == "0.25"
+  expect value_at(:comma, "  \"08:15,0.25,ok\" ", 2) == "0.25"
+}
+
+test "a CR or a form feed is a space only if spaces are guessed, and no quotes are heeded" {
+  gap = each("\r", "\u{c}")
+  expect value("08:15{gap}0.25", 2) == "0.25"
+  expect value("\"08:15{gap}0.25 ok\"", 2) == "0.25"
+  expect value("\"Jan 31\" 08:15{gap}0.25", 3) is none
+  expect value_at(:space, "08:15{gap}0.25", 2) is none
+}
