@@ -4,6 +4,8 @@
 // The position of a field in a reading, counting from 1.
 pub type Field = Int where it >= 1
 
+// If none is named, a line is divided at the first of these that it has. A comma comes after tabs
+// and semicolons, since it may be a decimal comma.
 pub table Separator | byte: u8 {
   tab               | '\t'
   semicolon         | ';'
@@ -43,61 +45,68 @@ pub spec fn may_show_one_value(reading: [u8], other: [u8], format: Format) -> Bo
   }
 }
 
-// A comma comes after the others, since it may be a decimal comma. Spaces come last of all.
-const separators = "\t;,"
-
 fn fields_of(reading: [u8], named: Separator?) -> List<[u8]> {
-  if named is some(separator) { return fields_divided_at(reading, separator) }
-  if reading.has('"') and quoted_fields_of(reading) is some(fields) { return fields }
-
-  for separator in separators.bytes {
-    if reading.has(separator) { return reading.split(separator).list() }
-  }
-
-  reading.words().list()
-}
-
-fn fields_divided_at(reading: [u8], separator: Separator) -> List<[u8]> {
   // Quotes around the whole line hide no separator.
-  var fields = if reading.has('"') and quoted_fields_of(reading) is not none {
-    split_outside_quotes(reading, separator.byte)
-  } else {
-    reading.split(separator.byte).list()
-  }
+  heeds_quotes = reading.has('"') and not is_wholly_quoted(reading)
+  separator = named else guess_separator(reading, heeds_quotes)
+  if separator is not :space { return split(reading, separator, heeds_quotes) }
 
-  if separator is :space { fields.retain(field => not field.is_empty()) }
+  // Spaces in a row are one separator. `words` also takes a CR or a form feed for a space.
+  if named is none and not heeds_quotes { return reading.words().list() }
+
+  var fields = split(reading, separator, heeds_quotes)
+  fields.retain(field => not field.is_empty())
   fields
 }
 
-// Returns none if nothing outside the quotes divides the line, as when all of it is quoted.
-fn quoted_fields_of(reading: [u8]) -> List<[u8]>? {
-  for separator in separators.bytes {
-    fields = split_outside_quotes(reading, separator)
-    if fields.size > 1 { return fields }
+fn guess_separator(reading: [u8], heeds_quotes: Bool) -> Separator {
+  for separator in Separator.all {
+    if reading.has(separator.byte)
+        and (not heeds_quotes
+          or find_outside_quotes(reading, byte => byte == separator.byte) is not none) {
+      return separator
+    }
   }
 
-  words = split_outside_quotes(reading, ' ').filter(word => not word.is_empty())
-  if words.size > 1 { words } else { none }
+  :space
+}
+
+const separator_bytes = ascii_set_where(byte => Separator.all.any(each => each.byte == byte))
+
+// Whether no separator is outside quotes, apart from spaces at the line's ends.
+fn is_wholly_quoted(reading: [u8]) -> Bool {
+  find_outside_quotes(reading.trim_chars(" "), byte => separator_bytes.has(byte)) is none
+}
+
+fn split(reading: [u8], separator: Separator, heeds_quotes: Bool) -> List<[u8]> {
+  if not heeds_quotes { return reading.split(separator.byte).list() }
+
+  var fields = List<[u8]>(), rest = reading
+  while find_outside_quotes(rest, byte => byte == separator.byte) is some(at) {
+    fields.push(rest[..at])
+    rest = rest[at + 1..]
+  }
+
+  fields.push(rest)
+  fields
 }
 
 // A quote after a digit means inches, and one that's never closed is an ordinary byte too.
-fn split_outside_quotes(reading: [u8], separator: u8) -> List<[u8]> {
-  var fields = List<[u8]>(), start = 0, at = 0
-  while at < reading.size {
-    if reading[at] == separator {
-      fields.push(reading[start..at])
-      start = at + 1
-    } else if reading[at] == '"'
-        and (at == 0 or not reading[at - 1].is_digit())
-        and reading[at + 1..].find('"') is some(size) {
+fn find_outside_quotes(text: [u8], is_wanted: fn(u8) -> Bool) -> Size? {
+  var at = 0
+  while at < text.size {
+    if is_wanted(text[at]) { return at }
+
+    if text[at] == '"'
+        and (at == 0 or not text[at - 1].is_digit())
+        and text[at + 1..].find('"') is some(size) {
       at += size + 1
     }
 
     at += 1
   }
 
-  fields.push(reading[start..])
-  fields
+  none
 }
 
 // The shortest stamp that's all digits is a date such as 20260131.
