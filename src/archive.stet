@@ -39,6 +39,9 @@ pub data LayoutsFile {
 // A device and an inode on it, which identify a file by whatever path it's reached.
 pub type Inode = (Int, Int)
 
+// This is here for two reasons. The limits in package.stet let no other module read the survey's
+// inputs. And the file may be in the archive, where `read` has to know it by these inodes.
+// layouts_file.stet parses its contents.
 pub fn read_layouts_file(given: Path?) -> LayoutsFile {
   path = given else return LayoutsFile {}
   file = io.open(path)

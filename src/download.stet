@@ -3,7 +3,7 @@ part long_stretches
 
 import parallel
 import ./archive { File }
-import ./layouts { Layout, Layouts, is_blank, readings_in, shape_of_spec }
+import ./layouts { Choices, Layout, Layouts, is_blank, readings_in, shape_of_spec }
 import ./runs { changes_at, changes_before, find_changes, lists_changes, run_count }
 import ./text_file { FileKind, kind_of, lines_of, lines_of_spec }
 import ./values { Format, may_show_one_value }
@@ -91,9 +91,8 @@ pub fn Download.parse(name: Str, contents: [u8], layout: Layout) -> Download {
   }
 }
 
-// Reads each file by its own layout, and says what `Layouts.choose` chose for each.
-pub fn parse_all(files: [File], layouts: Layouts) -> (List<Download>, List<Size?>) {
-  from files
+// Reads each file by its own layout, and says which that was.
+pub fn parse_all(files: [File], layouts: Layouts) -> (List<Download>, Choices) {
   claim result.0.size == files.size
   claim every id, download in result.0 {
     download.name == files[id].name
@@ -106,7 +105,7 @@ pub fn parse_all(files: [File], layouts: Layouts) -> (List<Download>, List<Size?
     Download.parse(files[id].name, files[id].contents, layouts.get(choices[id]))
   })
 
-  (downloads, choices)
+  (downloads, Choices { named: layouts.named, by_download: choices })
 }
 
 // The same readings, with their values picked out in another way.

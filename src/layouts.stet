@@ -23,6 +23,9 @@ pub data Named { name: Text, markers: Markers, layout: Layout }
 // `fallback` comes from the command line.
 pub data Layouts { named: List<Named> = [], fallback: Layout = Layout {} }
 
+// Which layout read each download: an index in `named`, or none for the command line's.
+pub data Choices { named: [Named], by_download: List<Size?> }
+
 const marker_lines = 50
 
 // The rule. Each marker is within one of the first 50 lines, counting blank ones.

@@ -67,21 +67,17 @@ fn Options.terminator(self) -> u8 {
   if @null { 0 } else { '\n' }
 }
 
-// What the tool prints for this archive. It fails if a list has a path that needs --null.
-fn Options.output(self, found: Archive, layouts: Layouts) -> List<u8> {
+// Surveys the files, and returns the report or the list. It fails if a list has a path that
+// needs --null.
+fn Options.run_survey(self, found: Archive, layouts: Layouts) -> List<u8> {
   claim if succeeds and @list is some(:redundant) { @is_safe_list(found, layouts, result) }
   claim if succeeds and @list is some(:keep) { @is_full_list(found, layouts, result) }
 
   (downloads, choices) = parse_all(found.files, layouts)
   survey = Survey.of(downloads, @min_overlap, @station_depth)
   which = @list else {
-    layout_lines = if @layouts is none {
-      []
-    } else {
-      report.describe_layouts(survey, layouts.named, choices)
-    }
-
-    return report.report(survey, layout_lines, found.skipped).into_bytes()
+    shown = if @layouts is none { none } else { choices }
+    return report.report(survey, shown, found.skipped).into_bytes()
   }
 
   list = listing(survey, which, @archive.text(), @terminator())
@@ -180,7 +176,7 @@ fn main() -> u8 {
 
   // A survey that finishes has printed all of its output, and nothing else, unless it's to be
   // saved.
-  claim every Options.output(options, _, _) returned output {
+  claim every Options.run_survey(options, _, _) returned output {
     if options.output_file is none { result == exit_output_lost or io.printed() == output }
   }
 
@@ -196,7 +192,7 @@ fn main() -> u8 {
     any cli.read<Options>(_, _, _, _, _) returned options {
       options.output_file is some(file)
         and path == file.path()
-        and Options.output(options) returned contents
+        and Options.run_survey(options) returned contents
         and any archive.read(top, _) returned found {
           output_file.check(path, top, found.folders) returned _
         }
@@ -236,7 +232,7 @@ fn main() -> u8 {
     }
   }
 
-  output = options.output(found, layouts) catch _ {
+  output = options.run_survey(found, layouts) catch _ {
     return io.report(exit_refused, "survey: a path has a line break in it, so use --null")
   }
 

@@ -5,14 +5,16 @@ import ./archive { Skipped }
 import ./breaks { Break }
 import ./divergences { Divergence }
 import ./download { Download, Place }
-import ./layouts { Named }
+import ./layouts { Choices }
 import ./stations { Home }
 import ./survey { Survey }
 import ./text_file { FileKind }
 
-pub fn report(survey: Survey, layout_lines: [Text], skipped: [Skipped]) -> Text {
+// Without `choices`, there's no section on layouts.
+pub fn report(survey: Survey, choices: Choices?, skipped: [Skipped]) -> Text {
   var out = summary(survey)
-  add_section(edit out, "Layouts", layout_lines)
+  if choices is some(made) { add_section(edit out, "Layouts", layout_lines(survey, made)) }
+
   for index, chain in survey.chains {
     lines = chain.members.map(member => member_line(survey, member.id))
     add_section(edit out, "Chain {index + 1}: {home_name(survey.homes[index])}", lines)
@@ -44,10 +46,10 @@ fn summary(survey: Survey) -> Text {
     """
 }
 
-// `choices` has the index of each download's layout, if it has one.
-pub fn describe_layouts(survey: Survey, named: [Named], choices: [Size?]) -> List<Text> {
+fn layout_lines(survey: Survey, choices: Choices) -> List<Text> {
+  named = choices.named
   var groups = List.filled(named.size + 1, List<Size>())
-  for id, choice in choices { groups[choice else named.size].push(id) }
+  for id, choice in choices.by_download { groups[choice else named.size].push(id) }
 
   names = named.map(each => copy each.name) + ["no layout"]
   List.filled_by(groups.size, index => {
