@@ -131,8 +131,83 @@ const exit_partly_read: u8 = 1
 const exit_refused: u8 = 2
 const exit_output_lost: u8 = 3
 
-fn refuse_output(file: cli.File, why: LogLine) -> u8 {
-  io.report(exit_refused, "survey: can't save the output as {file}: {why}")
+// What a run that doesn't end with exit code 0 has to report.
+data Failure { exit_code: u8, message: LogLine }
+
+fn refusal(take message: LogLine) -> Failure { Failure { exit_code: exit_refused, message } }
+
+fn output_refusal(file: cli.File, why: LogLine) -> Failure {
+  refusal("survey: can't save the output as {file}: {why}")
+}
+
+fn read_inputs(options: Options) -> (Archive, Layouts) {
+  given = archive.read_layouts_file(options.layouts?.path()) catch e { fail refusal("survey: {e}") }
+  layouts = options.layouts_from(given.contents) catch mistake {
+    file = options.layouts else panic("an empty text has no mistake")
+    fail refusal(
+      "survey: {system.unquoted_line(file.text())}:{mistake.line}: {mistake.problem.message}"
+    )
+  }
+
+  found = archive.read(options.archive.path(), given.inodes) catch e { fail refusal("survey: {e}") }
+  (found, layouts)
+}
+
+fn make_output(options: Options, found: Archive, layouts: Layouts) -> List<u8> {
+  // A list is of surveyed files only, so the user has to hear of the others.
+  if options.list is not none {
+    for skipped in found.skipped {
+      io.print_error("survey: not surveyed: {report.skipped_line(skipped)}")
+    }
+  }
+
+  options.run_survey(found, layouts) catch _ {
+    fail refusal("survey: a path has a line break in it, so use --null")
+  }
+}
+
+fn survey_and_print(options: Options, found: Archive, layouts: Layouts) {
+  output = make_output(options, found, layouts)
+  print_by_line(output, options.terminator()) catch e {
+    proof first_lines_add_no_path(io.printed() else [], output, options.terminator())
+    fail Failure { exit_code: exit_output_lost, message: "survey: the output is incomplete: {e}" }
+  }
+}
+
+// The file is checked first, so that nobody waits for a survey that can't be saved.
+fn survey_and_save(options: Options, found: Archive, layouts: Layouts, file: cli.File) {
+  output_file.check(file.path(), options.archive.path(), found.folders) catch e {
+    fail match e {
+      output_file.InArchive(_) => output_refusal(file, "it's in the archive, which never changes")
+      io.Error(problem) => output_refusal(file, "{problem.reason}")
+    }
+  }
+
+  output = make_output(options, found, layouts)
+  saved = output_file.save(file.path(), output) catch e {
+    if output_file.is_unusable(e.reason) { fail output_refusal(file, "{e.reason}") }
+    fail Failure { exit_code: exit_output_lost, message: "survey: writing the output failed: {e}" }
+  }
+
+  if saved is :unsynced {
+    io.print_error("survey: {file} was saved, but the disk failed, so a power cut could undo it")
+  }
+}
+
+fn run(options: Options) {
+  (found, layouts) = read_inputs(options)
+  if options.output_file is some(file) {
+    survey_and_save(options, found, layouts, file)
+  } else {
+    survey_and_print(options, found, layouts)
+  }
+
+  if not found.is_fully_read() {
+    fail Failure {
+      exit_code: exit_partly_read,
+      message: "survey: some of the archive couldn't be read",
+    }
+  }
 }
 
 fn main() -> u8 {
@@ -200,61 +275,6 @@ fn main() -> u8 {
   }
 
   options = cli.read<Options>("survey") catch e { return cli.report(e) }
-  given = archive.read_layouts_file(options.layouts?.path()) catch e {
-    return io.report(exit_refused, "survey: {e}")
-  }
-
-  layouts = options.layouts_from(given.contents) catch mistake {
-    file = options.layouts else panic("an empty text has no mistake")
-    return io.report(
-      exit_refused,
-      "survey: {system.unquoted_line(file.text())}:{mistake.line}: {mistake.problem.message}",
-    )
-  }
-
-  found = archive.read(options.archive.path(), given.inodes) catch e {
-    return io.report(exit_refused, "survey: {e}")
-  }
-
-  if options.output_file is some(file) {
-    output_file.check(file.path(), options.archive.path(), found.folders) catch e {
-      return match e {
-        output_file.InArchive(_) => refuse_output(file, "it's in the archive, which never changes")
-        io.Error(problem) => refuse_output(file, "{problem.reason}")
-      }
-    }
-  }
-
-  // A list is of surveyed files only, so the user has to hear of the others.
-  if options.list is not none {
-    for skipped in found.skipped {
-      io.print_error("survey: not surveyed: {report.skipped_line(skipped)}")
-    }
-  }
-
-  output = options.run_survey(found, layouts) catch _ {
-    return io.report(exit_refused, "survey: a path has a line break in it, so use --null")
-  }
-
-  if options.output_file is some(file) {
-    saved = output_file.save(file.path(), output) catch e {
-      if output_file.is_unusable(e.reason) { return refuse_output(file, "{e.reason}") }
-      return io.report(exit_output_lost, "survey: writing the output failed: {e}")
-    }
-
-    if saved is :unsynced {
-      io.print_error("survey: {file} was saved, but the disk failed, so a power cut could undo it")
-    }
-  } else {
-    print_by_line(output, options.terminator()) catch e {
-      proof first_lines_add_no_path(io.printed() else [], output, options.terminator())
-      return io.report(exit_output_lost, "survey: the output is incomplete: {e}")
-    }
-  }
-
-  if not found.is_fully_read() {
-    return io.report(exit_partly_read, "survey: some of the archive couldn't be read")
-  }
-
+  run(options) catch failure { return io.report(failure.exit_code, failure.message) }
   0
 }
