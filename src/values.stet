@@ -61,11 +61,10 @@ fn fields_of(reading: [u8], named: Separator?) -> List<[u8]> {
 
 fn guess_separator(reading: [u8], heeds_quotes: Bool) -> Separator {
   for separator in Separator.all {
-    if reading.has(separator.byte)
-        and (not heeds_quotes
-          or find_outside_quotes(reading, byte => byte == separator.byte) is not none) {
-      return separator
-    }
+    // Spaces are the answer whether or not the line has any, so they aren't looked for.
+    if separator is :space or not reading.has(separator.byte) { continue }
+    if not heeds_quotes { return separator }
+    if find_outside_quotes(reading, byte => byte == separator.byte) is not none { return separator }
   }
 
   :space
