@@ -363,6 +363,8 @@ fn try_join(
   }
 
   size = here.readings[start_here..].common_prefix(there.readings[start_there..]).size
+
+  // This takes in any long match that starts here, so it's long if one is.
   proof longest_match_is_long(here, start_here, there, start_there, size, min_overlap)
   if not here.can_join_by(start_here, start_here + size, min_overlap) { return none }
   if not there.can_join_by(start_there, start_there + size, min_overlap) { return none }
